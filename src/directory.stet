@@ -1,0 +1,59 @@
+// The directory file, which says who manages whom.
+
+import csv
+import ./address { Address }
+
+pub type Directory { managers: Map<Address, Address> }
+
+pub data DirectoryError { line: Int, problem: Problem }
+
+pub table Problem | message: LogLine {
+  missing_column  | "the header needs the columns employee and manager"
+  bad_employee    | "the employee isn't an email address"
+  bad_manager     | "the manager isn't an email address"
+  two_managers    | "an earlier line gives this employee a different manager"
+}
+
+// Reads CSV with the columns employee and manager. One bad row fails the whole file, since a
+// decision that's made from a wrong directory can't be undone.
+pub fn Directory.parse(text: Str) -> Directory {
+  var rows = csv.named_reader(text, ',')
+  rows.rename_columns(name => name.trim().lower_ascii())
+  no_column = DirectoryError { line: 1, problem: :missing_column }
+  employee_column = rows.names.find("employee") else fail no_column
+  manager_column = rows.names.find("manager") else fail no_column
+
+  var managers = Map<Address, Address>()
+  while rows.next() {
+    line = rows.line
+    employee = Address.parse(rows.row[employee_column].trim())
+      else fail DirectoryError { line, problem: :bad_employee }
+    manager_cell = rows.row[manager_column].trim()
+    if manager_cell.is_empty() { continue }
+
+    manager = Address.parse(manager_cell) else fail DirectoryError { line, problem: :bad_manager }
+    if managers.get(employee) is some(earlier) and earlier != manager {
+      fail DirectoryError { line, problem: :two_managers }
+    }
+
+    managers[employee] = manager
+  }
+
+  Directory { managers }
+}
+
+// Whether the directory has a row with this employee and this manager.
+pub spec fn Directory.lists(self, employee: Address, manager: Address) -> Bool {
+  @managers.get(employee) == manager
+}
+
+// Returns who may decide this employee's requests. Directories often list the head of a company as
+// their own manager, which counts as having none.
+pub fn Directory.manager_of(self, employee: Address) -> Address? {
+  claim every manager: Address {
+    (result == manager) == (@lists(employee, manager) and manager != employee)
+  }
+
+  manager = try @managers.get(employee)
+  if manager == employee { none } else { manager }
+}

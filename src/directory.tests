@@ -1,0 +1,41 @@
+fn manager_in(text: Str, employee: Str) -> Text? {
+  Directory.parse(text).manager_of(Address(employee)).map(manager => Text(manager))
+}
+
+test "an employee's manager is found, whatever the case, spacing and other columns" {
+  text =
+    "\u{feff}Name, Manager ,Employee\r\n\"Lee, Ann\", Maria@Corp.example , ANN@corp.example\r\n"
+  expect manager_in(text, "ann@corp.example") == "maria@corp.example"
+  expect manager_in(text, "maria@corp.example") is none
+}
+
+test "someone with a blank manager, or who is their own, has none" {
+  manager = each("", "CEO@corp.example")
+  expect manager_in("employee,manager\nceo@corp.example,{manager}\n", "ceo@corp.example") is none
+}
+
+test "an employee may be listed twice, but only with the same manager" {
+  text = "employee,manager\na@x.example,m@x.example\nA@x.example,"
+  expect manager_in("{text}m@x.example", "a@x.example") == "m@x.example"
+  expect Directory.parse("{text}n@x.example") fails DirectoryError {
+    line: 3,
+    problem: :two_managers,
+  }
+}
+
+test "a bad directory is refused, with the line" {
+  expect Directory.parse(
+    each("", "a@x.example,m@x.example\n", "employee,boss\n")
+  ) fails DirectoryError { line: 1, problem: :missing_column }
+  expect Directory.parse("employee,manager\nAnn,m@x.example\n") fails DirectoryError {
+    line: 2,
+    problem: :bad_employee,
+  }
+
+  expect Directory.parse("employee,manager\n\na@x.example,M <m@x.example>\n") fails DirectoryError {
+    line: 3,
+    problem: :bad_manager,
+  }
+
+  expect Directory.parse("employee,manager\na@x.example\n") fails csv.ParseError { line: 2, .. }
+}
