@@ -1,0 +1,52 @@
+// Separates what a sender wrote from what they quoted. A line that could be either counts as
+// quoted.
+
+import unicode
+
+// Returns the sender's own lines, trimmed. Blank lines are kept, since they end paragraphs.
+pub fn own_lines(text: Str) -> List<Str> {
+  lines = text.lines()
+  var own = List<Str>(), is_in_quote = false
+  for at, raw_line in lines {
+    line = unicode.trim(raw_line)
+    if line.is_empty() {
+      is_in_quote = false
+      own.push(line)
+    } else if has_quote_mark(line) {
+      is_in_quote = true
+    } else if ends_own_text(line) {
+      break
+    } else if line.ends_with("wrote:") {
+      if own.last() is some(previous) and starts_attribution(previous) { _ = own.pop() }
+
+      // If the quote has no marks, nothing shows where it ends.
+      if not starts_with_quote_mark(lines[at + 1..]) { break }
+    } else if is_in_quote or raw_line.starts_with("\t") or raw_line.starts_with("  ") {
+      // Some mail programs quote by indenting, and some wrap a quoted line without marking its end.
+      is_in_quote = true
+    } else {
+      own.push(line)
+    }
+  }
+
+  own
+}
+
+fn has_quote_mark(line: Str) -> Bool { line.starts_with(">") or line.starts_with("|") }
+
+fn starts_with_quote_mark(lines: [Str]) -> Bool {
+  lines.first_where(line => not line.is_blank()) is some(first) and has_quote_mark(first.trim())
+}
+
+// Whether this could be the first half of "On 4 Jan 2027, Ann Lee <ann@corp.example> wrote:".
+fn starts_attribution(line: Str) -> Bool {
+  line.starts_with("On ") and line.bytes.any(byte => byte.is_digit())
+}
+
+const earlier_message_starts: List<Text> = ["---", "___", "from:", "*from:", "begin forwarded"]
+
+// Whether a signature starts here, or an earlier message that's included with no quote marks.
+fn ends_own_text(line: Str) -> Bool {
+  lower = line.lower_ascii()
+  line == "--" or earlier_message_starts.any(start => lower.starts_with(start))
+}

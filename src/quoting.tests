@@ -1,0 +1,42 @@
+fn own_text(text: Str) -> Text { own_lines(text).filter(line => line != "").join("/") }
+
+// The ways that mail programs introduce an earlier message, and what they put before each line.
+table Style | heading: Str                           | mark: Str {
+  marked    | "On 4 Jan 2027, Bob wrote:\n"          | "> "
+  wrapped   | "On 4 Jan 2027, Bob <\nbob@corp.example> wrote:\n\n" | ">"
+  nested    | ""                                     | " >> "
+  barred    | ""                                     | "| "
+  unmarked  | "On 4 Jan 2027, Bob wrote:\n\nHello\n" | ""
+  outlook   | " -----Original Message-----\n\n"      | ""
+  ruled     | "________________________________\n\n" | ""
+  headers   | "From: Bob\nSent: Monday\n\n"          | ""
+  forwarded | "Begin forwarded message:\n\n"         | ""
+}
+
+fn Style.quote(self, text: Str) -> Text {
+  @heading + text.lines().map(line => "{@mark}{line}\n").join("")
+}
+
+test "a quoted approval is left out" {
+  quote = each(Style.all).quote("Approved.\n\nApproved")
+  expect own_text(quote) == ""
+  expect own_text("Let me check.\r\n\r\n{quote}") == "Let me check."
+}
+
+test "whatever is quoted is left out" (style: Style, lines: List<Text>) {
+  expect own_text("Mine\n\n{style.quote(lines.join("\n"))}") == "Mine"
+}
+
+test "text below a marked quote is the sender's own" {
+  quote = each(Style.marked, Style.wrapped).quote("May I?")
+  expect own_text("Hi,\n\n{quote}\nApproved\n") == "Hi,/Approved"
+}
+
+test "a line that touches the end of a quote is part of it" {
+  expect own_text("> Bob told me that this was\napproved\n> last year\n") == ""
+  expect own_text("> May I?\n-----Original Message-----\n\nApproved\n") == ""
+}
+
+test "indented text and a signature are left out" {
+  expect own_text(each("\tApproved", "    Approved", "-- \nApproved", "\u{a0}> Approved")) == ""
+}
