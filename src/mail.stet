@@ -1,0 +1,99 @@
+// Reads the facts that matter from one email.
+
+import unicode
+import zone
+import extra/mime
+import ./address { Sender }
+import ./quoting
+import ./verdict { Verdict, read_verdict }
+
+pub data Message {
+  id: Text?,
+  sender: Sender,
+  received_at: Moment?,  // by the help desk's server
+  subject: Text,
+  verdict: Verdict,
+  excerpt: Text,  // the start of the sender's own words
+}
+
+// A message and its place in a thread. `ancestor_ids` are the messages that it follows.
+pub data Mail { message: Message, ancestor_ids: List<Text> }
+
+const excerpt_bytes = 200
+
+// Any bytes make a Mail, so that one damaged message can't hold up the rest of the mailbox.
+pub fn Mail.parse(bytes: [u8]) -> Mail {
+  (root, problems) = mime.parse(bytes, mime.Limits {})
+  headers = root.headers
+
+  // A message that's still being delivered may stop right after "Approved".
+  is_whole = problems.is_empty() and bytes.ends_with("\n")
+  text = if is_whole { body_text(root) } else { none }
+  own_lines = quoting.own_lines(text else "")
+  message = Message {
+    id: message_ids(headers, "message-id").first(),
+    sender: Sender.parse(raw_values(headers, "from")),
+    received_at: receipt_time(headers),
+    subject: on_one_line(headers.get_text("subject") else ""),
+    verdict: if text is none {
+      :unreadable
+    } else if is_automatic(headers) {
+      :automatic
+    } else {
+      read_verdict(own_lines)
+    },
+    excerpt: excerpt_of(own_lines),
+  }
+
+  Mail {
+    message,
+    ancestor_ids: message_ids(headers, "in-reply-to") + message_ids(headers, "references"),
+  }
+}
+
+// `get_all` would convert the values from a charset that the sender chose.
+fn raw_values(headers: mime.Headers, name: Str) -> List<List<u8>> {
+  named = headers.fields().filter(field => field.name.equals_no_case_ascii(name))
+  named.map(field => field.unfolded_value())
+}
+
+fn message_ids(headers: mime.Headers, name: Str) -> List<Text> {
+  mime.parse_message_ids(headers.get(name) else [])
+}
+
+// The start of the year 10000, from which on a time can't be written in the record.
+const end_of_time = Moment.from_seconds(253_402_300_800)
+
+// Each server puts its Received field above the others, so only the top one is ours. The sender
+// may have written the rest, and the Date field.
+fn receipt_time(headers: mime.Headers) -> Moment? {
+  field = try headers.get("received")
+  stamp = try field.cut_last(';').1
+  date = try zone.parse_email_date(try stamp.trim().utf8())
+  moment = try date.moment()
+  if Moment.epoch() <= moment < end_of_time { moment } else { none }
+}
+
+// See RFC 3834.
+fn is_automatic(headers: mime.Headers) -> Bool {
+  headers.get_all("auto-submitted").any(value => not value.equals_no_case_ascii("no"))
+}
+
+// Only the first part is read. A later one may go on with a quote that the first one began.
+fn body_text(root: mime.Part) -> Text? {
+  parts = root.body_parts("text/plain")
+  part = try parts.first()
+  if part.headers.file_name() is not none { return none }
+  if part.headers.content_type() != "text/plain" { return none }
+
+  // A wrong charset only garbles a few letters, but a damaged encoding may lose whole words.
+  _ = part.decoded_body_strict() catch _ { return none }
+  part.text_lossy()
+}
+
+fn excerpt_of(lines: [Str]) -> Text {
+  words = on_one_line(lines.join(" "))
+  if words.size <= excerpt_bytes { words } else { "{words.first_bytes(excerpt_bytes)}..." }
+}
+
+fn on_one_line(text: Str) -> Text { unicode.trim(text).words().list().join(" ") }

@@ -1,0 +1,105 @@
+import time
+import ./address { Address }
+
+const received = "Received: by mx.corp.example; Mon, 4 Jan 2027 10:00:00 +0100\n"
+
+fn message_of(text: Str) -> Message { Mail.parse(text).message }
+
+fn multipart(kind: Str, parts: [Text]) -> Text {
+  body = parts.map(part => "--b\n{part}\n").join("")
+  "Content-Type: multipart/{kind}; boundary=b\n\n{body}--b--\n"
+}
+
+test "reads a reply" {
+  text = """
+    Received: from laptop (helo=a;b) by mx.corp.example;
+     Mon, 4 Jan 2027 10:00:00 +0100 (CET)
+    From: Maria
+     <maria@corp.example>
+    Subject: =?utf-8?Q?Re:_Caf=C3=A9=0Aaccount?=
+    Message-ID: <3@corp.example>
+    In-Reply-To: <2@corp.example>
+    References: <1@corp.example>
+
+    Approved.
+    Maria
+
+    > May I?
+
+    """
+
+  expect Mail.parse(text.replace("\n", each("\n", "\r\n"))) == Mail {
+    message: Message {
+      id: "3@corp.example",
+      sender: :address(Address("maria@corp.example")),
+      received_at: time.parse("2027-01-04T09:00:00Z"),
+      subject: "Re: Café account",
+      verdict: :approves,
+      excerpt: "Approved. Maria",
+    },
+    ancestor_ids: ["2@corp.example", "1@corp.example"],
+  }
+}
+
+const backdated = "Received: by laptop; 1 Jan 2027 00:00 +0000\nDate: 1 Jan 2027 00:00 +0000\n\n"
+
+test "only the top Received field gives the time" {
+  expect message_of(received + backdated).received_at == time.parse("2027-01-04T09:00:00Z")
+  expect message_of("Date: 1 Jan 2027 00:00 +0000\n\n").received_at is none
+
+  stamp = each("", "; soon", "; 4 Jan 2027 10:00", "; 31 Dec 9999 23:00 -0500")
+  expect message_of("Received: by mx{stamp}\n{backdated}").received_at is none
+}
+
+test "a second From field makes the sender malformed" {
+  second = each("From: eve@evil.example", "FROM: maria@corp.example", "From : eve@evil.example")
+  expect message_of("From: maria@corp.example\n{second}\n\nApproved\n").sender is :malformed(_)
+}
+
+test "Sender and Reply-To don't stand in for From" {
+  text = "Sender: maria@corp.example\nReply-To: maria@corp.example\n\nApproved\n"
+  expect message_of(text).sender == :malformed("")
+}
+
+test "the text is decoded before quotes are looked for" {
+  base64 = "Content-Transfer-Encoding: base64\n\n"
+  printable = "Content-Transfer-Encoding: quoted-printable\n\n"
+  expect message_of("{base64}QXBwcm92ZWQ=\n").verdict == :approves
+  expect message_of("{printable}Appro=\nved\n").verdict == :approves
+  expect message_of("{printable}=3E Bob said =\nApproved\n").verdict == :unclear
+}
+
+test "an attachment or a forwarded message never approves" {
+  attached = each(
+    "Content-Type: message/rfc822\n\nFrom: maria@corp.example\n\nApproved",
+    "Content-Disposition: attachment\n\nApproved",
+    "Content-Disposition: inline; filename=bob.txt\n\nApproved",
+  )
+
+  expect message_of(multipart("mixed", ["\nSee this", attached])).verdict == :unclear
+  expect message_of(multipart("mixed", [attached])).verdict == :unreadable
+  expect message_of(multipart("mixed", ["\nApproved", attached])).verdict == :approves
+}
+
+test "a damaged message is unreadable" {
+  text = each(
+    "From: maria@corp.example\n\nApproved",
+    "From: maria@corp.example\nstray line\nSubject: x\n\nApproved\n",
+    "Subject: x\rFrom: eve@evil.example\nFrom: maria@corp.example\n\nApproved\n",
+    "Content-Type: multipart/mixed; boundary=b\n\n--b\n\nApproved\n",
+    "Content-Transfer-Encoding: rot13\n\nApproved\n",
+  )
+
+  expect message_of(text).verdict == :unreadable
+}
+
+test "an automatic reply decides nothing" {
+  expect message_of("Auto-Submitted: auto-replied\n\nApproved\n").verdict == :automatic
+  expect message_of("Auto-Submitted: no\n\nApproved\n").verdict == :approves
+}
+
+test "a long excerpt is cut between characters" {
+  expect message_of("\na{"é".repeat(200)}\n").excerpt == "a{"é".repeat(99)}..."
+}
+
+test "any bytes can be read" (bytes: List<u8>) { _ = Mail.parse(bytes) }
