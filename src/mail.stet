@@ -4,6 +4,7 @@ import unicode
 import zone
 import extra/mime
 import ./address { Sender }
+import ./html_text
 import ./quoting
 import ./verdict { Verdict, read_verdict }
 
@@ -84,11 +85,11 @@ fn body_text(root: mime.Part) -> Text? {
   parts = root.body_parts("text/plain")
   part = try parts.first()
   if part.headers.file_name() is not none { return none }
-  if part.headers.content_type() != "text/plain" { return none }
 
   // A wrong charset only garbles a few letters, but a damaged encoding may lose whole words.
   _ = part.decoded_body_strict() catch _ { return none }
-  part.text_lossy()
+  text = part.text_lossy()
+  if part.headers.content_type() == "text/html" { html_text.text_above_quote(text) } else { text }
 }
 
 fn excerpt_of(lines: [Str]) -> Text {

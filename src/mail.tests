@@ -81,6 +81,14 @@ test "an attachment or a forwarded message never approves" {
   expect message_of(multipart("mixed", ["\nApproved", attached])).verdict == :approves
 }
 
+test "HTML is read if there's no plain text" {
+  page = "Content-Type: text/html\n\n"
+  expect message_of("{page}<p>Approved</p><blockquote>Denied</blockquote>\n").verdict == :approves
+  expect message_of("{page}<blockquote>\nApproved\n</blockquote>\n").verdict == :unclear
+  expect message_of("{page}<div>&gt; Approved</div>\n").verdict == :unclear
+  expect message_of(multipart("alternative", ["\nDenied", "{page}Approved"])).verdict == :denies
+}
+
 test "a damaged message is unreadable" {
   text = each(
     "From: maria@corp.example\n\nApproved",

@@ -1,0 +1,29 @@
+test "keeps the lines that a reader sees" {
+  source = """
+    <html><head><title>Approved</title><style>p \{ margin: 0 }</style></head>
+    <body><!-- Approved -->
+      <div>Hi,</div><div><br></div>
+      <p>Not
+    <b>approved</b> &amp; closed<br>Maria</p>
+    """
+
+  expect text_above_quote(source) == "Hi,\n\nNot approved & closed\nMaria\n\n"
+}
+
+test "stops at the first quote" {
+  quote = each(
+    "<blockquote>Approved</blockquote>",
+    "<BLOCKQUOTE type=cite></blockquote>Approved</blockquote>",
+    `<div class="gmail_quote">Approved</div>`,
+    `<div class="yahoo_quoted">Approved</div>`,
+    `<div id="divRplyFwdMsg"></div>Approved`,
+    "<hr>Approved",
+    "<q>Approved</q>",
+  )
+
+  expect text_above_quote("<div>Mine</div>{quote}") == "Mine\n"
+}
+
+test "struck text is marked" {
+  expect text_above_quote("<s>Approved</s>") == "[struck out] Approved"
+}
