@@ -1,0 +1,38 @@
+import ./samples { ann_reports_to, anns_submission, no_one_listed, reply_from, week }
+import ./verdict { Verdict }
+
+fn objection_to(reply: Message, directory: Directory) -> Objection? {
+  if verify(reply, anns_submission(), directory) is :ignore(objection) { objection } else { none }
+}
+
+test "the manager decides, up to exactly seven days after the request" {
+  delay = each(0s, 1h, week)
+  directory = ann_reports_to("maria")
+  reply = reply_from("maria", :approves, delay)
+  expect verify(reply, anns_submission(), directory) is :approve(approval)
+    and open(approval) == Grant {
+      submission: anns_submission(),
+      decision: Decision { manager: Address("maria@corp.example"), reply },
+    }
+
+  expect verify(reply_from("maria", :denies, delay), anns_submission(), directory) is :deny(_)
+}
+
+test "each reply that doesn't count has its reason" {
+  directory = ann_reports_to("maria")
+  verdict = each(Verdict.approves, Verdict.denies)
+  good = reply_from("maria", verdict)
+  expect objection_to(Message { ..good, sender: :malformed("maria@corp.example") }, directory)
+    == :malformed_from
+  expect objection_to(good, no_one_listed()) == :no_manager
+  expect objection_to(reply_from("ann", verdict), ann_reports_to("ann")) == :no_manager
+  expect objection_to(reply_from("ann", verdict), directory) == :not_manager
+  expect objection_to(reply_from("bob", verdict), directory) == :not_manager
+  expect objection_to(Message { ..good, received_at: none }, directory) == :no_receipt_time
+  expect objection_to(reply_from("maria", verdict, -1s), directory) == :too_early
+  expect objection_to(reply_from("maria", verdict, week + 1s), directory) == :too_late
+  expect objection_to(Message { ..good, subject: "Re: Friday off" }, directory) == :other_subject
+  expect objection_to(reply_from("maria", :unreadable), directory) == :unreadable
+  expect objection_to(reply_from("maria", :automatic), directory) == :automatic
+  expect objection_to(reply_from("maria", :unclear), directory) == :unclear
+}
