@@ -1,0 +1,162 @@
+// One request's state machine, and the history that it keeps for the audit.
+
+import ./address { Address }
+import ./directory { Directory }
+import ./mail { Message }
+import ./verification {
+  Approval, Decision, Grant, Objection, Submission, counts, is_from_manager, is_in_time,
+}
+
+pub type State =
+  | received  // No manager is known for the requester.
+  | awaiting_approval(manager: Address)
+  | approved(Decision)
+  | denied(Decision)
+  | expired
+
+pub fn State.is_open(self) -> Bool { self is :received | :awaiting_approval(_) }
+
+pub fn State.decision(self) -> read Decision? {
+  match self {
+    :approved(decision) | :denied(decision) => decision
+    :received | :awaiting_approval(_) | :expired => none
+  }
+}
+
+pub type Event = entered(State) | ignored(reply: Message, objection: Objection)
+
+pub data Entry { recorded_at: Moment, event: Event }
+
+pub type Request {
+  pub readonly submission: Submission,
+  pub readonly state: State,
+  pub readonly history: List<Entry>,
+}
+  claim every method { @follows(old self) }
+
+// Whether this is a fair later version of a request: a decision stands, and history only grows.
+pub spec fn Request.follows(self, earlier: Request) -> Bool {
+  @submission == earlier.submission
+    and (earlier.state is not (:approved(_) | :denied(_)) or @state == earlier.state)
+    and @history.size >= earlier.history.size
+    and @history[..earlier.history.size] == earlier.history
+}
+
+// Whether an approved or denied state rests on one of these replies, which says so, is from the
+// manager and came in time.
+pub spec fn is_justified(
+  state: State,
+  submission: Submission,
+  replies: [Message],
+  directory: Directory,
+) -> Bool {
+  (:approved(decision) | :denied(decision)) = state else return true
+  replies.has(decision.reply)
+    and decision.reply.verdict == (if state is :approved(_) { :approves } else { :denies })
+    and is_from_manager(decision.reply, submission, directory)
+    and is_in_time(decision.reply, submission)
+}
+
+pub fn Request.new(submission: Submission, now: Moment) -> Request {
+  Request {
+    submission,
+    state: :received,
+    history: [Entry { recorded_at: now, event: :entered(:received) }],
+  }
+}
+
+// Brings the request up to date with its replies, which may be in any order and may have been seen
+// before.
+pub fn Request.review(edit self, replies: [Message], directory: Directory, now: Moment) {
+  claim @state == old @state or is_justified(@state, @submission, replies, directory)
+
+  // A manager's answer is never missed, and nobody's seven days are cut short.
+  claim if (old @state).is_open() and replies.any(reply => counts(reply, @submission, directory)) {
+    @state is :approved(_) | :denied(_)
+  }
+
+  claim if @state is :expired and old @state is not :expired {
+    now - @submission.received_at > 168h
+  }
+
+  was_open = @state.is_open()
+  if was_open { @await_manager(directory, now) }
+
+  var objections = @latest_objections()
+  ordered = in_receipt_order(replies)
+  for at, reply in ordered {
+    invariant @follows(old self)
+    invariant @state == old @state or is_justified(@state, @submission, replies, directory)
+    invariant @state is not :expired or old @state is :expired
+    invariant if was_open and @state.is_open() {
+      every earlier in ordered[..at] { not counts(earlier, @submission, directory) }
+    }
+
+    // While a request is open its replies are judged afresh, since the directory may have been
+    // corrected. After that, a new manager mustn't bring an old reply to life.
+    if not was_open and objections.has(reply) { continue }
+
+    objection = @follow(reply, directory, now) else continue
+    if objections.get(reply) != objection {
+      objections[reply] = objection
+      @history.push(Entry { recorded_at: now, event: :ignored(reply, objection) })
+    }
+  }
+
+  if @state.is_open() and now > @submission.deadline() { @enter(:expired, now) }
+}
+
+// Returns the latest reason that was recorded for ignoring each reply.
+pub fn Request.latest_objections(self) -> Map<Message, Objection> {
+  var objections = Map<Message, Objection>()
+  for entry in @history {
+    if entry.event is :ignored(reply, objection) { objections[reply] = objection }
+  }
+
+  objections
+}
+
+// If an approval and a denial were received in the same second, the denial comes first.
+fn in_receipt_order(replies: [Message]) -> List<Message> {
+  replies.sorted_by(reply => (reply.received_at else Moment.epoch(), reply.verdict is :approves))
+}
+
+fn Request.await_manager(edit self, directory: Directory, now: Moment) {
+  proved require @state.is_open()
+
+  match @submission.manager_in(directory) {
+    some(manager) => @enter(:awaiting_approval(manager), now)
+    none => @enter(:received, now)
+  }
+}
+
+// Does what the reply says, or returns why not.
+fn Request.follow(edit self, reply: Message, directory: Directory, now: Moment) -> Objection? {
+  if @state.decision() is some(decision) {
+    return if decision.reply == reply { none } else { :already_decided }
+  }
+
+  match verification.verify(reply, @submission, directory) {
+    :approve(approval) => @approve(approval, now)
+    :deny(decision) => @enter(:denied(decision), now)
+    :ignore(objection) => return objection
+  }
+
+  none
+}
+
+fn Request.approve(edit self, approval: Approval<Grant>, now: Moment) {
+  proved require @state.decision() is none
+  proved require verification.open(approval).submission == @submission
+
+  @enter(:approved(verification.open(approval).decision), now)
+}
+
+// Every change of state is made here.
+fn Request.enter(edit self, state: State, now: Moment) {
+  proved require @state.decision() is none
+
+  if state == @state { return }
+  @state = state
+  @history.push(Entry { recorded_at: now, event: :entered(state) })
+}

@@ -1,0 +1,108 @@
+import ./samples { ann_reports_to, anns_submission, no_one_listed, reply_from, start, week }
+import ./verdict { Verdict }
+
+fn reviewed(replies: [Message], manager: Str = "maria", delay: Duration = 2h) -> Request {
+  var request = Request.new(anns_submission(), start + delay)
+  request.review(replies, ann_reports_to(manager), start + delay)
+  request
+}
+
+fn State.word(self) -> Text {
+  match self {
+    :received => "received"
+    :awaiting_approval(_) => "awaiting"
+    :approved(_) => "approved"
+    :denied(_) => "denied"
+    :expired => "expired"
+  }
+}
+
+fn Request.story(self) -> Text {
+  words = @history.map(entry => match entry.event {
+    :entered(state) => state.word()
+    :ignored(_, objection) => "({objection.name})"
+  })
+
+  words.join(" ")
+}
+
+test "a request is received, awaits approval, and is then approved, denied or expired" {
+  expect reviewed([reply_from("maria", :approves)]).story() == "received awaiting approved"
+  expect reviewed([reply_from("maria", :denies)]).story() == "received awaiting denied"
+  expect reviewed([], delay: week).story() == "received awaiting"
+  expect reviewed([], delay: week + 1s).story() == "received awaiting expired"
+}
+
+test "a reply that came in time counts, however late the tool is run" {
+  expect reviewed([reply_from("maria", :approves, week)], delay: week * 50).state is :approved(_)
+}
+
+test "the first decision to be received stands, and a denial wins a tie" {
+  yes = reply_from("maria", :approves, 1h)
+  expect reviewed([reply_from("maria", :denies, 2h), yes]).story()
+    == "received awaiting approved (already_decided)"
+  expect reviewed([yes, reply_from("maria", :denies, each(1m, 1h))]).story()
+    == "received awaiting denied (already_decided)"
+}
+
+test "seeing the same replies again adds nothing" {
+  replies = [reply_from("bob", :approves), reply_from("maria", each(Verdict.all))]
+  delay = each(2h, week * 2)
+  var request = reviewed(replies, delay: delay)
+  request.review(replies[..] + replies, ann_reports_to("maria"), start + delay + 1h)
+  expect request == reviewed(replies, delay: delay)
+}
+
+test "correcting the directory lets an earlier reply count" {
+  replies = [reply_from("maria", :approves)]
+  var request = Request.new(anns_submission(), start)
+  request.review(replies, no_one_listed(), start + 2h)
+  request.review(replies, ann_reports_to("maria"), start + 3h)
+  expect request.story() == "received (no_manager) awaiting approved"
+}
+
+test "a new manager's old reply doesn't revive an expired request" {
+  replies = [reply_from("bob", :approves)]
+  var request = reviewed(replies, delay: week * 2)
+  request.review(replies, ann_reports_to("bob"), start + week * 20)
+  expect request.story() == "received awaiting (not_manager) expired"
+}
+
+test "an expired request is only decided by a reply that came in time" {
+  var request = reviewed([], delay: week * 2)
+  replies = [reply_from("maria", :denies, week + 1s)]
+  request.review(replies, ann_reports_to("maria"), start + week * 3)
+  request.review([reply_from("maria", :approves)], ann_reports_to("maria"), start + week * 3)
+  expect request.story() == "received awaiting expired (too_late) approved"
+}
+
+type Person = ann | bob | maria
+type Day = Int where -1 <= it <= 9
+
+fn replies_of(sent: [(Person, Verdict, Day)]) -> List<Message> {
+  sent.map(((person, verdict, day)) => reply_from(person.name, verdict, day * 24h))
+}
+
+// Goes through the week a day at a time, as the spec's reader would.
+fn expected_state(sent: [(Person, Verdict, Day)], today: Day) -> Str {
+  for day in 0..=7 {
+    if sent.has((:maria, :denies, day)) { return "denied" }
+    if sent.has((:maria, :approves, day)) { return "approved" }
+  }
+
+  if today > 7 { "expired" } else { "awaiting" }
+}
+
+test "matches a simple model" (sent: List<(Person, Verdict, Day)>, today: Day) {
+  expect reviewed(replies_of(sent), delay: today * 24h).state.word() == expected_state(sent, today)
+}
+
+test "running every day ends as running once does" (sent: List<(Person, Verdict, Day)>) {
+  var request = Request.new(anns_submission(), start)
+  for today in 0..=9 {
+    so_far = sent.filter(((_, _, day)) => day <= today)
+    request.review(replies_of(so_far), ann_reports_to("maria"), start + today * 24h)
+  }
+
+  expect request.state.word() == expected_state(sent, 9)
+}
