@@ -1,0 +1,94 @@
+// Every request that has been seen, and the sorting of a mailbox into requests and their replies.
+
+import ./directory { Directory }
+import ./mail { Mail, Message }
+import ./request { Request }
+import ./verification { Submission }
+
+// The requests are keyed by their Message-ID.
+pub type Record { pub readonly requests: Map<Text, Request> }
+  claim every method { @follows(old self) }
+
+// Whether this still has each earlier request, with its decision and its history.
+pub spec fn Record.follows(self, earlier: Record) -> Bool {
+  every id, before in earlier.requests {
+    @requests.get(id) is some(after) and after.follows(before)
+  }
+}
+
+// Why a message that seems to be about an account belongs to no request.
+pub table Obstacle | reason: Str {
+  no_id            | "it has no Message-ID for a reply to name"
+  no_receipt_time  | "its top Received field has no readable time"
+  reused_id        | "a different request has the same Message-ID"
+  unknown_request  | "it replies to or forwards a message that isn't a known request"
+  several_requests | "it replies to more than one request"
+}
+
+// The mail that isn't in the record.
+pub data Leftovers { set_aside: List<(Message, Obstacle)> = [], unrelated: Int = 0 }
+
+pub fn Record.new() -> Record { Record { requests: Map() } }
+
+// Adds the mailbox's new requests, and brings every request up to date, even if its mail is gone.
+pub fn Record.process(edit self, mailbox: [Mail], directory: Directory, now: Moment) -> Leftovers {
+  var leftovers = Leftovers {}
+  for mail in mailbox {
+    if is_request(mail) and @admit(mail.message, now) is some(obstacle) {
+      leftovers.set_aside.push((mail.message, obstacle))
+    }
+  }
+
+  replies = @replies_by_request(mailbox, edit leftovers)
+  for id, edit request in @requests { request.review(replies.get(id) else [], directory, now) }
+  leftovers
+}
+
+fn is_request(mail: Mail) -> Bool {
+  starts_thread = mail.ancestor_ids.all(id => id == mail.message.id)
+    and not mail.message.subject.lower_ascii().starts_with("re:")
+  starts_thread and mentions_account(mail.message)
+}
+
+const non_letters = ascii_set_where(byte => not byte.is_letter())
+
+fn mentions_account(message: Message) -> Bool {
+  subject = message.subject.lower_ascii()
+  subject.split_in(non_letters).any(word => word == "account" or word == "accounts")
+}
+
+// Adds a request unless it's there already, or returns why it can't be followed.
+fn Record.admit(edit self, message: Message, now: Moment) -> Obstacle? {
+  id = message.id else return :no_id
+  received_at = message.received_at else return :no_receipt_time
+  if @requests.get(id) is some(known) {
+    is_copy =
+      known.submission.requester == message.sender and known.submission.subject == message.subject
+    return if is_copy { none } else { :reused_id }
+  }
+
+  submission = Submission { id, requester: message.sender, subject: message.subject, received_at }
+  @requests[id] = Request.new(submission, now)
+  none
+}
+
+fn Record.replies_by_request(
+  self,
+  mailbox: [Mail],
+  edit leftovers: Leftovers,
+) -> Map<Text, List<Message>> {
+  var replies = Map<Text, List<Message>>()
+  for mail in mailbox {
+    if is_request(mail) { continue }
+    match Set.of(mail.ancestor_ids.filter(id => @requests.has(id))).keys() {
+      [id] => replies.get_or_insert(id, []).push(mail.message)
+      [] if mentions_account(mail.message) => {
+        leftovers.set_aside.push((mail.message, :unknown_request))
+      }
+      [] => leftovers.unrelated += 1
+      else => leftovers.set_aside.push((mail.message, :several_requests))
+    }
+  }
+
+  replies
+}

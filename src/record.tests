@@ -1,0 +1,76 @@
+import ./request { State }
+import ./samples { ann_reports_to, no_one_listed, person, reply_from, start, week }
+import ./verdict { Verdict }
+
+fn request_mail(id: Text?, subject: Str = "VPN account") -> Mail {
+  Mail { message: Message { ..reply_from("ann", :unclear, 0s), id, subject }, ancestor_ids: [] }
+}
+
+fn answer(take ancestor_ids: List<Text>, verdict: Verdict = :approves) -> Mail {
+  Mail { message: reply_from("maria", verdict), ancestor_ids }
+}
+
+fn processed(mailbox: [Mail]) -> (Record, Leftovers) {
+  var record = Record.new()
+  leftovers = record.process(mailbox, ann_reports_to("maria"), start + 2h)
+  (record, leftovers)
+}
+
+fn obstacles_in(mailbox: [Mail]) -> List<Obstacle> {
+  processed(mailbox).1.set_aside.map(((_, obstacle)) => obstacle)
+}
+
+fn Record.state_of(self, id: Str) -> State { (@requests.get(id) else panic("no request")).state }
+
+test "a reply decides just the request in its thread, wherever it is in the mailbox" {
+  (record, leftovers) = processed([answer(["x", "b", "b"]), request_mail("a"), request_mail("b")])
+  expect record.state_of("a") is :awaiting_approval(_)
+  expect record.state_of("b") is :approved(_)
+  expect leftovers == Leftovers {}
+}
+
+test "a request starts a thread, and its subject has the word account" {
+  subject = each("Account request", "[IT] new ACCOUNTS, please", "Fwd: account")
+  expect processed([request_mail("a", subject)]).0.requests.size == 1
+  expect processed([Mail { ..request_mail("a"), ancestor_ids: ["a"] }]).0.requests.size == 1
+
+  (record, leftovers) = processed([request_mail("a", each("", "Printer", "Accounting"))])
+  expect record.requests.is_empty() and leftovers == Leftovers { unrelated: 1 }
+}
+
+test "mail that can't be followed is set aside" {
+  undated = Mail {
+    message: Message { ..request_mail("a").message, received_at: none },
+    ancestor_ids: [],
+  }
+
+  expect obstacles_in([request_mail(none)]) == [:no_id]
+  expect obstacles_in([undated]) == [:no_receipt_time]
+  expect obstacles_in([request_mail("a"), answer(["b"]), answer([])])
+    == [:unknown_request, :unknown_request]
+  expect obstacles_in([request_mail("a"), request_mail("b"), answer(["a", "b"])])
+    == [:several_requests]
+}
+
+test "a second message with a request's id can't replace it or extend its week" {
+  first = request_mail("a")
+  later = Message { ..first.message, received_at: start + 1h }
+  (message, obstacles) = each<(Message, List<Obstacle>)>(
+    (later, []),
+    (Message { ..later, subject: "Admin account" }, [:reused_id]),
+    (Message { ..later, sender: person("eve") }, [:reused_id]),
+  )
+
+  mailbox = [first, Mail { message, ancestor_ids: [] }]
+  expect processed(mailbox).0.requests == processed([first]).0.requests
+  expect obstacles_in(mailbox) == obstacles
+}
+
+test "a decision outlasts its mail and its manager, and an open request still expires" {
+  verdict = each(Verdict.approves, Verdict.denies)
+  (before, _) = processed([request_mail("a"), answer(["a"], verdict), request_mail("b")])
+  var record = copy before
+  _ = record.process([], each(no_one_listed(), ann_reports_to("bob")), start + week * 2)
+  expect record.requests.get("a") == before.requests.get("a")
+  expect record.state_of("b") == :expired
+}
