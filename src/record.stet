@@ -2,7 +2,7 @@
 
 import ./directory { Directory }
 import ./mail { Mail, Message }
-import ./request { Request }
+import ./request { Request, is_justified }
 import ./verification { Submission }
 
 // The requests are keyed by their Message-ID.
@@ -28,10 +28,25 @@ pub table Obstacle | reason: Str {
 // The mail that isn't in the record.
 pub data Leftovers { set_aside: List<(Message, Obstacle)> = [], unrelated: Int = 0 }
 
+spec fn rests_on_mail(id: Str, request: Request, mailbox: [Mail], directory: Directory) -> Bool {
+  (:approved(decision) | :denied(decision)) = request.state else return true
+  is_reply_to(id, decision.reply, mailbox)
+    and is_justified(request.state, request.submission, [decision.reply], directory)
+}
+
+spec fn is_reply_to(id: Str, reply: Message, mailbox: [Mail]) -> Bool {
+  any mail in mailbox { mail.message == reply and mail.ancestor_ids.has(id) }
+}
+
 pub fn Record.new() -> Record { Record { requests: Map() } }
 
 // Adds the mailbox's new requests, and brings every request up to date, even if its mail is gone.
 pub fn Record.process(edit self, mailbox: [Mail], directory: Directory, now: Moment) -> Leftovers {
+  // Every new decision is the manager's, in time, in a reply to that very request.
+  claim every id, after in @requests {
+    (old @requests).get(id)?.state == after.state or rests_on_mail(id, after, mailbox, directory)
+  }
+
   var leftovers = Leftovers {}
   for mail in mailbox {
     if is_request(mail) and @admit(mail.message, now) is some(obstacle) {
@@ -77,6 +92,10 @@ fn Record.replies_by_request(
   mailbox: [Mail],
   edit leftovers: Leftovers,
 ) -> Map<Text, List<Message>> {
+  claim every id, thread in result {
+    every reply in thread { is_reply_to(id, reply, mailbox) }
+  }
+
   var replies = Map<Text, List<Message>>()
   for mail in mailbox {
     if is_request(mail) { continue }
