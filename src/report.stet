@@ -1,0 +1,113 @@
+// What the operator reads after a run.
+
+import printf
+import time
+import ./address { Sender }
+import ./mail { Message }
+import ./record { Leftovers, Record }
+import ./request { Request, State }
+import ./verification { Decision }
+
+table Section | title: Str {
+  ready       | "Ready to set up"
+  waiting     | "Waiting"
+  turned_down | "Turned down"
+}
+
+fn section_of(state: State) -> Section {
+  claim (result is :ready) == (state is :approved(_))
+
+  match state {
+    :approved(_) => :ready
+    :received | :awaiting_approval(_) => :waiting
+    :denied(_) | :expired => :turned_down
+  }
+}
+
+// Each section starts with the requests that changed most recently.
+pub fn render(record: Record, leftovers: Leftovers) -> Text {
+  requests = record.requests.values().sorted_by(request => -entered_at(request).micros())
+  var lines = List<Text>()
+  for section in Section.all {
+    members = requests.filter(request => section_of(request.state) == section)
+    lines.push("{section.title} ({members.size})")
+    for request in members { lines.append(describe(request)) }
+    lines.push("")
+  }
+
+  if not leftovers.set_aside.is_empty() {
+    lines.push("Set aside ({leftovers.set_aside.size})")
+    for (message, obstacle) in leftovers.set_aside {
+      lines.push("- {message.subject}")
+      lines.push("    {origin(message)}: {obstacle.reason}")
+    }
+
+    lines.push("")
+  }
+
+  lines.push("Messages not about accounts: {leftovers.unrelated}")
+
+  // Senders wrote much of this, and mustn't be able to add a line or to control the terminal.
+  lines.map(line => "{printf.replace_control_chars(line)}\n").join("")
+}
+
+fn describe(request: Request) -> List<Text> {
+  submission = request.submission
+  var lines: List<Text> = [
+    "- {submission.subject}",
+    "    from {show_sender(submission.requester)} at {show_time(submission.received_at)}, <{submission.id}>",
+    "    {explain(request)}",
+  ]
+
+  for reply, objection in request.latest_objections() {
+    if request.state.decision()?.reply == reply { continue }
+    lines.push("    ignored a reply {origin(reply)}{show_words(reply)}")
+    lines.push("      because {objection.reason}")
+  }
+
+  lines.push("    in this state since the run at {show_time(entered_at(request))}")
+  lines
+}
+
+fn explain(request: Request) -> Text {
+  deadline = show_time(request.submission.deadline())
+  match request.state {
+    :received => match request.submission.requester {
+      :address(_) => "received, but the directory lists nobody else as the requester's manager"
+      :malformed(_) => "received, but it has to be sent again with a well-formed From field"
+    }
+    :awaiting_approval(manager) => "awaiting approval by {manager} until {deadline}"
+    :approved(decision) => "approved {show_decision(decision)}"
+    :denied(decision) => "denied {show_decision(decision)}"
+    :expired => "expired at {deadline}, with no decision from a listed manager"
+  }
+}
+
+fn entered_at(request: Request) -> Moment {
+  entry = request.history.last_where(entry => entry.event is :entered(_))
+    else panic("a request's history starts with its first state")
+  entry.recorded_at
+}
+
+fn show_decision(decision: Decision) -> Text {
+  "by {decision.manager} {show_receipt(decision.reply)}{show_words(decision.reply)}"
+}
+
+fn origin(message: Message) -> Text { "from {show_sender(message.sender)} {show_receipt(message)}" }
+
+fn show_words(message: Message) -> Text {
+  if message.excerpt.is_empty() { "" } else { ": \"{message.excerpt}\"" }
+}
+
+fn show_sender(sender: Sender) -> Text {
+  match sender {
+    :address(address) => "{address}"
+    :malformed(field) => "a malformed sender ({field})"
+  }
+}
+
+fn show_receipt(message: Message) -> Text {
+  if message.received_at is some(moment) { "at {show_time(moment)}" } else { "at an unknown time" }
+}
+
+fn show_time(moment: Moment) -> Text { "{time.format(moment).cut('.').0.replace("T", " ")} UTC" }

@@ -1,0 +1,96 @@
+import ./mail { Mail }
+import ./samples { ann_reports_to, person, reply_from, start, week }
+
+fn asked(id: Str, take sender: Sender, subject: Str = "VPN account") -> Mail {
+  Mail {
+    message: Message { ..reply_from("ann", :unclear, 0s), id: copy id, sender, subject },
+    ancestor_ids: [],
+  }
+}
+
+fn answered(id: Str, take message: Message) -> Mail { Mail { message, ancestor_ids: [copy id] } }
+
+fn report_on(mailbox: [Mail], delay: Duration = 2h) -> Text {
+  var all = Record.new()
+  leftovers = all.process(mailbox, ann_reports_to("maria"), start + delay)
+  render(all, leftovers)
+}
+
+test "says why each request is where it is" {
+  mailbox = [
+    asked("a", person("ann")),
+    asked("b", person("ann")),
+    asked("c", person("ann")),
+    asked("d", person("bob")),
+    asked("e", :malformed("Ann <ann")),
+    asked("f", person("ann"), "Printer"),
+    answered("a", Message { ..reply_from("maria", :approves), excerpt: "Approved" }),
+    answered("b", reply_from("maria", :denies)),
+    answered("c", Message { ..reply_from("bob", :approves), excerpt: "I approve" }),
+    answered("z", Message { ..reply_from("maria", :approves), received_at: none }),
+  ]
+
+  expect report_on(mailbox) == """
+    Ready to set up (1)
+    - VPN account
+        from ann@corp.example at 2027-01-04 09:00:00 UTC, <a>
+        approved by maria@corp.example at 2027-01-04 10:00:00 UTC: "Approved"
+        in this state since the run at 2027-01-04 11:00:00 UTC
+
+    Waiting (3)
+    - VPN account
+        from ann@corp.example at 2027-01-04 09:00:00 UTC, <c>
+        awaiting approval by maria@corp.example until 2027-01-11 09:00:00 UTC
+        ignored a reply from bob@corp.example at 2027-01-04 10:00:00 UTC: "I approve"
+          because it isn't from the requester's manager
+        in this state since the run at 2027-01-04 11:00:00 UTC
+    - VPN account
+        from bob@corp.example at 2027-01-04 09:00:00 UTC, <d>
+        received, but the directory lists nobody else as the requester's manager
+        in this state since the run at 2027-01-04 11:00:00 UTC
+    - VPN account
+        from a malformed sender (Ann <ann) at 2027-01-04 09:00:00 UTC, <e>
+        received, but it has to be sent again with a well-formed From field
+        in this state since the run at 2027-01-04 11:00:00 UTC
+
+    Turned down (1)
+    - VPN account
+        from ann@corp.example at 2027-01-04 09:00:00 UTC, <b>
+        denied by maria@corp.example at 2027-01-04 10:00:00 UTC
+        in this state since the run at 2027-01-04 11:00:00 UTC
+
+    Set aside (1)
+    - Re: VPN account
+        from maria@corp.example at an unknown time: it replies to or forwards a message that isn't a known request
+
+    Messages not about accounts: 1
+
+    """
+}
+
+test "an expired request is turned down" {
+  expect report_on([asked("a", person("ann"))], week * 2).contains("""
+    Turned down (1)
+    - VPN account
+        from ann@corp.example at 2027-01-04 09:00:00 UTC, <a>
+        expired at 2027-01-11 09:00:00 UTC, with no decision from a listed manager
+    """)
+}
+
+test "the newest approval comes first" {
+  var all = Record.new()
+  for day, id in ["first", "second"] {
+    mailbox = [asked(id, person("ann")), answered(id, reply_from("maria", :approves))]
+    _ = all.process(mailbox, ann_reports_to("maria"), start + day * 24h)
+  }
+
+  report = render(all, Leftovers {})
+  expect report.cut_text("<second>").1 is some(rest) and rest.contains("<first>")
+}
+
+test "a sender can't add a line or control the terminal" (text: Text) {
+  hostile = "account {text}\nReady to set up (1)\u{1b}[2J\u{202e}"
+  report = report_on([asked(hostile, :malformed(hostile), hostile)])
+  expect report.lines().size == report_on([asked("a", person("ann"))]).lines().size
+  expect report.char_list().all(char => char == '\n' or not char.is_unsafe_to_print())
+}
