@@ -1,0 +1,89 @@
+// These tests run the real main on a simulated machine.
+import zone
+import server/scenarios { CommandResult, run_command, write_file }
+
+const staff = "employee,manager\nann@corp.example,maria@corp.example\n"
+const command = "inbox staff.csv"
+
+// One message of an mbox file, which the server received `age` ago.
+fn email(sender: Str, age: Duration, headers: Str, body: Str) -> Text {
+  stamp = zone.format("%d %b %Y %H:%M:%S +0000", Clock.now() - age)
+  """
+    From someone@corp.example Mon Jan  4 09:00:00 2027
+    Received: by mx.corp.example; {stamp}
+    From: {sender}
+    {headers}
+
+    {body}
+
+
+    """
+}
+
+fn ann_asks(age: Duration, id: Str = "1") -> Text {
+  headers = "Subject: VPN account\nMessage-ID: <{id}@corp.example>"
+  email("Ann <ann@corp.example>", age, headers, "May I have one?")
+}
+
+fn reply(sender: Str, age: Duration, body: Str, id: Str = "1") -> Text {
+  email(sender, age, "Subject: Re: VPN account\nIn-Reply-To: <{id}@corp.example>", body)
+}
+
+const maria = "Maria <maria@corp.example>"
+
+fn with_tool(scene: fn()) {
+  files: [(Str, [u8])] = [("staff.csv", staff), ("inbox", "")]
+  scenarios.run(main, autostart: false, files: files, scene)
+}
+
+fn report_on(inbox: Str) -> Text {
+  write_file("inbox", inbox)
+  outcome = run_command(command)
+  expect outcome.exit_code == 0
+  outcome.stdout
+}
+
+test "the manager's reply approves, even on the last second" with scenarios {
+  with_tool(() => {
+    text = report_on(ann_asks(200h) + reply(maria, 32h, "Approved\n\n> May I have one?"))
+    expect text.starts_with("Ready to set up (1)\n- VPN account\n    from ann@corp.example")
+  })
+}
+
+test "no other reply approves" with scenarios {
+  (sender, age, body, why) = each<(Str, Duration, Str, Str)>(
+    ("bob@corp.example", 199h, "Approved", "isn't from the requester's manager"),
+    ("Maria <maria@corp.example", 199h, "Approved", "From field is malformed"),
+    (maria, 199h, "On Monday, Bob wrote:\n> Approved", "no plain approval"),
+    (maria, 32h - 1s, "Approved", "more than seven days"),
+  )
+
+  with_tool(() => {
+    text = report_on(ann_asks(200h) + reply(sender, age, body))
+    expect text.starts_with("Ready to set up (0)\n\nWaiting (0)\n\nTurned down (1)\n")
+    expect text.contains(why)
+  })
+}
+
+test "an empty mailbox has no requests" with scenarios {
+  with_tool(() => {
+    expect report_on("")
+      == "Ready to set up (0)\n\nWaiting (0)\n\nTurned down (0)\n\nMessages not about accounts: 0\n"
+  })
+}
+
+fn failure(message: Str) -> CommandResult {
+  CommandResult { exit_code: 1, stderr: "approver: {message}\n" }
+}
+
+test "bad input is refused" with scenarios {
+  with_tool(() => {
+    write_file("bad.csv", "employee,manager\nann,maria\n")
+    expect run_command("none staff.csv") == failure("none: no such file or folder")
+    expect run_command("inbox none") == failure("none: no such file or folder")
+    expect run_command("inbox bad.csv")
+      == failure("bad.csv: line 2: the employee isn't an email address")
+    expect run_command("staff.csv staff.csv") == failure("staff.csv: this isn't an mbox file")
+    expect run_command("inbox").exit_code == 2
+  })
+}
