@@ -1,10 +1,11 @@
-// approver MAILBOX DIRECTORY
+// approver MAILBOX DIRECTORY RECORD
 //
 // Follows the account requests in a help desk's mailbox, and prints where each one stands.
 
 import cli
 import csv
 import io
+import json
 import system
 import extra/mbox
 import ./directory { Directory, DirectoryError }
@@ -16,9 +17,12 @@ import ./report
 data Options {
   mailbox: cli.File,    // the help desk's mail, as an mbox file
   directory: cli.File,  // CSV with the columns employee and manager
+  record: cli.File,     // the audit record, which is created if it's missing
 }
 
-Options is cli.Cli { mailbox as "MAILBOX", directory as "DIRECTORY" }
+Options is cli.Cli {
+  mailbox as "MAILBOX", directory as "DIRECTORY", record as "RECORD"
+}
 
 // Ends the run with a message for the operator.
 type Failure { message: LogLine }
@@ -57,14 +61,36 @@ fn read_mailbox(file: cli.File) -> List<Mail> {
   mailbox
 }
 
+// Returns the report. Runs on the same record take turns.
+fn update_record(file: cli.File, mailbox: [Mail], managers: Directory) -> Text {
+  var text = "", is_new = false
+  io.update(file.path(), saved => {
+    is_new = saved is none
+    var requests = if saved is some(bytes) { Record.decode(bytes) } else { Record.new() }
+    leftovers = requests.process(mailbox, managers, Clock.now())
+    text = report.render(requests, leftovers)
+    requests.encode().into_bytes()
+  }) catch e {
+    fail Failure {
+      message: match e {
+        io.Error(cause) => "{file}: {cause.reason}"
+        json.Error(cause) => "{file}: this isn't a valid record: {cause}"
+      },
+    }
+  }
+
+  // A mistyped name would otherwise lose the earlier decisions without a word.
+  if is_new { Log.line("approver: started a new record in {file}") }
+  text
+}
+
 fn run(options: Options) {
   managers = read_directory(options.directory)
   mailbox = read_mailbox(options.mailbox)
-  var requests = Record.new()
-  leftovers = requests.process(mailbox, managers, Clock.now())
-  io.write_stdout(report.render(requests, leftovers)) catch e {
-    fail Failure { message: "the report is incomplete: {e}" }
-  }
+
+  // The record is saved first, so that nothing is set up that the audit doesn't show.
+  text = update_record(options.record, mailbox, managers)
+  io.write_stdout(text) catch e { fail Failure { message: "the report is incomplete: {e}" } }
 }
 
 fn main() -> u8 {

@@ -1,9 +1,10 @@
 // These tests run the real main on a simulated machine.
+import tasks
 import zone
-import server/scenarios { CommandResult, run_command, write_file }
+import server/scenarios { CommandResult, read_file, run_command, write_file }
 
 const staff = "employee,manager\nann@corp.example,maria@corp.example\n"
-const command = "inbox staff.csv"
+const command = "inbox staff.csv record.json"
 
 // One message of an mbox file, which the server received `age` ago.
 fn email(sender: Str, age: Duration, headers: Str, body: Str) -> Text {
@@ -79,11 +80,57 @@ fn failure(message: Str) -> CommandResult {
 test "bad input is refused" with scenarios {
   with_tool(() => {
     write_file("bad.csv", "employee,manager\nann,maria\n")
-    expect run_command("none staff.csv") == failure("none: no such file or folder")
-    expect run_command("inbox none") == failure("none: no such file or folder")
-    expect run_command("inbox bad.csv")
+    expect run_command("none staff.csv record.json") == failure("none: no such file or folder")
+    expect run_command("inbox none record.json") == failure("none: no such file or folder")
+    expect run_command("inbox bad.csv record.json")
       == failure("bad.csv: line 2: the employee isn't an email address")
-    expect run_command("staff.csv staff.csv") == failure("staff.csv: this isn't an mbox file")
-    expect run_command("inbox").exit_code == 2
+    expect run_command("staff.csv staff.csv record.json")
+      == failure("staff.csv: this isn't an mbox file")
+    expect run_command("inbox staff.csv").exit_code == 2
+    expect read_file("record.json") is none
+  })
+}
+
+test "a decision outlasts its mail and the directory" with scenarios {
+  body = each("Approved", "Denied")
+  with_tool(() => {
+    first = report_on(ann_asks(2h) + reply(maria, 1h, body))
+    saved = read_file("record.json")
+    _ = tasks.sleep(1000h)
+    write_file("staff.csv", "employee,manager\n")
+    expect report_on("") == first
+    expect read_file("record.json") == saved
+  })
+}
+
+test "a reply finds a request that's only in the record" with scenarios {
+  with_tool(() => {
+    expect report_on(ann_asks(2h)).contains("Waiting (1)")
+    expect report_on(reply(maria, 1h, "Approved")).starts_with("Ready to set up (1)")
+    expect report_on(reply(maria, 0h, "Denied")).starts_with("Ready to set up (1)")
+  })
+}
+
+test "the operator is told when a record is started" with scenarios {
+  with_tool(() => {
+    expect run_command(command).stderr == "approver: started a new record in record.json\n"
+    expect run_command(command).stderr == ""
+  })
+}
+
+test "a damaged record is refused, and left as it is" with scenarios {
+  choice = each(0..4)
+  with_tool(() => {
+    _ = report_on(ann_asks(200h))
+    saved = read_file("record.json") else panic("nothing was saved")
+    reopened = saved.replace(`"state": "expired"`, `"state": "received"`)
+    versions: List<Text> = ["", "\{}", saved[..saved.size / 2], reopened]
+    damaged = versions[choice]
+    write_file("record.json", damaged)
+
+    outcome = run_command(command)
+    expect outcome.exit_code == 1 and outcome.stdout == ""
+    expect outcome.stderr.starts_with("approver: record.json: this isn't a valid record")
+    expect read_file("record.json") == damaged
   })
 }

@@ -1,5 +1,7 @@
 // Every request that has been seen, and the sorting of a mailbox into requests and their replies.
 
+import json { Json }
+import json { Json }
 import ./directory { Directory }
 import ./mail { Mail, Message }
 import ./request { Request, is_justified }
@@ -8,6 +10,8 @@ import ./verification { Submission }
 // The requests are keyed by their Message-ID.
 pub type Record { pub readonly requests: Map<Text, Request> }
   claim every method { @follows(old self) }
+
+Record is Json { is_saved = true }
 
 // Whether this still has each earlier request, with its decision and its history.
 pub spec fn Record.follows(self, earlier: Record) -> Bool {
@@ -39,6 +43,10 @@ spec fn is_reply_to(id: Str, reply: Message, mailbox: [Mail]) -> Bool {
 }
 
 pub fn Record.new() -> Record { Record { requests: Map() } }
+
+pub fn Record.decode(saved: [u8]) -> Record { json.decode_saved<Record>(saved) }
+
+pub fn Record.encode(self) -> Text { "{json.pretty(json.encode(self))}\n" }
 
 // Adds the mailbox's new requests, and brings every request up to date, even if its mail is gone.
 pub fn Record.process(edit self, mailbox: [Mail], directory: Directory, now: Moment) -> Leftovers {

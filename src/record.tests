@@ -74,3 +74,15 @@ test "a decision outlasts its mail and its manager, and an open request still ex
   expect record.requests.get("a") == before.requests.get("a")
   expect record.state_of("b") == :expired
 }
+
+test "a record reads back as it was saved" (subject: Text, field: Text, verdict: Verdict) {
+  stranger = Message { ..reply_from("bob", verdict), sender: :malformed(field), excerpt: subject }
+  (record, _) = processed([
+    request_mail("a"),
+    request_mail(field, "account {subject}"),
+    Mail { message: stranger, ancestor_ids: ["a"] },
+    answer(["a"], verdict),
+  ])
+
+  expect Record.decode(record.encode()) == record
+}

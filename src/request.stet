@@ -1,5 +1,6 @@
 // One request's state machine, and the history that it keeps for the audit.
 
+import json { Json }
 import ./address { Address }
 import ./directory { Directory }
 import ./mail { Message }
@@ -33,6 +34,10 @@ pub type Request {
   pub readonly history: List<Entry>,
 }
   claim every method { @follows(old self) }
+  // This is also tested when a record is read, so a state that its history contradicts is refused.
+  claim @history.filter(entry => entry.event is :entered(_)).last()?.event == :entered(@state)
+
+pub Request is Json
 
 // Whether this is a fair later version of a request: a decision stands, and history only grows.
 pub spec fn Request.follows(self, earlier: Request) -> Bool {
