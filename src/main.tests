@@ -1,7 +1,9 @@
 // These tests run the real main on a simulated machine.
 import tasks
 import zone
-import server/scenarios { CommandResult, read_file, run_command, write_file }
+import server/scenarios {
+  CommandResult, check_all_or_nothing, check_concurrent, read_file, run_command, write_file,
+}
 
 const staff = "employee,manager\nann@corp.example,maria@corp.example\n"
 const command = "inbox staff.csv record.json"
@@ -132,5 +134,21 @@ test "a damaged record is refused, and left as it is" with scenarios {
     expect outcome.exit_code == 1 and outcome.stdout == ""
     expect outcome.stderr.starts_with("approver: record.json: this isn't a valid record")
     expect read_file("record.json") == damaged
+  })
+}
+
+test "whatever fails, the record is the old one or the new one" with scenarios {
+  with_tool(() => {
+    _ = report_on(ann_asks(2h))
+    write_file("inbox", reply(maria, 1h, "Approved"))
+    check_all_or_nothing(command)
+  })
+}
+
+test "two runs at once act as if one ran after the other" with scenarios {
+  with_tool(() => {
+    write_file("yes", ann_asks(2h) + reply(maria, 1h, "Approved"))
+    write_file("no", ann_asks(2h) + reply(maria, 1h, "Denied") + ann_asks(2h, "2"))
+    check_concurrent("yes staff.csv record.json", "no staff.csv record.json")
   })
 }
