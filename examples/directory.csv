@@ -1,0 +1,4 @@
+employee,manager
+ann@corp.example,maria@corp.example
+bob@corp.example,maria@corp.example
+cho@corp.example,omar@corp.example

@@ -1,0 +1,44 @@
+#!/bin/sh
+# Runs the built program on far more mail than a small team gets: 20,000 approved requests, one
+# thread of 20,000 replies, and some very long messages.
+set -eu
+
+awk 'BEGIN {
+  print "employee,manager"
+  for (n = 0; n <= 20000; n++) print "user" n "@corp.example,boss" n "@corp.example"
+}' > directory.csv
+
+awk '
+function header(sender, id, parent) {
+  print "\nFrom " sender "@corp.example Tue Dec  1 09:00:00 2026"
+  print "Received: by mx.corp.example; Tue, 1 Dec 2026 09:00:00 +0000"
+  print "From: " sender "@corp.example\nSubject: Account\nMessage-ID: <" id "@corp.example>"
+  if (parent != "") print "In-Reply-To: <" parent "@corp.example>"
+}
+function long_reply(id, type, start, piece) {
+  header("boss0", id, "request0")
+  printf "Content-Type: text/%s\n\n%s", type, start
+  for (i = 0; i < 200000; i++) printf "%s", piece
+  print ""
+}
+BEGIN {
+  for (n = 0; n <= 20000; n++) { header("user" n, "request" n, ""); print "\nPlease" }
+  for (n = 1; n <= 20000; n++) {
+    header("boss" n, "answer" n, "request" n); print "\nApproved\n\n> Please"
+    header("user" n, "noise" n, "request0"); print "\nApproved"
+  }
+  long_reply("sentences", "plain", "", "Let me think, about it. ")
+  long_reply("attributions", "plain", "", "Bob wrote:\n\n> Approved\n")
+  long_reply("blanks", "plain", "Bob wrote:\n", "\n")
+  long_reply("nested", "html", "", "<div><b>x")
+}' | tail -n +2 > inbox
+
+start=$(date +%s)
+"$PROGRAM" inbox directory.csv record.json > first
+"$PROGRAM" inbox directory.csv record.json > second
+echo "two runs on 60,000 messages took $(( $(date +%s) - start )) s"
+
+cmp first second
+grep -qx 'Ready to set up (20000)' first
+grep -qx 'Turned down (1)' first
+[ "$(grep -c 'ignored a reply' first)" = 20004 ]
