@@ -36,6 +36,19 @@ pub table Objection | reason: Str {
 // The last moment at which a reply may be received.
 pub fn Submission.deadline(self) -> Moment { @received_at + 7 * 24h }
 
+// The subject without a leading "[tag]" or "Fwd:", which a reply may move, change or drop.
+pub fn Submission.topic(self) -> Str {
+  var topic = @subject[..]
+  while without_prefix(topic) is some(rest) and not rest.is_blank() { topic = rest.trim() }
+  topic
+}
+
+fn without_prefix(subject: Str) -> Str? {
+  if subject.starts_with("[") { return subject.cut(']').1 }
+  (word, rest) = subject.cut(':')
+  if word.equals_no_case_ascii("fwd") or word.equals_no_case_ascii("fw") { rest } else { none }
+}
+
 pub fn Submission.manager_in(self, directory: Directory) -> Address? {
   :address(employee) = @requester else return none
   directory.manager_of(employee)
@@ -59,7 +72,7 @@ pub spec fn is_in_time(reply: Message, submission: Submission) -> Bool {
 pub spec fn counts(reply: Message, submission: Submission, directory: Directory) -> Bool {
   is_from_manager(reply, submission, directory)
     and is_in_time(reply, submission)
-    and reply.subject.contains(submission.subject)
+    and reply.subject.contains(submission.topic())
     and reply.verdict is :approves | :denies
 }
 
@@ -81,7 +94,7 @@ pub fn verify(reply: Message, submission: Submission, directory: Directory) -> R
 
   // The requester chooses the thread's ids, and could give the manager some other question to
   // approve under the same ones.
-  if not reply.subject.contains(submission.subject) { return :ignore(:other_subject) }
+  if not reply.subject.contains(submission.topic()) { return :ignore(:other_subject) }
 
   decision = Decision { manager, reply }
   match reply.verdict {

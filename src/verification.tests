@@ -36,3 +36,15 @@ test "each reply that doesn't count has its reason" {
   expect objection_to(reply_from("maria", :automatic), directory) == :automatic
   expect objection_to(reply_from("maria", :unclear), directory) == :unclear
 }
+
+test "a reply needn't repeat a tag that the help desk's copy has, or a Fwd:" {
+  subject = each("[Help desk] VPN account", "FW: VPN account", "[#12] Fwd: [IT] VPN account")
+  submission = Submission { ..anns_submission(), subject }
+  expect verify(reply_from("maria", :approves), submission, ann_reports_to("maria")) is :approve(_)
+}
+
+test "a subject that's only a tag still has to be repeated" {
+  submission = Submission { ..anns_submission(), subject: "[Admin account]" }
+  expect verify(reply_from("maria", :approves), submission, ann_reports_to("maria"))
+    is :ignore(:other_subject)
+}
