@@ -80,17 +80,31 @@ fn is_automatic(headers: mime.Headers) -> Bool {
   headers.get_all("auto-submitted").any(value => not value.equals_no_case_ascii("no"))
 }
 
-// Only the first part is read. A later one may go on with a quote that the first one began.
 fn body_text(root: mime.Part) -> Text? {
-  parts = root.body_parts("text/plain")
+  plain = try first_part_text(root, "text/plain")
+  if quoting.has_marked_quote(plain) { return plain }
+
+  // Some mail programs drop a quote's marks when they make the plain version from the HTML one.
+  has_html_quote = root.body_parts("text/html").any(part => {
+    is_html(part) and part.text_lossy().lower_ascii().contains("<blockquote")
+  })
+
+  if has_html_quote { first_part_text(root, "text/html") } else { plain }
+}
+
+// Only the first part is read. A later one may go on with a quote that the first one began.
+fn first_part_text(root: mime.Part, preferred_type: Str) -> Text? {
+  parts = root.body_parts(preferred_type)
   part = try parts.first()
   if part.headers.file_name() is not none { return none }
 
   // A wrong charset only garbles a few letters, but a damaged encoding may lose whole words.
   _ = part.decoded_body_strict() catch _ { return none }
   text = part.text_lossy()
-  if part.headers.content_type() == "text/html" { html_text.text_above_quote(text) } else { text }
+  if is_html(part) { html_text.text_above_quote(text) } else { text }
 }
+
+fn is_html(part: mime.Part) -> Bool { part.headers.content_type() == "text/html" }
 
 fn excerpt_of(lines: [Str]) -> Text {
   words = on_one_line(lines.join(" "))

@@ -89,6 +89,16 @@ test "HTML is read if there's no plain text" {
   expect message_of(multipart("alternative", ["\nDenied", "{page}Approved"])).verdict == :denies
 }
 
+test "a quote that's only marked in the HTML version is still a quote" {
+  page = "Content-Type: text/html\n\n<blockquote>Approved</blockquote>Who wrote this?"
+  unmarked = multipart("alternative", ["\nApproved\n\nWho wrote this?", page])
+  expect message_of(unmarked).verdict == :unclear
+
+  below = "Content-Type: text/html\n\n<blockquote>May I?</blockquote>Approved"
+  marked = multipart("alternative", ["\n> May I?\n\nApproved", below])
+  expect message_of(marked).verdict == :approves
+}
+
 test "a damaged message is unreadable" {
   text = each(
     "From: maria@corp.example\n\nApproved",

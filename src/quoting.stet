@@ -32,6 +32,8 @@ pub fn own_lines(text: Str) -> List<Str> {
   own
 }
 
+pub fn has_marked_quote(text: Str) -> Bool { text.lines().any(line => has_quote_mark(line)) }
+
 fn has_quote_mark(line: Str) -> Bool { line.starts_with(">") or line.starts_with("|") }
 
 fn starts_with_quote_mark(lines: [Str]) -> Bool {
