@@ -15,3 +15,22 @@
 5. Once a request is approved or denied it stays so, whatever happens to the mailbox or the directory.
 6. Nothing that the record says about a request is ever lost or rewritten.
 7. If my manager clearly answers in time, my request is decided.
+
+## Other rules
+- A request is "received" while no manager is known for it, because its From field is malformed or the directory has none. It's "awaiting approval" once one is. Either expires after seven days.
+- The requester is the request's sender. Addresses are compared without regard to case, and there are no aliases.
+- A well-formed From is one field with one mailbox, whose address is plain ASCII. Groups, quoted local parts, and an unquoted `@` or comma in the name are malformed.
+- The receipt time is the date in the top Received field, which needs a time zone. The Date field and the mbox separator line are never used.
+- Seven days is 168 hours, and a reply on the last second counts. One that was received before its request doesn't.
+- A reply belongs to the one request that its In-Reply-To and References name. Its subject has to include the request's, apart from a leading `[tag]` or `Fwd:`.
+- A denial is held to the same rules as an approval. The first decision to be received stands, and a denial wins a tie.
+- The decision has to be the first sentence of the manager's own text, after any greeting or thanks, and one of the phrases in src/verdict.stet. A denial may add a reason after a comma.
+- "Yes", "Approved?" and "Approved if HR agrees" decide nothing. Nor does an approval that's followed by a denial, or by a sentence that starts with a word such as "but". The manager can reply again.
+- Quoted text is a line that starts with `>` or `|` or is indented, the rest of its paragraph, and all that follows a signature mark, a rule of dashes or underscores, a `From:` line, or a "wrote:" with no marked quote.
+- A reply's plain version is read. Its HTML is read, down to the first quote, if there's no plain version or that has lost its quote marks.
+- Attachments, damaged or cut-off messages, and replies marked Auto-Submitted decide nothing.
+- Each run judges an open request's replies by that run's directory, so correcting it lets an earlier reply count. Once the request has expired, replies that were already ignored stay ignored.
+- A blank manager in the directory means none. A bad address, or two managers for one employee, stops the run.
+- A message is set aside if it's a request with no Message-ID, no receipt time or another request's id, or a reply about an account that fits no single request. The report lists those, and the record doesn't.
+- The tool doesn't know which accounts have been set up, so approved requests stay listed. Each section starts with the latest change.
+- The report and the record keep the first 200 bytes of each reply's own text. Times are in UTC.
