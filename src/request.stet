@@ -76,7 +76,7 @@ pub fn Request.review(edit self, replies: [Message], directory: Directory, now: 
   claim @state == old @state or is_justified(@state, @submission, replies, directory)
 
   // A manager's answer is never missed, and nobody's seven days are cut short.
-  claim if (old @state).is_open() and replies.any(reply => counts(reply, @submission, directory)) {
+  claim if old @state is not :expired and replies.any(r => counts(r, @submission, directory)) {
     @state is :approved(_) | :denied(_)
   }
 
@@ -90,6 +90,7 @@ pub fn Request.review(edit self, replies: [Message], directory: Directory, now: 
   var objections = @latest_objections()
   ordered = in_receipt_order(replies)
   for at, reply in ordered {
+    // Each reply leaves an earlier decision alone, and can only make a new one that it justifies.
     invariant @follows(old self)
     invariant @state == old @state or is_justified(@state, @submission, replies, directory)
     invariant @state is not :expired or old @state is :expired
