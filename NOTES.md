@@ -34,3 +34,4 @@
 - A message is set aside if it's a request with no Message-ID, no receipt time or another request's id, or a reply about an account that fits no single request. The report lists those, and the record doesn't.
 - The tool doesn't know which accounts have been set up, so approved requests stay listed. Each section starts with the latest change.
 - The report and the record keep the first 200 bytes of each reply's own text. Times are in UTC.
+- `--now` takes an RFC 3339 time, with its seconds and its zone. It may be earlier than the last run, and a reply that was received after it still counts.

@@ -1,4 +1,4 @@
-// approver MAILBOX DIRECTORY RECORD
+// approver [--now TIME] MAILBOX DIRECTORY RECORD
 //
 // Follows the account requests in a help desk's mailbox, and prints where each one stands.
 
@@ -18,10 +18,11 @@ data Options {
   mailbox: cli.File,    // the help desk's mail, as an mbox file
   directory: cli.File,  // CSV with the columns employee and manager
   record: cli.File,     // the audit record, which is created if it's missing
+  now: Moment?,         // a time such as 2027-01-07T12:00:00Z, to use in place of the clock
 }
 
 Options is cli.Cli {
-  mailbox as "MAILBOX", directory as "DIRECTORY", record as "RECORD"
+  mailbox as "MAILBOX", directory as "DIRECTORY", record as "RECORD", now as "--now TIME"
 }
 
 // Ends the run with a message for the operator.
@@ -62,12 +63,12 @@ fn read_mailbox(file: cli.File) -> List<Mail> {
 }
 
 // Returns the report. Runs on the same record take turns.
-fn update_record(file: cli.File, mailbox: [Mail], managers: Directory) -> Text {
+fn update_record(file: cli.File, mailbox: [Mail], managers: Directory, now: Moment?) -> Text {
   var text = "", is_new = false
   io.update(file.path(), saved => {
     is_new = saved is none
     var requests = if saved is some(bytes) { Record.decode(bytes) } else { Record.new() }
-    leftovers = requests.process(mailbox, managers, Clock.now())
+    leftovers = requests.process(mailbox, managers, now else Clock.now())
     text = report.render(requests, leftovers)
     requests.encode().into_bytes()
   }) catch e {
@@ -89,7 +90,7 @@ fn run(options: Options) {
   mailbox = read_mailbox(options.mailbox)
 
   // The record is saved first, so that nothing is set up that the audit doesn't show.
-  text = update_record(options.record, mailbox, managers)
+  text = update_record(options.record, mailbox, managers, options.now)
   io.write_stdout(text) catch e { fail Failure { message: "the report is incomplete: {e}" } }
 }
 

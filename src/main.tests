@@ -1,5 +1,6 @@
 // These tests run the real main on a simulated machine.
 import tasks
+import time
 import zone
 import server/scenarios {
   CommandResult, check_all_or_nothing, check_concurrent, read_file, run_command, write_file,
@@ -10,7 +11,11 @@ const command = "inbox staff.csv record.json"
 
 // One message of an mbox file, which the server received `age` ago.
 fn email(sender: Str, age: Duration, headers: Str, body: Str) -> Text {
-  stamp = zone.format("%d %b %Y %H:%M:%S +0000", Clock.now() - age)
+  email_at(Clock.now() - age, sender, headers, body)
+}
+
+fn email_at(received_at: Moment, sender: Str, headers: Str, body: Str) -> Text {
+  stamp = zone.format("%d %b %Y %H:%M:%S +0000", received_at)
   """
     From someone@corp.example Mon Jan  4 09:00:00 2027
     Received: by mx.corp.example; {stamp}
@@ -150,5 +155,72 @@ test "two runs at once act as if one ran after the other" with scenarios {
     write_file("yes", ann_asks(2h) + reply(maria, 1h, "Approved"))
     write_file("no", ann_asks(2h) + reply(maria, 1h, "Denied") + ann_asks(2h, "2"))
     check_concurrent("yes staff.csv record.json", "no staff.csv record.json")
+  })
+}
+
+const asked_at = time.parse("2027-01-05T09:00:00Z") else panic("not a time")
+
+// Ann's request and Maria's replies, a minute apart from 10:00 on, whatever the clock says.
+fn dated_thread(bodies: [Str]) -> Text {
+  asking = "Subject: VPN account for Ann\nMessage-ID: <1@corp.example>"
+  var inbox = email_at(asked_at, "ann@corp.example", asking, "Please.")
+  for n, body in bodies {
+    headers = """
+      Subject: Re: VPN account for Ann
+      Message-ID: <{n + 2}@corp.example>
+      In-Reply-To: <1@corp.example>
+      """
+    inbox.add(email_at(asked_at + 1h + n * 1m, maria, headers, body))
+  }
+
+  inbox
+}
+
+fn report_at(now: Str, inbox: Str) -> Text {
+  write_file("inbox", inbox)
+  outcome = run_command("--now {now} {command}")
+  expect outcome.exit_code == 0
+  outcome.stdout
+}
+
+test "--now stands in for the clock, in the report and in the record" with scenarios {
+  with_tool(() => {
+    expect report_at("2027-01-12T10:00:00+01:00", dated_thread([])).contains("Waiting (1)")
+    expect report_at("2027-01-12T09:00:01Z", dated_thread([])) == """
+      Ready to set up (0)
+
+      Waiting (0)
+
+      Turned down (1)
+      - VPN account for Ann
+          from ann@corp.example at 2027-01-05 09:00:00 UTC, <1@corp.example>
+          expired at 2027-01-12 09:00:00 UTC, with no decision from a listed manager
+          in this state since the run at 2027-01-12 09:00:01 UTC
+
+      Messages not about accounts: 0
+
+      """
+
+    saved = read_file("record.json") else panic("nothing was saved")
+    times = saved.split_text(`"recorded_at": "`).map(rest => copy rest.first_bytes(19))
+    expect times[1..] == ["2027-01-12T09:00:00", "2027-01-12T09:00:00", "2027-01-12T09:00:01"]
+  })
+}
+
+test "--now has no effect on receipt times" with scenarios {
+  now = each("0000-01-01T00:00:00Z", "2027-01-05T09:30:00Z", "9999-12-31T23:59:59Z")
+  with_tool(() => {
+    text = report_at(now, dated_thread(["Approved"]))
+    expect text.contains("approved by maria@corp.example at 2027-01-05 10:00:00 UTC")
+    expect report_on("") == text
+  })
+}
+
+test "a --now that isn't a time is a wrong argument" with scenarios {
+  now = each("soon", "''", "2027-01-07", "2027-01-07T12:00:00", "2027-02-30T12:00:00Z")
+  with_tool(() => {
+    outcome = run_command("--now {now} {command}")
+    expect outcome.exit_code == 2 and outcome.stdout == "" and outcome.stderr.contains("--now")
+    expect read_file("record.json") is none
   })
 }

@@ -3,13 +3,14 @@
 set -eu
 examples=$(dirname "$0")/../examples
 
-"$PROGRAM" "$examples/helpdesk.mbox" "$examples/directory.csv" record.json > first
-grep -v 'since the run at' first > report
-diff - report <<'END'
+"$PROGRAM" --now 2027-01-07T12:00:00Z "$examples/helpdesk.mbox" "$examples/directory.csv" \
+  record.json > first
+diff - first <<'END'
 Ready to set up (1)
 - VPN account for Ann
     from ann@corp.example at 2026-12-01 09:00:00 UTC, <1@corp.example>
     approved by maria@corp.example at 2026-12-01 11:00:00 UTC: "Approved, thanks."
+    in this state since the run at 2027-01-07 12:00:00 UTC
 
 Waiting (0)
 
@@ -23,6 +24,7 @@ Turned down (1)
       because its unquoted text is no plain approval or denial
     ignored a reply from maria@corp.example at 2026-12-09 09:00:00 UTC: "Approved."
       because it was received more than seven days after the request
+    in this state since the run at 2027-01-07 12:00:00 UTC
 
 Messages not about accounts: 0
 END
