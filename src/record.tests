@@ -86,3 +86,15 @@ test "a record reads back as it was saved" (subject: Text, field: Text, verdict:
 
   expect Record.decode(record.encode()) == record
 }
+
+test "a reply that was ignored doesn't revive an expired request once it can be read" {
+  var record = Record.new()
+  ignored = answer(["a"], :unclear)
+  _ = record.process([request_mail("a"), ignored], ann_reports_to("maria"), start + week * 2)
+  before = copy record
+
+  reread = Mail { ..ignored, message: Message { ..ignored.message, verdict: :approves } }
+  _ = record.process([reread], ann_reports_to("maria"), start + week * 3)
+  expect record.state_of("a") == :expired
+  expect record == before
+}
