@@ -1,5 +1,6 @@
 import ./mail { Mail }
 import ./samples { ann_reports_to, person, reply_from, start, week }
+import ./verdict { Verdict }
 
 fn asked(id: Str, take sender: Sender, subject: Str = "VPN account") -> Mail {
   Mail {
@@ -93,4 +94,48 @@ test "a sender can't add a line or control the terminal" (text: Text) {
   report = report_on([asked(hostile, :malformed(hostile), hostile)])
   expect report.lines().size == report_on([asked("a", person("ann"))]).lines().size
   expect report.char_list().all(char => char == '\n' or not char.is_unsafe_to_print())
+}
+
+table Reading | verdict: Verdict {
+  yes         | :approves
+  no          | :denies
+  neither     | :unclear
+}
+
+// A reply, and what two versions of the tool take its words to mean.
+data Reread { is_from_manager: Bool, is_late: Bool, before: Reading, after: Reading }
+
+fn thread_of(replies: [Reread], reading_of: fn(Reread) -> Reading) -> List<Mail> {
+  var mailbox: List<Mail> = [asked("a", person("ann"))]
+  for n, reply in replies {
+    name = if reply.is_from_manager { "maria" } else { "bob" }
+    delay = n * 1s + if reply.is_late { week * 2 } else { 1h }
+    message = reply_from(name, reading_of(reply).verdict, delay)
+    mailbox.push(answered("a", Message { ..message, id: "{n}@corp", excerpt: "(reply {n})" }))
+  }
+
+  mailbox
+}
+
+test "a reply that's read anew is listed once, and only changes an open request" (
+  replies: List<Reread>,
+  is_overdue: Bool,
+) {
+  now = start + if is_overdue { week * 3 } else { 2h }
+  var all = Record.new(), fresh = Record.new()
+  _ = all.process(thread_of(replies, reply => reply.before), ann_reports_to("maria"), now)
+  before = copy all.requests.values()[0]
+
+  mailbox = thread_of(replies, reply => reply.after)
+  leftovers = all.process(mailbox, ann_reports_to("maria"), now)
+  report = render(all, leftovers)
+  for n in 0..replies.size { expect report.count("(reply {n})") == 1 }
+
+  _ = fresh.process(mailbox, ann_reports_to("maria"), now)
+  after = all.requests.values()[0]
+  if before.state.is_open() {
+    expect after.state == fresh.requests.values()[0].state
+  } else {
+    expect after == before
+  }
 }

@@ -62,6 +62,15 @@ pub spec fn is_justified(
     and is_in_time(decision.reply, submission)
 }
 
+// Whether the history says that this reply was ignored, whatever its words were taken to mean then.
+spec fn Request.has_ignored(self, reply: Message) -> Bool {
+  any entry in @history {
+    entry.event is :ignored(earlier, _)
+      and earlier.verdict is not (:automatic | :unreadable)
+      and Message { ..earlier, verdict: reply.verdict } == reply
+  }
+}
+
 pub fn Request.new(submission: Submission, now: Moment) -> Request {
   Request {
     submission,
@@ -82,6 +91,11 @@ pub fn Request.review(edit self, replies: [Message], directory: Directory, now: 
 
   claim if @state is :expired and old @state is not :expired {
     now - @submission.received_at > 168h
+  }
+
+  // Once a request has expired, a reply that was ignored stays ignored.
+  claim if old @state is :expired and @state.decision() is some(decision) {
+    not (old self).has_ignored(decision.reply)
   }
 
   was_open = @state.is_open()
