@@ -29,7 +29,8 @@
 - Quoted text is a line that starts with `>` or `|` or is indented, the rest of its paragraph, and all that follows a signature mark, a rule of dashes or underscores, a `From:` line, or a "wrote:" with no marked quote.
 - A reply's plain version is read. Its HTML is read, down to the first quote, if there's no plain version or that has lost its quote marks.
 - Attachments, damaged or cut-off messages, and replies marked Auto-Submitted decide nothing.
-- Each run judges an open request's replies by that run's directory, so correcting it lets an earlier reply count. Once the request has expired, replies that were already ignored stay ignored.
+- Each run judges an open request's replies afresh, by that run's directory and today's rules of wording, so an earlier reply can come to count if it's still in the mailbox. The report then stops listing it as ignored, and the history keeps the old entry. Once the request is recorded as expired, replies that were already ignored stay ignored.
+- A reply is known by its Message-ID, sender, receipt time, subject and the text that the record keeps. It's listed once, even if its words are now read differently.
 - A blank manager in the directory means none. A bad address, or two managers for one employee, stops the run.
 - A message is set aside if it's a request with no Message-ID, no receipt time or another request's id, or a reply about an account that fits no single request. The report lists those, and the record doesn't.
 - The tool doesn't know which accounts have been set up, so approved requests stay listed. Each section starts with the latest change.

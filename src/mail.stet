@@ -17,6 +17,12 @@ pub data Message {
   excerpt: Text,  // the start of the sender's own words
 }
 
+// What a message is recognized by in a later run. That leaves out what its words were taken to
+// mean, since the record may come from a version of this tool that read them differently.
+pub fn Message.identity(self) -> Message {
+  Message { ..self, verdict: if @verdict is :approves | :denies { :unclear } else { @verdict } }
+}
+
 // A message and its place in a thread. `ancestor_ids` are the messages that it follows.
 pub data Mail { message: Message, ancestor_ids: List<Text> }
 

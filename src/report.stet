@@ -60,7 +60,10 @@ fn describe(request: Request) -> List<Text> {
   ]
 
   for reply, objection in request.latest_objections() {
-    if request.state.decision()?.reply == reply { continue }
+    if request.state.decision() is some(decision) and decision.reply.identity() == reply {
+      continue
+    }
+
     lines.push("    ignored a reply {origin(reply)}{show_words(reply)}")
     lines.push("      because {objection.reason}")
   }

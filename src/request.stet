@@ -108,17 +108,27 @@ pub fn Request.review(edit self, replies: [Message], directory: Directory, now: 
     invariant @follows(old self)
     invariant @state == old @state or is_justified(@state, @submission, replies, directory)
     invariant @state is not :expired or old @state is :expired
+    invariant if old @state is :expired and @state.decision() is some(decision) {
+      not (old self).has_ignored(decision.reply)
+    }
+
+    invariant every entry in old @history {
+      if entry.event is :ignored(earlier, _) { objections.has(earlier.identity()) }
+    }
+
     invariant if was_open and @state.is_open() {
       every earlier in ordered[..at] { not counts(earlier, @submission, directory) }
     }
 
     // While a request is open its replies are judged afresh, since the directory may have been
-    // corrected. After that, a new manager mustn't bring an old reply to life.
-    if not was_open and objections.has(reply) { continue }
+    // corrected. After that, neither a new manager nor a new reading may bring an old reply to
+    // life.
+    identity = reply.identity()
+    if not was_open and objections.has(identity) { continue }
 
     objection = @follow(reply, directory, now) else continue
-    if objections.get(reply) != objection {
-      objections[reply] = objection
+    if objections.get(identity) != objection {
+      objections[identity] = objection
       @history.push(Entry { recorded_at: now, event: :ignored(reply, objection) })
     }
   }
@@ -126,11 +136,15 @@ pub fn Request.review(edit self, replies: [Message], directory: Directory, now: 
   if @state.is_open() and now > @submission.deadline() { @enter(:expired, now) }
 }
 
-// Returns the latest reason that was recorded for ignoring each reply.
+// Returns the latest reason that was recorded for ignoring each reply, by the reply's identity.
 pub fn Request.latest_objections(self) -> Map<Message, Objection> {
+  claim every entry in @history {
+    if entry.event is :ignored(reply, _) { result.has(reply.identity()) }
+  }
+
   var objections = Map<Message, Objection>()
   for entry in @history {
-    if entry.event is :ignored(reply, objection) { objections[reply] = objection }
+    if entry.event is :ignored(reply, objection) { objections[reply.identity()] = objection }
   }
 
   objections
@@ -153,7 +167,7 @@ fn Request.await_manager(edit self, directory: Directory, now: Moment) {
 // Does what the reply says, or returns why not.
 fn Request.follow(edit self, reply: Message, directory: Directory, now: Moment) -> Objection? {
   if @state.decision() is some(decision) {
-    return if decision.reply == reply { none } else { :already_decided }
+    return if decision.reply.identity() == reply.identity() { none } else { :already_decided }
   }
 
   match verification.verify(reply, @submission, directory) {

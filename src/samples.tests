@@ -22,7 +22,7 @@ pub fn anns_submission() -> Submission {
 
 pub fn reply_from(name: Str, verdict: Verdict, delay: Duration = 1h) -> Message {
   Message {
-    id: none,
+    id: "{verdict.name}@corp",  // Replies that say different things are different messages.
     sender: person(name),
     received_at: start + delay,
     subject: "Re: VPN account",
