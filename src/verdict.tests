@@ -77,3 +77,18 @@ test "nothing approves without the word" (lines: List<Text>) {
 test "nothing that follows a denial undoes it" (rest: Text) {
   expect verdict_of("Denied. {rest}") == :denies
 }
+
+test "a greeting or thanks doesn't hide a quote, a question, a condition or a refusal" {
+  text = each(
+    "Hi Cho said,\n\nApproved.",
+    "Hi Bob said: Approved",
+    "Hi was this\napproved",
+    "Hi if possible, approved",
+    "Hello not approved,\n\nApproved.",
+    "Approved. Thanks Ann, but wait for HR.",
+    "Approved. Many thanks if HR agrees.",
+    "Approved.\n\nThanks Ann, denied.",
+  )
+
+  expect verdict_of(text) == :unclear
+}
