@@ -92,3 +92,63 @@ test "a greeting or thanks doesn't hide a quote, a question, a condition or a re
 
   expect verdict_of(text) == :unclear
 }
+
+const thanks_phrases: List<Text> = ["Thanks", "Thank you", "Many thanks"]
+
+const greeting_phrases: List<Text> =
+  ["Hi", "Hello", "Hey", "Dear", "Good morning", "Good afternoon", "Good evening"] + thanks_phrases
+
+// Replies that don't approve, with a * wherever a greeting could be put.
+const non_approvals: List<Text> = [
+  "*Approved?",
+  "*Is this *approved",
+  "*\"Approved\"",
+  "*Cho said,\n\n*Approved",
+  "*Cho told me:\n*Approved",
+  "*If HR agrees, *approved",
+  "*Approved, *if HR agrees",
+  "*Approved. *If HR agrees",
+  "*Approved\n*once HR agrees",
+  "*Approved.\n\n*But wait for HR",
+  "*No,\n\n*Approved",
+  "*Not\n*approved",
+  "*Not approved",
+  "*Approved.\n\n*Denied",
+  "*Approved.\n\n*Sorry, *I don't approve",
+]
+
+test "no greeting, wherever it's put, makes a reply approve" {
+  reply = each(non_approvals)
+  expect verdict_of(reply.replace("*", "")) != :approves
+
+  phrase = each(greeting_phrases)
+  for name in ["", " Ann", " IT help desk"] {
+    for ending in [", ", ". ", " - ", ",\n"] {
+      for at, byte in reply.bytes {
+        if byte != '*' { continue }
+        text = "{reply[..at]}{phrase}{name}{ending}{reply[at..]}".replace("*", "")
+        expect (text, verdict_of(text)) != (text, :approves)
+      }
+    }
+  }
+}
+
+// Each of these would change what an approval beside it means.
+const non_names: List<Text> = [
+  "Cho approved", "denied", "rejected", "declined", "refused", "no", "NOT", "never", "don’t",
+  "can't", "(not)", "no…", "but", "wait", "if", "unless", "once", "pending", "provided", "maybe",
+  "read-only", "Ann?", "\"Ann", "Cho said", "Cho writes", "is this",
+]
+
+test "a word that decides, negates, sets a condition, asks or quotes is never a name" {
+  word = each(non_names)
+  for phrase in greeting_phrases {
+    for name in [word, "Ann {word}", "{word} Ann"] {
+      for text in ["{phrase} {name},\n\nApproved.", "Approved, {phrase} {name}."] {
+        expect (text, verdict_of(text)) != (text, :approves)
+      }
+    }
+  }
+
+  expect verdict_of("{word},\n\nApproved.") != :approves
+}
