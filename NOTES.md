@@ -15,6 +15,7 @@
 5. Once a request is approved or denied it stays so, whatever happens to the mailbox or the directory.
 6. Nothing that the record says about a request is ever lost or rewritten.
 7. If my manager clearly answers in time, my request is decided.
+8. A greeting or thanks never turns a quote, a question, a condition or a refusal into an approval.
 
 ## Other rules
 - A request is "received" while no manager is known for it, because its From field is malformed or the directory has none. It's "awaiting approval" once one is. Either expires after seven days.
@@ -25,7 +26,8 @@
 - A reply belongs to the one request that its In-Reply-To and References name. Its subject has to include the request's, apart from a leading `[tag]` or `Fwd:`.
 - A denial is held to the same rules as an approval. The first decision to be received stands, and a denial wins a tie.
 - The decision has to be the first sentence of the manager's own text, after any greeting or thanks, and one of the phrases in src/verdict.stet. A denial may add a reason after a comma.
-- "Yes", "Approved?" and "Approved if HR agrees" decide nothing. Nor does an approval that's followed by a denial, or by a sentence that starts with a word such as "but". The manager can reply again.
+- "Yes", "Approved?" and "Approved if HR agrees" decide nothing. Nor does an approval that's followed by a denial, or by a sentence that starts with a word such as "but", even after a greeting or thanks and a name. The manager can reply again.
+- A word that decides, negates, sets a condition, asks or reports someone's words is never a name. src/verdict.stet lists them, and any other word can be one. So "Hi Cho said," isn't a greeting. Nor is one with a question mark or a quotation mark, or that ends its line with a colon.
 - Quoted text is a line that starts with `>` or `|` or is indented, the rest of its paragraph, and all that follows a signature mark, a rule of dashes or underscores, a `From:` line, or a "wrote:" with no marked quote.
 - A reply's plain version is read. Its HTML is read, down to the first quote, if there's no plain version or that has lost its quote marks.
 - Attachments, damaged or cut-off messages, and replies marked Auto-Submitted decide nothing.

@@ -51,7 +51,11 @@ const denials: List<Text> = [
   "the request is denied",
 ]
 
-const greetings: List<Text> = ["hi", "hello", "hey", "dear"]
+// Each of these may be followed by a name.
+const thanks: List<Text> = ["thanks", "thank you", "many thanks"]
+
+const greetings: List<Text> =
+  thanks + ["hi", "hello", "hey", "dear", "good morning", "good afternoon", "good evening"]
 
 const courtesies: List<Text> = [
   "yes", "ok", "okay", "sure", "thanks", "thank you", "please go ahead", "go ahead", "good morning",
@@ -67,8 +71,12 @@ const conditions: List<Text> = [
   "subject", "no", "by",
 ]
 
-// A sentence's clauses, in lower case and without courtesies. There's always at least one.
-type Sentence { clauses: List<Text>, paragraph: Int }
+// `text` is in lower case and without courtesies. `gist` is what's left of it after any greeting
+// and name, so it's empty if the clause is only a greeting.
+type Clause { text: Text, gist: Text }
+
+// There's always at least one clause.
+type Sentence { clauses: List<Clause>, paragraph: Int }
 
 // Takes the sender's own lines, where a blank one ends a paragraph.
 pub fn read_verdict(lines: [Str]) -> Verdict {
@@ -82,17 +90,19 @@ pub fn read_verdict(lines: [Str]) -> Verdict {
   :unclear
 }
 
-fn Sentence.is_approval(self) -> Bool { @clauses is [only] and approvals.has(only) }
+fn Sentence.is_approval(self) -> Bool { @clauses is [only] and approvals.has(only.text) }
 
 // Unlike an approval, a denial may go on to give a reason.
 fn Sentence.is_denial(self) -> Bool {
-  clause = @clauses.first_where(clause => clause != "no" and clause != "sorry") else return false
-  denials.has(clause)
+  clause = @clauses.first_where(clause => clause.gist is not ("no" | "sorry")) else return false
+  denials.has(clause.text)
 }
 
 fn Sentence.undermines(self, approval: Sentence) -> Bool {
-  opening = first_word(@clauses[0])
+  gist = @clauses[0].gist
+  opening = first_word(gist)
   @is_denial()
+    or denials.has(gist)
     or reversals.has(opening)
     or (@paragraph == approval.paragraph and conditions.has(opening))
 }
@@ -106,7 +116,9 @@ fn sentences_of(lines: [Str]) -> List<Sentence> {
     if line.is_empty() { paragraph += 1 }
     for sentence in split_sentences(line) {
       var clauses = clauses_of(sentence)
-      if sentences.is_empty() and clauses.first() is some(first) and is_greeting(first) {
+      if not sentences.is_empty() {
+        clauses.retain(clause => clause.gist != "")
+      } else if clauses.first() is some(first) and first.is_salutation() {
         _ = clauses.remove(0)
       }
 
@@ -126,17 +138,102 @@ fn split_sentences(line: Str) -> List<Text> {
   marked.lines().map(sentence => copy sentence.trim_chars(sentence_ends))
 }
 
-fn clauses_of(sentence: Str) -> List<Text> {
+fn clauses_of(sentence: Str) -> List<Clause> {
   marked = sentence.replace(": ", ",").replace(" - ", ",").replace("–", ",").replace("—", ",")
-  marked.split(',').map(clause => without_courtesies(clause)).filter(clause => clause != "")
+  marked.split(',').map(written => Clause.new(written)).filter(clause => clause.text != "")
 }
 
-fn without_courtesies(clause: Str) -> Text {
-  var padded = " {clause.words().list().join(" ")} "
+fn Clause.new(written: Str) -> Clause {
+  words = written.words().list().join(" ")
+  text = without_courtesies(words)
+  Clause { text, gist: after_address(words, greetings) else text }
+}
+
+fn without_courtesies(words: Str) -> Text {
+  var padded = " {words} "
   for courtesy in courtesies { padded = padded.replace(" {courtesy} ", " ") }
   padded.trim()
 }
 
-fn is_greeting(clause: Str) -> Bool {
-  greetings.has(first_word(clause)) and clause.words().count() <= 3 and not clause.ends_with(":")
+// If the words start with one of the phrases, returns what follows it and any name.
+fn after_address(words: Str, phrases: [Text]) -> Text? {
+  var rest = words
+  loop {
+    if after_phrase(rest, phrases) is some(name) { return after_name(without_courtesies(name)) }
+    rest = try after_phrase(rest, courtesies)
+  }
+}
+
+fn after_phrase(words: Str, phrases: [Text]) -> Str? {
+  for phrase in phrases {
+    rest = words.strip_prefix(phrase) else continue
+    if rest.is_empty() or rest.starts_with(" ") { return rest.trim_start() }
+  }
+
+  none
+}
+
+fn Clause.is_salutation(self) -> Bool {
+  @gist == ""
+    and first_word(@text) is "hi" | "hello" | "hey" | "dear"
+    and @text.words().count() <= 3
+}
+
+const max_name_words = 3
+
+// Like the reversals and the conditions, these are never part of a name.
+const not_names: List<Text> = [
+  // Words that decide
+  "approve", "approves", "approved", "approving", "unapproved", "disapprove", "disapproved", "deny",
+  "denies", "denied", "denying", "reject", "rejects", "rejected", "rejecting", "decline",
+  "declines", "declined", "declining", "refuse", "refuses", "refused", "cancel", "canceled",
+  "cancelled", "revoked", "withdrawn", "veto", "vetoed", "granted", "accepted", "agreed",
+  // Words that negate
+  "never", "nope", "nah", "none", "nothing", "nobody", "neither", "nor", "cannot", "cant", "dont",
+  "wont", "isnt", "without", "negative", "sorry", "unfortunately", "sadly", "stop", "hold",
+  "ignore", "disregard", "wrong", "struck",
+  // Words that set a condition, or leave a doubt
+  "providing", "assume", "suppose", "supposing", "given", "depending", "depends", "contingent",
+  "condition", "conditions", "conditional", "conditionally", "provisionally", "tentatively",
+  "temporarily", "awaiting", "before", "till", "upon", "whenever", "while", "whether", "as", "for",
+  "although", "though", "yet", "otherwise", "else", "excluding", "later", "maybe", "perhaps",
+  "possibly", "probably", "unsure", "hypothetically", "normally", "ideally",
+  // Words that ask, or that bring in someone else's words
+  "is", "was", "are", "were", "has", "have", "did", "does", "could", "would", "should", "who",
+  "why", "what", "please", "say", "says", "saying", "wrote", "writes", "told", "tells", "replied",
+  "asked", "asks", "answered", "noted", "thinks", "quote", "quoting", "forwarding", "according",
+  "apparently", "previously",
+]
+
+const reserved_words = Set.of(reversals + conditions + not_names)
+
+// Returns what follows the name that the words start with, if they do.
+fn after_name(words: Str) -> Text {
+  var rest = words
+  for position in 0..max_name_words {
+    (word, after) = rest.cut(' ')
+
+    // Said is a name too, but not in "Cho said".
+    if not is_name_word(word) or (position > 0 and word == "said") { break }
+    rest = after else ""
+  }
+
+  rest
+}
+
+fn is_name_word(word: Str) -> Bool {
+  asks_or_quotes = word.ends_with(":") or word.char_list().any(char => char is '?' | '"' | '“')
+  not asks_or_quotes
+    and not word.contains("n't")
+    and not letter_runs(word).any(run => reserved_words.has(run))
+}
+
+// Finds the "only" in "read-only", but no "no" in "noël".
+fn letter_runs(word: Str) -> List<Text> {
+  var spaced = ""
+  for char in word.chars {
+    spaced.push_char(if unicode.is_letter(char) { char } else { ' ' })
+  }
+
+  spaced.words().map(run => copy run)
 }
