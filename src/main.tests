@@ -3,7 +3,8 @@ import tasks
 import time
 import zone
 import server/scenarios {
-  CommandResult, check_all_or_nothing, check_concurrent, read_file, run_command, write_file,
+  CommandResult, check_all_or_nothing, check_concurrent, read_file, read_file_bytes, run_command,
+  write_file,
 }
 
 const staff = "employee,manager\nann@corp.example,maria@corp.example\n"
@@ -222,5 +223,83 @@ test "a --now that isn't a time is a wrong argument" with scenarios {
     outcome = run_command("--now {now} {command}")
     expect outcome.exit_code == 2 and outcome.stdout == "" and outcome.stderr.contains("--now")
     expect read_file("record.json") is none
+  })
+}
+
+test "an everyday approval is ready to set up" with scenarios {
+  with_tool(() => {
+    expect report_at("2027-01-07T12:00:00Z", dated_thread(["Ann,\n\nApproved."])) == """
+      Ready to set up (1)
+      - VPN account for Ann
+          from ann@corp.example at 2027-01-05 09:00:00 UTC, <1@corp.example>
+          approved by maria@corp.example at 2027-01-05 10:00:00 UTC: "Ann, Approved."
+          in this state since the run at 2027-01-07 12:00:00 UTC
+
+      Waiting (0)
+
+      Turned down (0)
+
+      Messages not about accounts: 0
+
+      """
+  })
+}
+
+test "an everyday denial stands against a later approval" with scenarios {
+  inbox = dated_thread(["Good afternoon all,\n\nDenied because there is no budget.", "Approved"])
+  with_tool(() => {
+    expect report_at("2027-01-07T12:00:00Z", inbox).contains("""
+      Turned down (1)
+      - VPN account for Ann
+          from ann@corp.example at 2027-01-05 09:00:00 UTC, <1@corp.example>
+          denied by maria@corp.example at 2027-01-05 10:00:00 UTC: "Good afternoon all, Denied because there is no budget."
+          ignored a reply from maria@corp.example at 2027-01-05 10:01:00 UTC: "Approved"
+            because the request had already been decided
+      """)
+  })
+}
+
+test "replies that only look like everyday approvals leave the request waiting" with scenarios {
+  inbox = dated_thread([
+    "No,\n\nApproved.",
+    "Approved, thanks if HR agrees.",
+    "Cho said,\n\nApproved.",
+    "Good morning Ann,\n\n> Approved",
+    "Ann,\n\nApproved?",
+    "Approved, please proceed once HR agrees.",
+  ])
+
+  with_tool(() => {
+    text = report_at("2027-01-07T12:00:00Z", inbox)
+    expect text.starts_with("Ready to set up (0)\n\nWaiting (1)\n")
+    expect text.count("because its unquoted text is no plain approval or denial") == 6
+  })
+}
+
+// Saved by the version that ignored Maria's "Ann, Approved.".
+const open_record = embed "golden/open.json"
+const expired_record = embed "golden/expired.json"
+
+test "a reply that an older version ignored decides a request that's still open" with scenarios {
+  now = each("2027-01-07T12:00:00Z", "2027-02-01T12:00:00Z")
+  with_tool(() => {
+    write_file("record.json", open_record)
+    text = report_at(now, dated_thread(["Ann,\n\nApproved."]))
+    expect text.starts_with("Ready to set up (1)") and not text.contains("ignored")
+
+    before = Record.decode(open_record).requests.values()[0].history
+    saved = read_file("record.json") else panic("nothing was saved")
+    after = Record.decode(saved).requests.values()[0].history
+    expect after.size == before.size + 1 and after[..before.size] == before
+  })
+}
+
+test "it stays ignored, and is listed once, if the request has expired" with scenarios {
+  with_tool(() => {
+    write_file("record.json", expired_record)
+    text = report_at("2027-02-01T12:00:00Z", dated_thread(["Ann,\n\nApproved."]))
+    expect text.starts_with("Ready to set up (0)\n\nWaiting (0)\n\nTurned down (1)\n")
+    expect text.count("ignored a reply") == 1
+    expect read_file_bytes("record.json") == copy expired_record
   })
 }

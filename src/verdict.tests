@@ -152,3 +152,21 @@ test "a word that decides, negates, sets a condition, asks or quotes is never a 
 
   expect verdict_of("{word},\n\nApproved.") != :approves
 }
+
+test "a manager's everyday reply decides" {
+  approval = each(
+    "Ann,\n\nApproved.",
+    "Good morning Ann,\n\nApproved.",
+    "Hi IT help desk,\n\nApproved.",
+    "Thanks Ann. Approved.",
+    "Approved, please proceed.",
+    "Approved, thanks Ann.",
+    "Approved, many thanks.",
+    "Good morning Ann,\n\nApproved, please proceed.",
+    "Hi IT help desk,\n\nApproved, thanks Bob.\n\nMaria",
+    "Thanks Ann. Approved, many thanks.",
+  )
+
+  expect verdict_of(approval) == :approves
+  expect verdict_of("Denied because there is no budget.") == :denies
+}
