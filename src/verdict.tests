@@ -170,3 +170,92 @@ test "a manager's everyday reply decides" {
   expect verdict_of(approval) == :approves
   expect verdict_of("Denied because there is no budget.") == :denies
 }
+
+const names: List<Text> = [
+  "", " Ann", " all", " IT help desk", " Jean-Luc O’Neil", " Noël", " Said", " Will & May", " 美咲",
+  " Dr. Lee", " Ann B. Lee", " I.T. team",
+]
+
+// Every way to begin a reply that isn't part of the decision.
+fn openings() -> List<Text> {
+  var all: List<Text> = ["Ann,\n", "\nJean-Luc,\n\n", "Said,\n", "Ann,\n\nThanks Bob. ", "Hi J. "]
+  for phrase in greeting_phrases {
+    all.push("{phrase.upper_ascii()} ANN,\n\nOK thanks Bob, hi Cho, ")
+    for name in names {
+      for ending in [", ", ". ", "! ", " - ", "\n", ",\n\n"] { all.push("{phrase}{name}{ending}") }
+    }
+  }
+
+  all
+}
+
+test "no greeting or thanks before a decision changes it" {
+  (reply, verdict) = each<(Str, Verdict)>(
+    ("Approved", :approves),
+    ("I approve this request.\n\nMaria", :approves),
+    ("Yes, it's approved, please proceed.", :approves),
+    ("Denied", :denies),
+    ("No, I don't approve", :denies),
+    ("Sorry, request rejected because it costs too much.", :denies),
+  )
+
+  for opening in openings() {
+    expect (opening, verdict_of(opening + reply)) == (opening, verdict)
+  }
+}
+
+test "any approval may go on with thanks, or ask the help desk to proceed" {
+  approval = each(approvals)
+  var closings: List<Text> = ["please proceed", "please set it up", "please proceed, thanks Ann"]
+  for phrase in thanks_phrases { closings.append(names.map(name => "{phrase}{name}")) }
+  for closing in closings {
+    expect (closing, verdict_of("{approval}, {closing}.")) == (closing, :approves)
+    for rest in ["?", " if HR agrees", ", if HR agrees", ". But wait", "\nonce HR agrees"] {
+      expect (closing, verdict_of("{approval}, {closing}{rest}")) == (closing, :unclear)
+    }
+  }
+}
+
+test "any denial may give any reason after because" (reason: Text) {
+  for denial in denials {
+    expect verdict_of("{denial} because of costs, {reason}") == :denies
+    expect verdict_of("Approved.\n\n{denial} because of costs, {reason}") == :unclear
+  }
+}
+
+test "wording that's just outside those forms decides nothing" {
+  text = each(
+    "Hi Ann and Bob Lee,\n\nApproved.",
+    "Ann Lee,\n\nApproved.",
+    "Ann\n\nApproved.",
+    "Ann, approved.",
+    "Hi Bob,\nAnn,\nApproved.",
+    "\"Ann,\n\nApproved.\n\nCho\"",
+    "Dear Ann:\n\nApproved.",
+    "Hi, tentatively, approved",
+    "History,  thanks\nApproved",
+    "Thanks Cho approved",
+    "Hi Cho denied",
+    "Please proceed.",
+    "Please proceed, approved.",
+    "Approved please proceed",
+    "Approved - please proceed",
+    "Approved, Ann.",
+    "Approved, hi Ann.",
+    "Approved, thanks for now.",
+    "Approved, thanks (two weeks).",
+    "Approved, thanks, two weeks.",
+    "Approved, thanks Ann and Bob Lee.",
+    "Approved because she needs it.",
+    "Denied because of what?",
+    "Bob's was denied because of costs.",
+  )
+
+  expect verdict_of(text) == :unclear
+}
+
+test "thanks that stand after an approval leave it alone" {
+  rest =
+    each("Thanks Ann.", "Thanks for waiting until Monday.", "Many thanks,\nMaria", "Hi to Bob!")
+  expect verdict_of("Approved. {rest}") == :approves
+}
