@@ -6,6 +6,8 @@
 - **Is expiry final?** The spec only says so of approved and denied. For now, a reply that the server received in time still counts if the tool first sees it after the request expired, as when an earlier run had a stale copy of the mailbox.
 - **Can a manager take an approval back?** Not by the spec. For now, the first decision stands, and a later denial is shown beside it.
 - **May someone who is listed as their own manager approve their own request?** For now, no. They count as having no manager.
+- **May a comma come between a greeting and its name, or a colon end a greeting's line?** For now, no, so "Thanks, Ann. Approved." and "Approved." below "Dear Ann:" decide nothing. They have the same form as "Thanks, tentatively. Approved." and as the heading of a quote.
+- **Should "Approved. Please proceed once HR agrees." approve?** It does, since a later sentence only counts as a condition if it starts with one. With a comma in place of the full stop, it decides nothing.
 
 ## Rules that always hold
 1. Only the manager that the directory lists for me can approve or deny my request, and I can never do it myself.
@@ -16,6 +18,7 @@
 6. Nothing that the record says about a request is ever lost or rewritten.
 7. If my manager clearly answers in time, my request is decided.
 8. A greeting or thanks never turns a quote, a question, a condition or a refusal into an approval.
+9. A greeting or thanks before my manager's decision doesn't change the decision.
 
 ## Other rules
 - A request is "received" while no manager is known for it, because its From field is malformed or the directory has none. It's "awaiting approval" once one is. Either expires after seven days.
@@ -25,9 +28,10 @@
 - Seven days is 168 hours, and a reply on the last second counts. One that was received before its request doesn't.
 - A reply belongs to the one request that its In-Reply-To and References name. Its subject has to include the request's, apart from a leading `[tag]` or `Fwd:`.
 - A denial is held to the same rules as an approval. The first decision to be received stands, and a denial wins a tie.
-- The decision has to be the first sentence of the manager's own text, after any greeting or thanks, and one of the phrases in src/verdict.stet. A denial may add a reason after a comma.
-- "Yes", "Approved?" and "Approved if HR agrees" decide nothing. Nor does an approval that's followed by a denial, or by a sentence that starts with a word such as "but", even after a greeting or thanks and a name. The manager can reply again.
-- A word that decides, negates, sets a condition, asks or reports someone's words is never a name. src/verdict.stet lists them, and any other word can be one. So "Hi Cho said," isn't a greeting. Nor is one with a question mark or a quotation mark, or that ends its line with a colon.
+- The decision has to be the first sentence of the manager's own text, after the greetings and thanks that README.md lists, and one of the phrases in src/verdict.stet. Punctuation or a line break has to part it from a name, so "Thanks Cho approved" decides nothing.
+- The full stop after a title or an initial in a greeting or thanks, as in "Dear Dr. Lee", doesn't end the sentence unless a decision follows it.
+- "Yes", "Approved?", "Denied because of what?" and "Approved if HR agrees" decide nothing. Nor does an approval that's followed by a denial, or by a sentence that starts with a word such as "but", even after a greeting or thanks and a name. The manager can reply again.
+- A word that decides, negates, sets a condition, asks or reports someone's words is never a name. src/verdict.stet lists them, and any other word can be one. So "Hi Cho said," isn't a greeting. Nor is one with a question mark or a quotation mark, or that ends its line with a colon. After an approval, or alone on the first line, each word of a name also has to start with a letter, `&` or `@`.
 - Quoted text is a line that starts with `>` or `|` or is indented, the rest of its paragraph, and all that follows a signature mark, a rule of dashes or underscores, a `From:` line, or a "wrote:" with no marked quote.
 - A reply's plain version is read. Its HTML is read, down to the first quote, if there's no plain version or that has lost its quote marks.
 - Attachments, damaged or cut-off messages, and replies marked Auto-Submitted decide nothing.

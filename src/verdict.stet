@@ -62,6 +62,9 @@ const courtesies: List<Text> = [
   "good afternoon",
 ]
 
+// An approval may go on with one of these, as it may with thanks.
+const instructions: List<Text> = ["please proceed", "please set it up"]
+
 // A later sentence that starts with one of these takes back an approval, or sets a condition.
 const reversals: List<Text> = ["but", "however", "except", "actually", "wait", "not"]
 
@@ -71,16 +74,18 @@ const conditions: List<Text> = [
   "subject", "no", "by",
 ]
 
-// `text` is in lower case and without courtesies. `gist` is what's left of it after any greeting
-// and name, so it's empty if the clause is only a greeting.
-type Clause { text: Text, gist: Text }
+type Clause {
+  text: Text,  // in lower case, and without courtesies
+  gist: Text,  // what follows any greeting and name, so it's empty if that's the whole clause
+  may_follow_approval: Bool,
+}
 
-// There's always at least one clause.
+// A sentence's clauses, from the first that isn't a greeting. There's always at least one.
 type Sentence { clauses: List<Clause>, paragraph: Int }
 
 // Takes the sender's own lines, where a blank one ends a paragraph.
 pub fn read_verdict(lines: [Str]) -> Verdict {
-  sentences = sentences_of(lines)
+  sentences = sentences_of(after_name_line(lines))
   first = sentences.first() else return :unclear
   if first.is_denial() { return :denies }
   if first.is_approval() and not sentences[1..].any(later => later.undermines(first)) {
@@ -90,24 +95,43 @@ pub fn read_verdict(lines: [Str]) -> Verdict {
   :unclear
 }
 
-fn Sentence.is_approval(self) -> Bool { @clauses is [only] and approvals.has(only.text) }
+fn Sentence.is_approval(self) -> Bool {
+  approvals.has(@clauses[0].text) and @clauses[1..].all(clause => clause.may_follow_approval)
+}
 
-// Unlike an approval, a denial may go on to give a reason.
+// Unlike an approval, a denial may go on to give a reason, in later clauses or after "because".
 fn Sentence.is_denial(self) -> Bool {
-  clause = @clauses.first_where(clause => clause.gist is not ("no" | "sorry")) else return false
-  denials.has(clause.text)
+  clause =
+    @clauses.first_where(clause => clause.gist is not ("" | "no" | "sorry")) else return false
+  is_denial_phrase(clause.text)
+}
+
+// "Denied because of what?" is a question.
+fn is_denial_phrase(words: Str) -> Bool {
+  denials.has("{words} ".cut_text(" because ").0.trim()) and not words.contains("?")
 }
 
 fn Sentence.undermines(self, approval: Sentence) -> Bool {
   gist = @clauses[0].gist
   opening = first_word(gist)
   @is_denial()
-    or denials.has(gist)
+    or is_denial_phrase(gist)
     or reversals.has(opening)
     or (@paragraph == approval.paragraph and conditions.has(opening))
 }
 
 fn first_word(clause: Str) -> Text { clause.cut(' ').0 }
+
+// Skips a first line such as "Ann,".
+fn after_name_line(lines: [Str]) -> [Str] {
+  at = lines.find_where(line => not line.is_empty()) else return lines
+  line = normalized(lines[at])
+  (name, some("")) = line.cut(',') else return lines
+  is_name = name.words().count() == 1 and is_spelled_out(name) and after_name(name) == ""
+  if is_name { lines[at + 1..] } else { lines }
+}
+
+fn normalized(line: Str) -> Text { unicode.lower(line).replace("\u{a0}", " ").replace("’", "'") }
 
 // Returns the sentences that say something, so not a greeting or a "Thanks!".
 fn sentences_of(lines: [Str]) -> List<Sentence> {
@@ -116,13 +140,9 @@ fn sentences_of(lines: [Str]) -> List<Sentence> {
     if line.is_empty() { paragraph += 1 }
     for sentence in split_sentences(line) {
       var clauses = clauses_of(sentence)
-      if not sentences.is_empty() {
-        clauses.retain(clause => clause.gist != "")
-      } else if clauses.first() is some(first) and first.is_salutation() {
-        _ = clauses.remove(0)
-      }
-
-      if not clauses.is_empty() { sentences.push(Sentence { clauses, paragraph }) }
+      start = clauses.find_where(clause => clause.gist != "") else continue
+      clauses.remove_range(0, start)
+      sentences.push(Sentence { clauses, paragraph })
     }
   }
 
@@ -133,20 +153,54 @@ const sentence_ends = ascii_set(".!; ")
 
 // A question mark stays on its word, so that "approved?" matches no phrase.
 fn split_sentences(line: Str) -> List<Text> {
-  plain = unicode.lower(line).replace("\u{a0}", " ").replace("’", "'")
-  marked = plain.replace(". ", "\n").replace("! ", "\n").replace("; ", "\n")
-  marked.lines().map(sentence => copy sentence.trim_chars(sentence_ends))
+  marked = normalized(line).replace(". ", "\n").replace("! ", "\n").replace("; ", "\n")
+  var sentences = List<Text>()
+  for untrimmed in marked.lines() {
+    piece = untrimmed.trim_chars(sentence_ends)
+    if edit sentences.last() is some(before) and is_split_in_name(before, piece) {
+      before.add(" {piece}")
+    } else {
+      sentences.push(piece)
+    }
+  }
+
+  sentences
+}
+
+const titles: List<Text> = ["mr", "mrs", "ms", "mx", "dr", "prof"]
+const word_ends = ascii_set(" .")
+
+// The full stop in "Dear Dr. Lee" or "Hi J. Lee" ends no sentence, but in "Hi J. Approved" it does.
+fn is_split_in_name(before: Str, after: Str) -> Bool {
+  clause = before.cut_last(',').1 else before
+  word = clause.split_in(word_ends).last() else return false
+  (titles.has(word) or word.char_count() == 1)
+    and Clause.new(clause, follows_comma: false).gist == ""
+    and read_verdict([after]) is :unclear
 }
 
 fn clauses_of(sentence: Str) -> List<Clause> {
-  marked = sentence.replace(": ", ",").replace(" - ", ",").replace("–", ",").replace("—", ",")
-  marked.split(',').map(written => Clause.new(written)).filter(clause => clause.text != "")
+  marked = sentence.replace(": ", "\n").replace(" - ", "\n").replace("–", "\n").replace("—", "\n")
+  var clauses = List<Clause>()
+  for part in marked.split('\n') {
+    for at, written in part.split(',').list() {
+      clause = Clause.new(written, follows_comma: at > 0)
+      if clause.text != "" { clauses.push(clause) }
+    }
+  }
+
+  clauses
 }
 
-fn Clause.new(written: Str) -> Clause {
+fn Clause.new(written: Str, follows_comma: Bool) -> Clause {
   words = written.words().list().join(" ")
   text = without_courtesies(words)
-  Clause { text, gist: after_address(words, greetings) else text }
+  is_thanks = after_address(words, thanks) == "" and is_spelled_out(words)
+  Clause {
+    text,
+    gist: after_address(words, greetings) else text,
+    may_follow_approval: follows_comma and (is_thanks or instructions.has(text)),
+  }
 }
 
 fn without_courtesies(words: Str) -> Text {
@@ -173,12 +227,6 @@ fn after_phrase(words: Str, phrases: [Text]) -> Str? {
   none
 }
 
-fn Clause.is_salutation(self) -> Bool {
-  @gist == ""
-    and first_word(@text) is "hi" | "hello" | "hey" | "dear"
-    and @text.words().count() <= 3
-}
-
 const max_name_words = 3
 
 // Like the reversals and the conditions, these are never part of a name.
@@ -196,8 +244,8 @@ const not_names: List<Text> = [
   "providing", "assume", "suppose", "supposing", "given", "depending", "depends", "contingent",
   "condition", "conditions", "conditional", "conditionally", "provisionally", "tentatively",
   "temporarily", "awaiting", "before", "till", "upon", "whenever", "while", "whether", "as", "for",
-  "although", "though", "yet", "otherwise", "else", "excluding", "later", "maybe", "perhaps",
-  "possibly", "probably", "unsure", "hypothetically", "normally", "ideally",
+  "although", "though", "yet", "otherwise", "else", "excluding", "because", "later", "tomorrow",
+  "maybe", "perhaps", "possibly", "probably", "unsure", "hypothetically", "normally", "ideally",
   // Words that ask, or that bring in someone else's words
   "is", "was", "are", "were", "has", "have", "did", "does", "could", "would", "should", "who",
   "why", "what", "please", "say", "says", "saying", "wrote", "writes", "told", "tells", "replied",
@@ -226,6 +274,13 @@ fn is_name_word(word: Str) -> Bool {
   not asks_or_quotes
     and not word.contains("n't")
     and not letter_runs(word).any(run => reserved_words.has(run))
+}
+
+// Whether each word starts as a name would, and not with a bracket, a digit or a quotation mark.
+fn is_spelled_out(words: Str) -> Bool {
+  words.words().all(
+    word => word.chars.first() is some(char) and (unicode.is_letter(char) or char is '&' | '@')
+  )
 }
 
 // Finds the "only" in "read-only", but no "no" in "noël".
