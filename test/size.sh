@@ -29,6 +29,7 @@ BEGIN {
   }
   long_reply("sentences", "plain", "", "Let me think, about it. ")
   long_reply("attributions", "plain", "", "Bob wrote:\n\n> Approved\n")
+  long_reply("greetings", "plain", "", "Hi Dr. Lee, thanks Ann, ")
   long_reply("blanks", "plain", "Bob wrote:\n", "\n")
   long_reply("nested", "html", "", "<div><b>x")
 }' | tail -n +2 > inbox
@@ -41,4 +42,4 @@ echo "two runs on 60,000 messages took $(( $(date +%s) - start )) s"
 cmp first second
 grep -qx 'Ready to set up (20000)' first
 grep -qx 'Turned down (1)' first
-[ "$(grep -c 'ignored a reply' first)" = 20004 ]
+[ "$(grep -c 'ignored a reply' first)" = 20005 ]
