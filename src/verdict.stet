@@ -195,10 +195,11 @@ fn clauses_of(sentence: Str) -> List<Clause> {
 fn Clause.new(written: Str, follows_comma: Bool) -> Clause {
   words = written.words().list().join(" ")
   text = without_courtesies(words)
-  is_thanks = after_address(words, thanks) == "" and is_spelled_out(words)
+  gist = after_address(words, greetings) else text
+  is_thanks = gist == "" and after_address(words, thanks) == "" and is_spelled_out(words)
   Clause {
     text,
-    gist: after_address(words, greetings) else text,
+    gist,
     may_follow_approval: follows_comma and (is_thanks or instructions.has(text)),
   }
 }
