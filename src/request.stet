@@ -71,6 +71,25 @@ spec fn Request.has_ignored(self, reply: Message) -> Bool {
   }
 }
 
+// Whether the request is open, or has expired without having ignored this reply.
+pub spec fn Request.can_be_decided_by(self, reply: Message) -> Bool {
+  @state is :received | :awaiting_approval(_) or (@state is :expired and not @has_ignored(reply))
+}
+
+// Whether the server received this reply first, or it's a denial that ties with an approval.
+pub spec fn comes_before(reply: Message, other: Message) -> Bool {
+  reply.received_at is some(at)
+    and other.received_at is some(other_at)
+    and (at < other_at
+      or (at == other_at and reply.verdict is :denies and other.verdict is :approves))
+}
+
+// Whether this is a decision, by this reply or by one that it doesn't come before.
+pub spec fn State.stands_against(self, reply: Message) -> Bool {
+  (:approved(decision) | :denied(decision)) = self else return false
+  not comes_before(reply, decision.reply)
+}
+
 pub fn Request.new(submission: Submission, now: Moment) -> Request {
   Request {
     submission,
@@ -89,6 +108,13 @@ pub fn Request.review(edit self, replies: [Message], directory: Directory, now: 
     @state is :approved(_) | :denied(_)
   }
 
+  // The first decision to be received stands, and a denial wins a tie.
+  claim every reply in replies {
+    if counts(reply, @submission, directory) and (old self).can_be_decided_by(reply) {
+      @state.stands_against(reply)
+    }
+  }
+
   claim if @state is :expired and old @state is not :expired {
     now - @submission.received_at > 168h
   }
@@ -101,45 +127,92 @@ pub fn Request.review(edit self, replies: [Message], directory: Directory, now: 
   was_open = @state.is_open()
   if was_open { @await_manager(directory, now) }
 
-  var objections = @latest_objections()
-  ordered = in_receipt_order(replies)
-  for at, reply in ordered {
-    // Each reply leaves an earlier decision alone, and can only make a new one that it justifies.
+  prove was_open or @state == old @state
+  objections = @latest_objections()
+
+  // While a request is open its replies are judged afresh, since the directory may have been
+  // corrected. After that, neither a new manager nor a new reading may bring an old reply to life.
+  ordered =
+    in_receipt_order(replies.filter(reply => was_open or not objections.has(reply.identity())))
+  prove every reply in replies {
+    if counts(reply, @submission, directory) and (old self).can_be_decided_by(reply) {
+      ordered.has(reply)
+    }
+  }
+
+  prove every reply in ordered {
+    replies.has(reply)
+      and (was_open
+        or not counts(reply, @submission, directory)
+        or not (old self).has_ignored(reply))
+  }
+
+  @follow_each(ordered, objections, directory, now)
+  if @state.is_open() and now > @submission.deadline() { @enter(:expired, now) }
+}
+
+// Follows the first reply that counts, and records each objection that's new.
+fn Request.follow_each(
+  edit self,
+  replies: [Message],
+  take objections: Map<Message, Objection>,
+  directory: Directory,
+  now: Moment,
+) {
+  proved require is_in_receipt_order(replies)
+  claim @state == old @state or any reply in replies {
+    counts(reply, @submission, directory) and @state.is_decided_by(reply)
+  }
+
+  claim every reply in replies {
+    if old @state is not (:approved(_) | :denied(_)) and counts(reply, @submission, directory) {
+      @state.stands_against(reply)
+    }
+  }
+
+  for at, reply in replies {
     invariant @follows(old self)
-    invariant @state == old @state or is_justified(@state, @submission, replies, directory)
-    invariant @state is not :expired or old @state is :expired
-    invariant if old @state is :expired and @state.decision() is some(decision) {
-      not (old self).has_ignored(decision.reply)
-    }
-
-    invariant every entry in old @history {
-      if entry.event is :ignored(earlier, _) { objections.has(earlier.identity()) }
-    }
-
-    invariant if was_open and @state.is_open() {
-      every earlier in ordered[..at] { not counts(earlier, @submission, directory) }
-    }
-
-    // While a request is open its replies are judged afresh, since the directory may have been
-    // corrected. After that, neither a new manager nor a new reading may bring an old reply to
-    // life.
-    identity = reply.identity()
-    if not was_open and objections.has(identity) { continue }
+    invariant @state.is_outcome_of(replies[..at], old self, directory)
 
     objection = @follow(reply, directory, now) else continue
+    identity = reply.identity()
     if objections.get(identity) != objection {
       objections[identity] = objection
       @history.push(Entry { recorded_at: now, event: :ignored(reply, objection) })
     }
   }
+}
 
-  if @state.is_open() and now > @submission.deadline() { @enter(:expired, now) }
+// Whether this is what the first reply that counts makes of the request's state, if there is one.
+spec fn State.is_outcome_of(
+  self,
+  replies: [Message],
+  before: Request,
+  directory: Directory,
+) -> Bool {
+  if before.state is :approved(_) | :denied(_) { return self == before.state }
+  match replies.find_where(reply => counts(reply, before.submission, directory)) {
+    some(first) => @is_decided_by(replies[first])
+    none => self == before.state
+  }
+}
+
+spec fn State.is_decided_by(self, reply: Message) -> Bool {
+  (:approved(decision) | :denied(decision)) = self else return false
+  decision.reply == reply
+    and reply.verdict == (if self is :approved(_) { :approves } else { :denies })
 }
 
 // Returns the latest reason that was recorded for ignoring each reply, by the reply's identity.
 pub fn Request.latest_objections(self) -> Map<Message, Objection> {
   claim every entry in @history {
     if entry.event is :ignored(reply, _) { result.has(reply.identity()) }
+  }
+
+  claim every identity, _ in result {
+    any entry in @history {
+      entry.event is :ignored(reply, _) and reply.identity() == identity
+    }
   }
 
   var objections = Map<Message, Objection>()
@@ -150,13 +223,24 @@ pub fn Request.latest_objections(self) -> Map<Message, Objection> {
   objections
 }
 
+spec fn is_in_receipt_order(replies: [Message]) -> Bool {
+  every later in 0..replies.size {
+    every earlier in 0..later { not comes_before(replies[later], replies[earlier]) }
+  }
+}
+
 // If an approval and a denial were received in the same second, the denial comes first.
-fn in_receipt_order(replies: [Message]) -> List<Message> {
-  replies.sorted_by(reply => (reply.received_at else Moment.epoch(), reply.verdict is :approves))
+fn in_receipt_order(take replies: List<Message>) -> List<Message> {
+  claim is_permutation(result, old replies)
+  claim is_in_receipt_order(result)
+
+  replies.sort_by(reply => (reply.received_at else Moment.epoch(), reply.verdict is :approves))
+  replies
 }
 
 fn Request.await_manager(edit self, directory: Directory, now: Moment) {
   proved require @state.is_open()
+  claim @state is :received | :awaiting_approval(_)
 
   match @submission.manager_in(directory) {
     some(manager) => @enter(:awaiting_approval(manager), now)
@@ -166,6 +250,12 @@ fn Request.await_manager(edit self, directory: Directory, now: Moment) {
 
 // Does what the reply says, or returns why not.
 fn Request.follow(edit self, reply: Message, directory: Directory, now: Moment) -> Objection? {
+  claim if old @state is not (:approved(_) | :denied(_)) and counts(reply, @submission, directory) {
+    @state.is_decided_by(reply)
+  } else {
+    @state == old @state
+  }
+
   if @state.decision() is some(decision) {
     return if decision.reply.identity() == reply.identity() { none } else { :already_decided }
   }

@@ -76,6 +76,14 @@ test "an expired request is only decided by a reply that came in time" {
   expect request.story() == "received awaiting expired (too_late) approved"
 }
 
+test "a second copy that reads as unclear doesn't hide a decision from an expired request" {
+  decision = reply_from("maria", each(Verdict.approves, Verdict.denies))
+  var request = reviewed([], delay: week * 2)
+  replies = [Message { ..decision, verdict: :unclear }, decision]
+  request.review(replies, ann_reports_to("maria"), start + week * 3)
+  expect request.state.decision()?.reply == decision
+}
+
 type Person = ann | bob | maria
 type Day = Int where -1 <= it <= 9
 
