@@ -62,6 +62,22 @@ pub spec fn is_justified(
     and is_in_time(decision.reply, submission)
 }
 
+// Whether this is the state of a request that has had no answer. It has expired if its seven days
+// are up, and otherwise it awaits the listed manager, if there is one.
+pub spec fn is_unanswered(
+  state: State,
+  submission: Submission,
+  directory: Directory,
+  now: Moment,
+) -> Bool {
+  if now - submission.received_at > 168h { return state is :expired }
+  match state {
+    :received => submission.manager_in(directory) is none
+    :awaiting_approval(manager) => submission.manager_in(directory) == manager
+    :approved(_) | :denied(_) | :expired => false
+  }
+}
+
 // Whether the history says that this reply was ignored, whatever its words were taken to mean then.
 spec fn Request.has_ignored(self, reply: Message) -> Bool {
   any entry in @history {
@@ -118,6 +134,15 @@ pub fn Request.review(edit self, replies: [Message], directory: Directory, now: 
   claim if @state is :expired and old @state is not :expired {
     now - @submission.received_at > 168h
   }
+
+  // An unanswered request waits for its seven days, and then expires.
+  claim if old @state is :received | :awaiting_approval(_)
+      and not replies.any(r => counts(r, @submission, directory)) {
+    is_unanswered(@state, @submission, directory, now)
+  }
+
+  // An expired request is never opened again.
+  claim if old @state is :expired { @state is not (:received | :awaiting_approval(_)) }
 
   // Once a request has expired, a reply that was ignored stays ignored.
   claim if old @state is :expired and @state.decision() is some(decision) {
@@ -240,7 +265,10 @@ fn in_receipt_order(take replies: List<Message>) -> List<Message> {
 
 fn Request.await_manager(edit self, directory: Directory, now: Moment) {
   proved require @state.is_open()
-  claim @state is :received | :awaiting_approval(_)
+  claim match @submission.manager_in(directory) {
+    some(manager) => @state == :awaiting_approval(manager)
+    none => @state is :received
+  }
 
   match @submission.manager_in(directory) {
     some(manager) => @enter(:awaiting_approval(manager), now)

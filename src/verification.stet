@@ -50,6 +50,13 @@ fn without_prefix(subject: Str) -> Str? {
 }
 
 pub fn Submission.manager_in(self, directory: Directory) -> Address? {
+  claim every manager: Address {
+    (result == manager)
+      == (@requester is :address(employee)
+        and directory.lists(employee, manager)
+        and manager != employee)
+  }
+
   :address(employee) = @requester else return none
   directory.manager_of(employee)
 }
