@@ -1,11 +1,10 @@
 // Every request that has been seen, and the sorting of a mailbox into requests and their replies.
 
 import json { Json }
-import json { Json }
 import ./directory { Directory }
 import ./mail { Mail, Message }
 import ./request { Request, is_justified }
-import ./verification { Submission }
+import ./verification { Submission, counts }
 
 // The requests are keyed by their Message-ID.
 pub type Record { pub readonly requests: Map<Text, Request> }
@@ -42,6 +41,19 @@ spec fn is_reply_to(id: Str, reply: Message, mailbox: [Mail]) -> Bool {
   any mail in mailbox { mail.message == reply and mail.ancestor_ids.has(id) }
 }
 
+// Whether the mail follows this request, and no other that's in the record.
+spec fn Record.is_in_thread(self, id: Str, mail: Mail) -> Bool {
+  mail.message.id != id
+    and mail.ancestor_ids.has(id)
+    and every other in mail.ancestor_ids { other == id or not @requests.has(other) }
+}
+
+// Whether the request is new or open, or has expired without having ignored this reply.
+spec fn Record.can_be_decided_by(self, id: Str, reply: Message) -> Bool {
+  request = @requests.get(id) else return true
+  request.can_be_decided_by(reply)
+}
+
 pub fn Record.new() -> Record { Record { requests: Map() } }
 
 pub fn Record.decode(saved: [u8]) -> Record { json.decode_saved<Record>(saved) }
@@ -55,16 +67,80 @@ pub fn Record.process(edit self, mailbox: [Mail], directory: Directory, now: Mom
     (old @requests).get(id)?.state == after.state or rests_on_mail(id, after, mailbox, directory)
   }
 
+  // No answer in a request's thread is missed. The first stands, and a denial wins a tie.
+  claim every id, after in @requests {
+    every mail in mailbox {
+      if @is_in_thread(id, mail)
+          and counts(mail.message, after.submission, directory)
+          and (old self).can_be_decided_by(id, mail.message) {
+        after.state.stands_against(mail.message)
+      }
+    }
+  }
+
   var leftovers = Leftovers {}
+  @admit_each(mailbox, now, edit leftovers)
+  spec admitted = self
+  replies = @replies_by_request(mailbox, edit leftovers)
+  @review_each(replies, directory, now)
+  prove every id, after in @requests {
+    every mail in mailbox {
+      if @is_in_thread(id, mail)
+          and counts(mail.message, after.submission, directory)
+          and (old self).can_be_decided_by(id, mail.message) {
+        after.state.stands_against(mail.message)
+      }
+    }
+  } by {
+    prove admitted.is_in_thread(id, mail)
+    prove admitted.can_be_decided_by(id, mail.message)
+    prove replies.get(id) is some(thread) and thread.has(mail.message)
+  }
+
+  leftovers
+}
+
+fn Record.admit_each(edit self, mailbox: [Mail], now: Moment, edit leftovers: Leftovers) {
+  claim every id, after in @requests {
+    if (old @requests).get(id) is some(before) { after == before } else { after.state is :received }
+  }
+
   for mail in mailbox {
     if is_request(mail) and @admit(mail.message, now) is some(obstacle) {
       leftovers.set_aside.push((mail.message, obstacle))
     }
   }
+}
 
-  replies = @replies_by_request(mailbox, edit leftovers)
+fn Record.review_each(
+  edit self,
+  replies: Map<Text, List<Message>>,
+  directory: Directory,
+  now: Moment,
+) {
+  claim every id, after in @requests {
+    (old @requests).get(id) is some(before)
+      and is_review_of(after, before, replies.get(id) else [], directory)
+  }
+
   for id, edit request in @requests { request.review(replies.get(id) else [], directory, now) }
-  leftovers
+}
+
+// What `Request.review` claims of a request before and after it.
+spec fn is_review_of(
+  after: Request,
+  before: Request,
+  replies: [Message],
+  directory: Directory,
+) -> Bool {
+  after.submission == before.submission
+    and (after.state == before.state
+      or is_justified(after.state, after.submission, replies, directory))
+    and every reply in replies {
+      if counts(reply, after.submission, directory) and before.can_be_decided_by(reply) {
+        after.state.stands_against(reply)
+      }
+    }
 }
 
 fn is_request(mail: Mail) -> Bool {
@@ -104,10 +180,28 @@ fn Record.replies_by_request(
     every reply in thread { is_reply_to(id, reply, mailbox) }
   }
 
+  claim every id, _ in @requests {
+    every mail in mailbox {
+      if @is_in_thread(id, mail) { result.get(id) is some(thread) and thread.has(mail.message) }
+    }
+  }
+
   var replies = Map<Text, List<Message>>()
-  for mail in mailbox {
+  for at, mail in mailbox {
+    invariant every id, _ in @requests {
+      every earlier in mailbox[..at] {
+        if @is_in_thread(id, earlier) {
+          replies.get(id) is some(thread) and thread.has(earlier.message)
+        }
+      }
+    }
+
+    prove every id, _ in @requests {
+      if @is_in_thread(id, mail) { not is_request(mail) }
+    }
+
     if is_request(mail) { continue }
-    match Set.of(mail.ancestor_ids.filter(id => @requests.has(id))).keys() {
+    match @requests_before(mail) {
       [id] => replies.get_or_insert(id, []).push(mail.message)
       [] if mentions_account(mail.message) => {
         leftovers.set_aside.push((mail.message, :unknown_request))
@@ -118,4 +212,21 @@ fn Record.replies_by_request(
   }
 
   replies
+}
+
+// Returns the ids of the requests that the mail follows, each once.
+fn Record.requests_before(self, mail: Mail) -> List<Text> {
+  claim every id in result { mail.ancestor_ids.has(id) }
+  claim every id, _ in @requests {
+    if @is_in_thread(id, mail) { result == [id] }
+  }
+
+  ids = Set.of(mail.ancestor_ids.filter(id => @requests.has(id))).keys()
+  prove every id in ids { mail.ancestor_ids.has(id) and @requests.has(id) }
+  prove every id in mail.ancestor_ids {
+    if @requests.has(id) { ids.has(id) }
+  }
+
+  prove ids.size < 2 or ids[0] != ids[1]
+  ids
 }
