@@ -3,7 +3,7 @@
 import json { Json }
 import ./directory { Directory }
 import ./mail { Mail, Message }
-import ./request { Request, is_justified }
+import ./request { Request, is_justified, is_unanswered }
 import ./verification { Submission, counts }
 
 // The requests are keyed by their Message-ID.
@@ -54,6 +54,18 @@ spec fn Record.can_be_decided_by(self, id: Str, reply: Message) -> Bool {
   request.can_be_decided_by(reply)
 }
 
+// Whether an undecided request has expired just if its seven days are up, and one that had expired
+// has stayed so, unless it was decided by a reply that it hadn't ignored.
+spec fn keeps_time(after: Request, before: Request?, directory: Directory, now: Moment) -> Bool {
+  if before is some(earlier) and earlier.state is :expired {
+    (:approved(decision) | :denied(decision)) = after.state else return after.state is :expired
+    return earlier.can_be_decided_by(decision.reply)
+  }
+
+  after.state is :approved(_) | :denied(_)
+    or is_unanswered(after.state, after.submission, directory, now)
+}
+
 pub fn Record.new() -> Record { Record { requests: Map() } }
 
 pub fn Record.decode(saved: [u8]) -> Record { json.decode_saved<Record>(saved) }
@@ -77,6 +89,9 @@ pub fn Record.process(edit self, mailbox: [Mail], directory: Directory, now: Mom
       }
     }
   }
+
+  // An unanswered request expires when its seven days are up, and no sooner.
+  claim every id, after in @requests { keeps_time(after, (old @requests).get(id), directory, now) }
 
   var leftovers = Leftovers {}
   @admit_each(mailbox, now, edit leftovers)
@@ -120,7 +135,7 @@ fn Record.review_each(
 ) {
   claim every id, after in @requests {
     (old @requests).get(id) is some(before)
-      and is_review_of(after, before, replies.get(id) else [], directory)
+      and is_review_of(after, before, replies.get(id) else [], directory, now)
   }
 
   for id, edit request in @requests { request.review(replies.get(id) else [], directory, now) }
@@ -132,10 +147,12 @@ spec fn is_review_of(
   before: Request,
   replies: [Message],
   directory: Directory,
+  now: Moment,
 ) -> Bool {
   after.submission == before.submission
     and (after.state == before.state
       or is_justified(after.state, after.submission, replies, directory))
+    and keeps_time(after, before, directory, now)
     and every reply in replies {
       if counts(reply, after.submission, directory) and before.can_be_decided_by(reply) {
         after.state.stands_against(reply)
