@@ -38,6 +38,7 @@
 - Each run judges an open request's replies afresh, by that run's directory and today's rules of wording, so an earlier reply can come to count if it's still in the mailbox. The report then stops listing it as ignored, and the history keeps the old entry. Once the request is recorded as expired, replies that were already ignored stay ignored.
 - A reply is known by its Message-ID, sender, receipt time, subject and the text that the record keeps. It's listed once, even if its words are now read differently.
 - A blank manager in the directory means none. A bad address, or two managers for one employee, stops the run.
+- If several requests share a Message-ID, the first to be received is the request, wherever it is in the mailbox. One that's already in the record is never replaced.
 - A message is set aside if it's a request with no Message-ID, no receipt time or another request's id, or a reply about an account that fits no single request. The report lists those, and the record doesn't.
 - The tool doesn't know which accounts have been set up, so approved requests stay listed. Each section starts with the latest change.
 - The report and the record keep the first 200 bytes of each reply's own text. Times are in UTC.

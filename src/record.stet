@@ -66,6 +66,28 @@ spec fn keeps_time(after: Request, before: Request?, directory: Directory, now: 
     or is_unanswered(after.state, after.submission, directory, now)
 }
 
+// The mail's id, if it's a request that has one and has a receipt time.
+spec fn request_id(mail: Mail) -> Text? {
+  if is_request(mail) and mail.message.received_at is not none { mail.message.id } else { none }
+}
+
+// Whether a request in the mailbox says all that the submission does, and none with its id was
+// received earlier.
+spec fn is_first_request(id: Text, submission: Submission, mailbox: [Mail]) -> Bool {
+  submission.id == id
+    and (any mail in mailbox {
+      request_id(mail) == id
+        and mail.message.sender == submission.requester
+        and mail.message.subject == submission.subject
+        and mail.message.received_at == submission.received_at
+    })
+    and every mail in mailbox {
+      if request_id(mail) == id and mail.message.received_at is some(at) {
+        submission.received_at <= at
+      }
+    }
+}
+
 pub fn Record.new() -> Record { Record { requests: Map() } }
 
 pub fn Record.decode(saved: [u8]) -> Record { json.decode_saved<Record>(saved) }
@@ -93,9 +115,25 @@ pub fn Record.process(edit self, mailbox: [Mail], directory: Directory, now: Mom
   // An unanswered request expires when its seven days are up, and no sooner.
   claim every id, after in @requests { keeps_time(after, (old @requests).get(id), directory, now) }
 
-  var leftovers = Leftovers {}
-  @admit_each(mailbox, now, edit leftovers)
+  // No request is missed, and a new one's sender and time are those of its first message.
+  claim every mail in mailbox {
+    if request_id(mail) is some(id) { @requests.has(id) }
+  }
+
+  claim every id, after in @requests {
+    (old @requests).has(id) or is_first_request(id, after.submission, mailbox)
+  }
+
+  @admit_each(first_submissions(mailbox), now)
   spec admitted = self
+
+  var leftovers = Leftovers {}
+  for mail in mailbox {
+    if is_request(mail) and @obstacle_to(mail.message) is some(obstacle) {
+      leftovers.set_aside.push((mail.message, obstacle))
+    }
+  }
+
   replies = @replies_by_request(mailbox, edit leftovers)
   @review_each(replies, directory, now)
   prove every id, after in @requests {
@@ -115,14 +153,24 @@ pub fn Record.process(edit self, mailbox: [Mail], directory: Directory, now: Mom
   leftovers
 }
 
-fn Record.admit_each(edit self, mailbox: [Mail], now: Moment, edit leftovers: Leftovers) {
-  claim every id, after in @requests {
-    if (old @requests).get(id) is some(before) { after == before } else { after.state is :received }
-  }
+fn Record.admit_each(edit self, submissions: Map<Text, Submission>, now: Moment) {
+  claim every id, _ in submissions { @requests.has(id) }
+  claim @only_adds(old self, submissions)
 
-  for mail in mailbox {
-    if is_request(mail) and @admit(mail.message, now) is some(obstacle) {
-      leftovers.set_aside.push((mail.message, obstacle))
+  for id, submission in submissions {
+    invariant @follows(old self) and @only_adds(old self, submissions)
+    invariant every earlier, _ in submissions { _rest.has(earlier) or @requests.has(earlier) }
+
+    if not @requests.has(id) { @requests[id] = Request.new(submission, now) }
+  }
+}
+
+// Whether each request is as it was, or is one of these submissions and has just been received.
+spec fn Record.only_adds(self, earlier: Record, submissions: Map<Text, Submission>) -> Bool {
+  every id, after in @requests {
+    match earlier.requests.get(id) {
+      some(before) => after == before
+      none => after.state is :received and submissions.get(id) == after.submission
     }
   }
 }
@@ -173,19 +221,39 @@ fn mentions_account(message: Message) -> Bool {
   subject.split_in(non_letters).any(word => word == "account" or word == "accounts")
 }
 
-// Adds a request unless it's there already, or returns why it can't be followed.
-fn Record.admit(edit self, message: Message, now: Moment) -> Obstacle? {
-  id = message.id else return :no_id
-  received_at = message.received_at else return :no_receipt_time
-  if @requests.get(id) is some(known) {
-    is_copy =
-      known.submission.requester == message.sender and known.submission.subject == message.subject
-    return if is_copy { none } else { :reused_id }
+// Returns the first request to be received under each id. A mailbox needn't be in order of time,
+// and a request that's sent again mustn't extend its seven days.
+fn first_submissions(mailbox: [Mail]) -> Map<Text, Submission> {
+  claim every id, submission in result { is_first_request(id, submission, mailbox) }
+  claim every mail in mailbox {
+    if request_id(mail) is some(id) { result.has(id) }
   }
 
-  submission = Submission { id, requester: message.sender, subject: message.subject, received_at }
-  @requests[id] = Request.new(submission, now)
-  none
+  var firsts = Map<Text, Submission>()
+  for at, mail in mailbox {
+    invariant every id, submission in firsts { is_first_request(id, submission, mailbox[..at]) }
+    invariant every earlier in mailbox[..at] {
+      if request_id(earlier) is some(id) { firsts.has(id) }
+    }
+
+    if not is_request(mail) { continue }
+    message = mail.message
+    id = message.id else continue
+    received_at = message.received_at else continue
+    if firsts.get(id) is some(first) and first.received_at <= received_at { continue }
+    firsts[id] = Submission { id, requester: message.sender, subject: message.subject, received_at }
+  }
+
+  firsts
+}
+
+// Returns why a request isn't in the record, unless it is or it's a copy of one that is.
+fn Record.obstacle_to(self, message: Message) -> Obstacle? {
+  id = message.id else return :no_id
+  if message.received_at is none { return :no_receipt_time }
+  known = (@requests.get(id) else panic("each request's id has been admitted")).submission
+  is_copy = known.requester == message.sender and known.subject == message.subject
+  if is_copy { none } else { :reused_id }
 }
 
 fn Record.replies_by_request(

@@ -61,7 +61,8 @@ test "a second message with a request's id can't replace it or extend its week" 
     (Message { ..later, sender: person("eve") }, [:reused_id]),
   )
 
-  mailbox = [first, Mail { message, ancestor_ids: [] }]
+  second = Mail { message, ancestor_ids: [] }
+  mailbox = each([first, second], [second, first])
   expect processed(mailbox).0.requests == processed([first]).0.requests
   expect obstacles_in(mailbox) == obstacles
 }
