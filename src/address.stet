@@ -36,9 +36,10 @@ fn parse_mailbox(field: [u8]) -> Address? {
 // Returns the address from a field of the form `address` or `Display Name <address>`.
 fn written_address(field: [u8]) -> Text? {
   if field.any(byte => (byte < ' ' and byte != '\t') or byte == 0x7f) { return none }
+  _ = try field.utf8()
   outline = try outline_of(field)
   (name, some(rest)) = outline.cut('<') else return copy try outline.trim().utf8()
-  if not name.all(byte => is_name_byte(byte)) { return none }
+  if name.trim_start().starts_with(".") or not name.all(byte => is_name_byte(byte)) { return none }
   address = try rest.trim_end().strip_suffix(">")
   copy try address.trim().utf8()
 }
