@@ -20,6 +20,10 @@ pub fn Address.parse(text: Str) -> Address? {
 
 // Takes the value of every From field of one message. There has to be exactly one.
 pub fn Sender.parse(fields: [List<u8>]) -> Sender {
+  claim if result is :address(_) {
+    fields is [field] and every byte in field { byte == '\t' or (byte >= ' ' and byte != 0x7f) }
+  }
+
   if fields is [field] and parse_mailbox(field) is some(address) { return :address(address) }
   :malformed(fields.map(field => field.utf8_lossy()).join(" | "))
 }

@@ -23,6 +23,31 @@ test "an employee may be listed twice, but only with the same manager" {
   }
 }
 
+type Person = ann | bob | cho
+
+test "each employee has the manager that their rows give" (rows: List<(Person, Person?)>) {
+  var text = "manager,employee\n"
+  for (employee, manager) in rows {
+    text.add(
+      "{manager.map(person => "{person.name}@x.example") else ""},{employee.name}@X.example\n"
+    )
+  }
+
+  if rows.any(
+    a => rows.any(b => a.0 == b.0 and a.1 is not none and b.1 is not none and a.1 != b.1)
+  ) {
+    expect Directory.parse(text) fails DirectoryError { problem: :two_managers, .. }
+    return
+  }
+
+  for employee in Person.all {
+    for manager in Person.all {
+      is_found = manager_in(text, "{employee.name}@x.example") == "{manager.name}@x.example"
+      expect is_found == (rows.has((employee, manager)) and manager != employee)
+    }
+  }
+}
+
 test "a bad directory is refused, with the line" {
   expect Directory.parse(
     each("", "a@x.example,m@x.example\n", "employee,boss\n")
