@@ -36,7 +36,7 @@
 - A reply's plain version is read. Its HTML is read, down to the first quote, if there's no plain version or that has lost its quote marks.
 - Attachments, damaged or cut-off messages, and replies marked Auto-Submitted decide nothing.
 - Each run judges an open request's replies afresh, by that run's directory and today's rules of wording, so an earlier reply can come to count if it's still in the mailbox. The report then stops listing it as ignored, and the history keeps the old entry. Once the request is recorded as expired, replies that were already ignored stay ignored.
-- A reply is known by its Message-ID, sender, receipt time, subject and the text that the record keeps. It's listed once, even if its words are now read differently.
+- A reply is known by its Message-ID, sender, receipt time and subject, and if it has no Message-ID, by the text that the record keeps. It's listed once, even if its words are now read differently.
 - A blank manager in the directory means none. A bad address, or two managers for one employee, stops the run.
 - If several requests share a Message-ID, the first to be received is the request, wherever it is in the mailbox. One that's already in the record is never replaced.
 - A message is set aside if it's a request with no Message-ID, no receipt time or another request's id, or a reply about an account that fits no single request. The report lists those, and the record doesn't.

@@ -17,10 +17,15 @@ pub data Message {
   excerpt: Text,  // the start of the sender's own words
 }
 
-// What a message is recognized by in a later run. That leaves out what its words were taken to
-// mean, since the record may come from a version of this tool that read them differently.
+// What a message is recognized by in a later run. The record may come from a version of this tool
+// that read it differently. So this leaves out what its words were taken to mean and, if it has an
+// id, which of them were taken to be the sender's own.
 pub fn Message.identity(self) -> Message {
-  Message { ..self, verdict: if @verdict is :approves | :denies { :unclear } else { @verdict } }
+  Message {
+    ..self,
+    verdict: if @verdict is :approves | :denies { :unclear } else { @verdict },
+    excerpt: if @id is none { @excerpt } else { "" },
+  }
 }
 
 // A message and its place in a thread. `ancestor_ids` are the messages that it follows.

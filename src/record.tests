@@ -94,7 +94,8 @@ test "a reply that was ignored doesn't revive an expired request once it can be 
   _ = record.process([request_mail("a"), ignored], ann_reports_to("maria"), start + week * 2)
   before = copy record
 
-  reread = Mail { ..ignored, message: Message { ..ignored.message, verdict: :approves } }
+  excerpt = each("", "Words that used to be taken for a quote")
+  reread = Mail { ..ignored, message: Message { ..ignored.message, verdict: :approves, excerpt } }
   _ = record.process([reread], ann_reports_to("maria"), start + week * 3)
   expect record.state_of("a") == :expired
   expect record == before

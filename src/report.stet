@@ -59,13 +59,13 @@ fn describe(request: Request) -> List<Text> {
     "    {explain(request)}",
   ]
 
-  for reply, objection in request.latest_objections() {
-    if request.state.decision() is some(decision) and decision.reply.identity() == reply {
+  for identity, ignored in request.latest_objections() {
+    if request.state.decision() is some(decision) and decision.reply.identity() == identity {
       continue
     }
 
-    lines.push("    ignored a reply {origin(reply)}{show_words(reply)}")
-    lines.push("      because {objection.reason}")
+    lines.push("    ignored a reply {origin(ignored.reply)}{show_words(ignored.reply)}")
+    lines.push("      because {ignored.objection.reason}")
   }
 
   lines.push("    in this state since the run at {show_time(entered_at(request))}")

@@ -139,3 +139,23 @@ test "a reply that's read anew is listed once, and only changes an open request"
     expect after == before
   }
 }
+
+test "a reply is listed once, even if other words are now taken to be its own" {
+  first = Message { ..reply_from("maria", each(Reading.all).verdict), excerpt: "(reply) old" }
+  var all = Record.new()
+  for message in [first, Message { ..first, excerpt: "(reply) new" }] {
+    mailbox = [asked("a", person("ann")), answered("a", message)]
+    leftovers = all.process(mailbox, ann_reports_to("maria"), start + 2h)
+    expect render(all, leftovers).count("(reply)") == 1
+  }
+}
+
+test "replies with no Message-ID are told apart by their words" {
+  replies = ["(reply) one", "(reply) two"].map(excerpt => answered("a", Message {
+    ..reply_from("bob", :unclear),
+    id: none,
+    excerpt,
+  }))
+
+  expect report_on([asked("a", person("ann"))] + replies).count("(reply)") == 2
+}

@@ -28,6 +28,8 @@ pub type Event = entered(State) | ignored(reply: Message, objection: Objection)
 
 pub data Entry { recorded_at: Moment, event: Event }
 
+pub data Ignored { reply: Message, objection: Objection }
+
 pub type Request {
   pub readonly submission: Submission,
   pub readonly state: State,
@@ -78,12 +80,13 @@ pub spec fn is_unanswered(
   }
 }
 
-// Whether the history says that this reply was ignored, whatever its words were taken to mean then.
+// Whether the history says that this reply was ignored, however it was read then.
 spec fn Request.has_ignored(self, reply: Message) -> Bool {
   any entry in @history {
     entry.event is :ignored(earlier, _)
       and earlier.verdict is not (:automatic | :unreadable)
-      and Message { ..earlier, verdict: reply.verdict } == reply
+      and Message { ..earlier, verdict: reply.verdict, excerpt: reply.excerpt } == reply
+      and (reply.id is not none or earlier.excerpt == reply.excerpt)
   }
 }
 
@@ -180,7 +183,7 @@ pub fn Request.review(edit self, replies: [Message], directory: Directory, now: 
 fn Request.follow_each(
   edit self,
   replies: [Message],
-  take objections: Map<Message, Objection>,
+  take objections: Map<Message, Ignored>,
   directory: Directory,
   now: Moment,
 ) {
@@ -201,8 +204,8 @@ fn Request.follow_each(
 
     objection = @follow(reply, directory, now) else continue
     identity = reply.identity()
-    if objections.get(identity) != objection {
-      objections[identity] = objection
+    if objections.get(identity)?.objection != objection {
+      objections[identity] = Ignored { reply, objection }
       @history.push(Entry { recorded_at: now, event: :ignored(reply, objection) })
     }
   }
@@ -228,8 +231,8 @@ spec fn State.is_decided_by(self, reply: Message) -> Bool {
     and reply.verdict == (if self is :approved(_) { :approves } else { :denies })
 }
 
-// Returns the latest reason that was recorded for ignoring each reply, by the reply's identity.
-pub fn Request.latest_objections(self) -> Map<Message, Objection> {
+// Returns each ignored reply as it was last recorded, and the reason, by the reply's identity.
+pub fn Request.latest_objections(self) -> Map<Message, Ignored> {
   claim every entry in @history {
     if entry.event is :ignored(reply, _) { result.has(reply.identity()) }
   }
@@ -240,9 +243,11 @@ pub fn Request.latest_objections(self) -> Map<Message, Objection> {
     }
   }
 
-  var objections = Map<Message, Objection>()
+  var objections = Map<Message, Ignored>()
   for entry in @history {
-    if entry.event is :ignored(reply, objection) { objections[reply.identity()] = objection }
+    if entry.event is :ignored(reply, objection) {
+      objections[reply.identity()] = Ignored { reply, objection }
+    }
   }
 
   objections
