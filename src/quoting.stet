@@ -5,6 +5,8 @@ import unicode
 
 // Returns the sender's own lines, trimmed. Blank lines are kept, since they end paragraphs.
 pub fn own_lines(text: Str) -> List<Str> {
+  claim every line in result { not line.starts_with(">") and not line.starts_with("|") }
+
   lines = text.lines()
   var own = List<Str>(), is_in_quote = false
   for at, raw_line in lines {
@@ -21,7 +23,7 @@ pub fn own_lines(text: Str) -> List<Str> {
 
       // If the quote has no marks, nothing shows where it ends.
       if not starts_with_quote_mark(lines[at + 1..]) { break }
-    } else if is_in_quote or raw_line.starts_with("\t") or raw_line.starts_with("  ") {
+    } else if is_in_quote or is_indented(raw_line) {
       // Some mail programs quote by indenting, and some wrap a quoted line without marking its end.
       is_in_quote = true
     } else {
@@ -35,6 +37,12 @@ pub fn own_lines(text: Str) -> List<Str> {
 pub fn has_marked_quote(text: Str) -> Bool { text.lines().any(line => has_quote_mark(line)) }
 
 fn has_quote_mark(line: Str) -> Bool { line.starts_with(">") or line.starts_with("|") }
+
+// A single space is too often a slip. HTML can only indent with no-break spaces.
+fn is_indented(line: Str) -> Bool {
+  rest = line.strip_prefix(" ") else line.strip_prefix("\u{a0}") else line
+  rest.chars.first() is some(char) and char.is_space()
+}
 
 fn starts_with_quote_mark(lines: [Str]) -> Bool {
   lines.first_where(line => not line.is_blank()) is some(first) and has_quote_mark(first.trim())

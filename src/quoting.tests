@@ -40,3 +40,10 @@ test "a line that touches the end of a quote is part of it" {
 test "indented text and a signature are left out" {
   expect own_text(each("\tApproved", "    Approved", "-- \nApproved", "\u{a0}> Approved")) == ""
 }
+
+test "any indent but a single space marks a quote" {
+  spaces = [" ", "\t", "\u{a0}", "\u{2003}", "\u{3000}"]
+  indent = each(spaces) + each(spaces[..] + [""])
+  is_stray_space = indent == " " or indent == "\u{a0}"
+  expect own_text("{indent}Approved") == if is_stray_space { "Approved" } else { "" }
+}

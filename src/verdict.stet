@@ -271,7 +271,10 @@ fn after_name(words: Str) -> Text {
 }
 
 fn is_name_word(word: Str) -> Bool {
-  asks_or_quotes = word.ends_with(":") or word.char_list().any(char => char is '?' | '"' | '“')
+  asks_or_quotes = word.ends_with(":")
+    or word.starts_with(">")
+    or word.starts_with("|")
+    or word.char_list().any(char => char is '?' | '"' | '“')
   not asks_or_quotes
     and not word.contains("n't")
     and not letter_runs(word).any(run => reserved_words.has(run))

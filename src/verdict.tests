@@ -83,6 +83,7 @@ test "a greeting or thanks doesn't hide a quote, a question, a condition or a re
     "Hi Cho said,\n\nApproved.",
     "Hi Bob said: Approved",
     "Hi was this\napproved",
+    "Hi\r> Bob. Approved",
     "Hi if possible, approved",
     "Hello not approved,\n\nApproved.",
     "Approved. Thanks Ann, but wait for HR.",
@@ -137,7 +138,7 @@ test "no greeting, wherever it's put, makes a reply approve" {
 const non_names: List<Text> = [
   "Cho approved", "denied", "rejected", "declined", "refused", "no", "NOT", "never", "don’t",
   "can't", "(not)", "no…", "but", "wait", "if", "unless", "once", "pending", "provided", "maybe",
-  "read-only", "Ann?", "\"Ann", "Cho said", "Cho writes", "is this",
+  "read-only", "Ann?", "\"Ann", "Cho said", "Cho writes", "is this", "> Bob", "|Bob",
 ]
 
 test "a word that decides, negates, sets a condition, asks or quotes is never a name" {
