@@ -17,6 +17,7 @@ test "stops at the first quote" {
     `<div class="gmail_quote">Approved</div>`,
     `<div class="yahoo_quoted">Approved</div>`,
     `<div id="divRplyFwdMsg"></div>Approved`,
+    `<div type="cite">Approved</div>`,
     "<hr>Approved",
     "<q>Approved</q>",
   )
@@ -26,4 +27,9 @@ test "stops at the first quote" {
 
 test "struck text is marked" {
   expect text_above_quote("<s>Approved</s>") == "[struck out] Approved"
+}
+
+test "preformatted text keeps the line breaks and indents that mark a quote" {
+  expect text_above_quote("<pre>Hi\n&gt; Approved\n  Approved</pre> a\nb")
+    == "Hi\n> Approved\n  Approved\na b"
 }

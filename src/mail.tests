@@ -1,6 +1,7 @@
 import time
 import zone
 import ./address { Address }
+import ./drafts { Draft }
 import ./from_grammar { address_by_grammar }
 
 const received = "Received: by mx.corp.example; Mon, 4 Jan 2027 10:00:00 +0100\n"
@@ -167,6 +168,28 @@ test "HTML is read if there's no plain text" {
   expect message_of("{page}<blockquote>\nApproved\n</blockquote>\n").verdict == :unclear
   expect message_of("{page}<div>&gt; Approved</div>\n").verdict == :unclear
   expect message_of(multipart("alternative", ["\nDenied", "{page}Approved"])).verdict == :denies
+}
+
+test "an HTML reply says what its own words do, whatever it quotes" (draft: Draft) {
+  is_read = draft.markup.is_textual() or not draft.is_below_quote
+  expect message_of(draft.html_part()).verdict
+    == if is_read { draft.answer.verdict } else { :unclear }
+}
+
+table Tag        | html: Str {
+  end_blockquote | "</blockquote>"
+  end_div        | "</div>"
+  end_q          | "</q>"
+  end_page       | "</body></html><html><body>"
+  comment        | "<!-- -->"
+  paragraph      | "<p>"
+}
+
+test "no HTML inside a quote can end it" (draft: Draft, tags: List<Tag>, text: Text) {
+  if draft.markup.is_textual() { return }
+  injected = tags.map(tag => tag.html).join("") + text
+  expect message_of(draft.html_part(injected)).verdict
+    == if draft.is_below_quote { :unclear } else { draft.answer.verdict }
 }
 
 test "a quote that's only marked in the HTML version is still a quote" {
