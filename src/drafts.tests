@@ -39,16 +39,19 @@ pub table Markup | start: Str                                   | mark: Str     
 // Whether the quote is marked in its text, as it is in a plain reply, and not by an element.
 pub fn Markup.is_textual(self) -> Bool { self is :escaped | :spaced | :pre_marked | :pre_indented }
 
+pub fn Markup.has_blockquote(self) -> Bool { self is :blockquote | :nested | :gmail }
+
 // The HTML around each paragraph that the manager types.
 pub table Paragraph | start: Str                      | end: Str {
   bare              | ""                              | "<br><br>"
   p                 | "<p class=MsoNormal>\n  <span>" | "</span></p>"
   div               | `<div dir="ltr">`               | "</div><div><br></div>"
+  thunderbird       | `<div class="moz-cite-prefix">` | "<br><br></div>"
   pre               | "<pre>"                         | "\n\n</pre>"
 }
 
 pub type Encoding = unencoded | quoted_printable | base64
-pub type Lines = List<Line> where it.size <= 5
+pub type Lines = List<Line> where 1 <= it.size <= 5
 
 pub data Draft {
   has_greeting: Bool,
@@ -73,6 +76,12 @@ pub fn Draft.html_part(self, injected: Str = "") -> Text {
   quote = "{@markup.start}{injected}{lines.join("")}{@markup.end}<br>"
   body = @around(quote, @paragraph.start, @paragraph.end)
   @encoding.part("html", "<html><body>{body}</body></html>")
+}
+
+// `mark` is put before each line of the quote.
+pub fn Draft.plain_part(self, mark: Str) -> Text {
+  quote = @quoted.map(line => "{mark}{line.text}\n").join("")
+  @encoding.part("plain", @around("{quote}\n", "", "\n\n"))
 }
 
 fn Encoding.part(self, kind: Str, text: Str) -> Text {

@@ -33,3 +33,10 @@ test "preformatted text keeps the line breaks and indents that mark a quote" {
   expect text_above_quote("<pre>Hi\n&gt; Approved\n  Approved</pre> a\nb")
     == "Hi\n> Approved\n  Approved\na b"
 }
+
+test "the text around quotes goes on after a blockquote, but after no other quote" {
+  source = "a<blockquote>1<blockquote>2</blockquote><hr>3</blockquote>b<blockquote>4</blockquote>c"
+  rest = each("", "<q>5</q>6", "<hr><blockquote>5</blockquote>6", "<blockquote>5")
+  expect text_around_quotes(source + rest) == "a\n>\n\nb\n>\n\nc"
+  expect text_around_quotes("<p>a</p></blockquote>") is none
+}

@@ -6,7 +6,7 @@ import extra/mime
 import ./address { Sender }
 import ./html_text
 import ./quoting
-import ./verdict { Verdict, read_verdict }
+import ./verdict { Verdict, opening_verdict, read_verdict }
 
 pub data Message {
   id: Text?,
@@ -91,16 +91,26 @@ fn is_automatic(headers: mime.Headers) -> Bool {
   headers.get_all("auto-submitted").any(value => not value.equals_no_case_ascii("no"))
 }
 
+// Some mail programs drop a quote's marks when they make the plain version from the HTML one.
 fn body_text(root: mime.Part) -> Text? {
   plain = try first_part_text(root, "text/plain")
-  if quoting.has_marked_quote(plain) { return plain }
+  parts = root.body_parts("text/html")
+  page = parts.filter(part => is_html(part)).map(part => part.text_lossy()).join("")
+  if page.lower_ascii().contains("<blockquote") and not quoting.has_marked_quote(plain) {
+    return first_part_text(root, "text/html")
+  }
 
-  // Some mail programs drop a quote's marks when they make the plain version from the HTML one.
-  has_html_quote = root.body_parts("text/html").any(part => {
-    is_html(part) and part.text_lossy().lower_ascii().contains("<blockquote")
-  })
+  has_html_version = parts.first() is some(first) and is_html(first)
+  if has_html_version and decides_by_quote(plain, page) { "" } else { plain }
+}
 
-  if has_html_quote { first_part_text(root, "text/html") } else { plain }
+// Whether the plain version starts with a decision that the HTML version doesn't have outside its
+// quotes. Any marks that are left in the plain one may be those of a quote inside the quote.
+fn decides_by_quote(plain: Str, page: Str) -> Bool {
+  decision = opening_verdict(quoting.own_lines(plain))
+  decision is not :unclear
+    and html_text.text_around_quotes(page) is some(text)
+    and opening_verdict(quoting.own_lines(text)) != decision
 }
 
 // Only the first part is read. A later one may go on with a quote that the first one began.

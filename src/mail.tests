@@ -202,6 +202,73 @@ test "a quote that's only marked in the HTML version is still a quote" {
   expect message_of(marked).verdict == :approves
 }
 
+fn verdict_of_both(draft: Draft, mark: Str) -> Verdict {
+  message_of(multipart("alternative", [draft.plain_part(mark), draft.html_part()])).verdict
+}
+
+test "a reply in both versions says what its own words do, whatever it quotes" (draft: Draft) {
+  // Only a <blockquote> shows where a quote element ends.
+  is_read = not draft.is_below_quote or draft.markup.is_textual() or draft.markup.has_blockquote()
+  expect verdict_of_both(draft, "> ") == if is_read { draft.answer.verdict } else { :unclear }
+}
+
+test "a quote never decides, even if the plain version has lost its marks" (draft: Draft) {
+  if draft.markup.is_textual() { return }
+  verdict = verdict_of_both(draft, "")
+
+  // An answer may be missed if it's below the quote, or if the quote seems to take it back.
+  if draft.is_below_quote or draft.quoted.has(:denial) {
+    expect verdict == draft.answer.verdict or verdict == :unclear
+  } else {
+    expect verdict == draft.answer.verdict
+  }
+}
+
+test "a quoted approval is ignored although the plain version has some other mark, or none" {
+  (plain, page) = each(
+    ("Approved\n\n> May I?", "<blockquote>Approved<br><br>&gt; May I?</blockquote>"),
+    ("> May I?\n\nApproved", "<blockquote>&gt; May I?<br><br>Approved</blockquote>"),
+    ("Approved\n\nWho?\n| Maria", "<blockquote>Approved</blockquote>Who?<br>| Maria"),
+    ("Approved\n\nWho?", `<div class="gmail_quote">Approved</div>Who?`),
+  )
+
+  both = multipart("alternative", ["\n{plain}", "Content-Type: text/html\n\n{page}"])
+  expect message_of(both).verdict == :unclear
+}
+
+test "the replies that common mail programs write approve" {
+  heading = "On 4 Jan 2027, Ann wrote:"
+  (plain, page) = each<(Text, Text)>(
+    (
+      "Approved\n\n{heading}\n> May I?",
+      "Approved<div class=gmail_quote>{heading}<blockquote>May I?</blockquote></div>",
+    ),
+    (
+      "{heading}\n> May I?\n\nApproved",
+      "<div class=gmail_quote>{heading}<blockquote>May I?</blockquote>Approved</div>",
+    ),
+    (
+      "{heading}\n> May I?\n\nApproved",
+      "<div class=moz-cite-prefix>{heading}</div><blockquote>May I?</blockquote>Approved",
+    ),
+    (
+      "Approved\n\n________\nFrom: Ann\n\nMay I?",
+      "<p>Approved</p><hr><div id=divRplyFwdMsg>From: Ann</div>May I?",
+    ),
+    (
+      "Approved\n\nIf this isn't for you, delete it.\n\n> May I?",
+      "<div>Approved</div><div>If this isn't for you, delete it.</div><blockquote>May I?</blockquote>",
+    ),
+  )
+
+  both = multipart("alternative", ["\n{plain}", "Content-Type: text/html\n\n{page}"])
+  expect message_of(both).verdict == :approves
+  expect message_of(multipart("mixed", [
+    "\n{plain}",
+    "Content-Type: text/html\n\n<hr>A footer",
+  ])).verdict == :approves
+}
+
 test "a damaged message is unreadable" {
   text = each(
     "From: maria@corp.example\n\nApproved",

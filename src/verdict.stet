@@ -95,6 +95,18 @@ pub fn read_verdict(lines: [Str]) -> Verdict {
   :unclear
 }
 
+// What the first sentence says, whether or not a later one takes it back.
+pub fn opening_verdict(lines: [Str]) -> Verdict {
+  for line in after_name_line(lines) {
+    sentences = sentences_of([line])
+    first = sentences.first() else continue
+    if first.is_denial() { return :denies }
+    return if first.is_approval() { :approves } else { :unclear }
+  }
+
+  :unclear
+}
+
 fn Sentence.is_approval(self) -> Bool {
   approvals.has(@clauses[0].text) and @clauses[1..].all(clause => clause.may_follow_approval)
 }

@@ -32,6 +32,11 @@ BEGIN {
   long_reply("greetings", "plain", "", "Hi Dr. Lee, thanks Ann, ")
   long_reply("blanks", "plain", "Bob wrote:\n", "\n")
   long_reply("nested", "html", "", "<div><b>x")
+  header("boss0", "both", "request0")
+  print "Content-Type: multipart/alternative; boundary=b\n\n--b\n\nApproved\n\n> Please\n--b"
+  print "Content-Type: text/html\n"
+  for (i = 0; i < 200000; i++) printf "<blockquote>Approved</blockquote>x"
+  print "\n--b--"
 }' | tail -n +2 > inbox
 
 start=$(date +%s)
@@ -42,4 +47,4 @@ echo "two runs on 60,000 messages took $(( $(date +%s) - start )) s"
 cmp first second
 grep -qx 'Ready to set up (20000)' first
 grep -qx 'Turned down (1)' first
-[ "$(grep -c 'ignored a reply' first)" = 20005 ]
+[ "$(grep -c 'ignored a reply' first)" = 20006 ]
