@@ -50,7 +50,13 @@ test "only the top Received field gives the time" {
   expect message_of(received + backdated).received_at == time.parse("2027-01-04T09:00:00Z")
   expect message_of("Date: 1 Jan 2027 00:00 +0000\n\n").received_at is none
 
-  stamp = each("", "; soon", "; 4 Jan 2027 10:00", "; 31 Dec 9999 23:00 -0500")
+  stamp = each(
+    "",
+    "; soon",
+    "; 4 Jan 2027 10:00",
+    "; 31 Dec 9999 23:00 -0500",
+    "; 31 Dec 1969 23:00 +0000",
+  )
   expect message_of("Received: by mx{stamp}\n{backdated}").received_at is none
 }
 

@@ -92,6 +92,10 @@ test "bad input is refused" with scenarios {
     expect run_command("inbox none record.json") == failure("none: no such file or folder")
     expect run_command("inbox bad.csv record.json")
       == failure("bad.csv: line 2: the employee isn't an email address")
+    write_file("short.csv", "employee,manager\nann@corp.example\n")
+    short = run_command("inbox short.csv record.json")
+    expect short.exit_code == 1 and short.stdout == ""
+    expect short.stderr.starts_with("approver: short.csv: ") and short.stderr.contains("line 2")
     expect run_command("staff.csv staff.csv record.json")
       == failure("staff.csv: this isn't an mbox file")
     expect run_command("inbox staff.csv").exit_code == 2
@@ -273,6 +277,92 @@ test "replies that only look like everyday approvals leave the request waiting" 
     text = report_at("2027-01-07T12:00:00Z", inbox)
     expect text.starts_with("Ready to set up (0)\n\nWaiting (1)\n")
     expect text.count("because its unquoted text is no plain approval or denial") == 6
+  })
+}
+
+// Each asks for an account on the day that's given, and names the request after themselves.
+table Employee | day: Int | manager: Writer {
+  ann          | 0        | :maria
+  bob          | 1        | :cho
+}
+
+table Writer | field: Str {
+  maria      | "Maria <MARIA@corp.example>"
+  cho        | "cho@corp.example"
+  ann        | "ann@corp.example"
+  impostor   | `"maria@corp.example" <eve@evil.example>`
+  malformed  | "cho@corp.example <maria@corp.example>"
+}
+
+table Wording | body: Str {
+  approval    | "Hi,\n\nApproved.\n\n> Denied"
+  denial      | "Denied.\n\n> Approved"
+  quote       | "> Approved"
+}
+
+type Day = Int where 0 <= it <= 9
+type Letters = List<(Writer, Wording, Employee, Day)> where it.size <= 12
+
+// The mail that the server received on these days, with the requests last.
+fn mail_between(first: Int, last: Int, letters: Letters) -> Text {
+  var inbox = ""
+  for n, (writer, wording, employee, day) in letters {
+    headers = "Subject: Re: Account\nMessage-ID: <{n}@x>\nReferences: <{employee.name}@x> <other@x>"
+    if first <= day <= last {
+      inbox.add(email_at(asked_at + day * 24h, writer.field, headers, wording.body))
+    }
+  }
+
+  for employee in Employee.all {
+    headers = "Subject: Account\nMessage-ID: <{employee.name}@x>"
+    if first <= employee.day <= last {
+      inbox.add(
+        email_at(asked_at + employee.day * 24h, "{employee.name}@corp.example", headers, "Please.")
+      )
+    }
+  }
+
+  inbox
+}
+
+// The request's section of the report, and the first word about its state, as the spec has them.
+fn expected_standing(employee: Employee, letters: Letters, today: Day) -> Str {
+  if today < employee.day { return "not listed" }
+  for day in employee.day..=min(today, employee.day + 7) {
+    if letters.has((employee.manager, :denial, employee, day)) { return "Turned down: denied" }
+    if letters.has((employee.manager, :approval, employee, day)) {
+      return "Ready to set up: approved"
+    }
+  }
+
+  if today > employee.day + 7 { "Turned down: expired" } else { "Waiting: awaiting" }
+}
+
+fn standing_in(text: Str, employee: Employee) -> Text {
+  for section in text.split_text("\n\n") {
+    rest = section.cut_text("<{employee.name}@x>\n").1 else continue
+    return "{section.cut_text(" (").0}: {rest.trim().cut(' ').0}"
+  }
+
+  "not listed"
+}
+
+test "each run's report matches a simple model" (
+  letters: Letters,
+  days: (Day, Day, Day),
+  is_emptied: Bool,
+) with scenarios {
+  with_tool(() => {
+    write_file("staff.csv", "{staff}bob@corp.example,cho@corp.example\n")
+    var first = 0
+    for today in [days.0, days.1, days.2].sorted() {
+      text = report_at("{asked_at + today * 24h}", mail_between(first, today, letters))
+      for employee in Employee.all {
+        expect standing_in(text, employee) == expected_standing(employee, letters, today)
+      }
+
+      if is_emptied { first = today + 1 }
+    }
   })
 }
 

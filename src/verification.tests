@@ -48,3 +48,21 @@ test "a subject that's only a tag still has to be repeated" {
   expect verify(reply_from("maria", :approves), submission, ann_reports_to("maria"))
     is :ignore(:other_subject)
 }
+
+table SubjectPart | text: Str {
+  tag             | "[IT] "
+  bracket         | "["
+  forward         | "Fwd: "
+  short_forward   | "FW:"
+  words           | "VPN account "
+}
+
+test "a reply that repeats the request's whole subject always has the right one" (
+  parts: List<SubjectPart>,
+  text: Text,
+) {
+  subject = parts.map(part => part.text).join("") + text
+  submission = Submission { ..anns_submission(), subject }
+  reply = Message { ..reply_from("maria", :approves), subject: "Re: {subject}" }
+  expect verify(reply, submission, ann_reports_to("maria")) is :approve(_)
+}
