@@ -64,6 +64,8 @@ fn read_mailbox(file: cli.File) -> List<Mail> {
 
 // Returns the report. Runs on the same record take turns.
 fn update_record(file: cli.File, mailbox: [Mail], managers: Directory, now: Moment?) -> Text {
+  claim if succeeds { io.update returned _ }
+
   var text = "", is_new = false
   io.update(file.path(), saved => {
     is_new = saved is none
@@ -86,10 +88,13 @@ fn update_record(file: cli.File, mailbox: [Mail], managers: Directory, now: Mome
 }
 
 fn run(options: Options) {
+  // Nothing is set up that the audit doesn't show.
+  claim before io.write_stdout(_) { update_record returned _ }
+  claim never uses Stdout except [io.write_stdout]
+
   managers = read_directory(options.directory)
   mailbox = read_mailbox(options.mailbox)
 
-  // The record is saved first, so that nothing is set up that the audit doesn't show.
   text = update_record(options.record, mailbox, managers, options.now)
   io.write_stdout(text) catch e { fail Failure { message: "the report is incomplete: {e}" } }
 }

@@ -50,7 +50,7 @@ pub spec fn Request.follows(self, earlier: Request) -> Bool {
 }
 
 // Whether an approved or denied state rests on one of these replies, which says so, is from the
-// manager and came in time.
+// manager whom the decision names, and came in time.
 pub spec fn is_justified(
   state: State,
   submission: Submission,
@@ -59,6 +59,7 @@ pub spec fn is_justified(
 ) -> Bool {
   (:approved(decision) | :denied(decision)) = state else return true
   replies.has(decision.reply)
+    and decision.reply.sender == :address(decision.manager)
     and decision.reply.verdict == (if state is :approved(_) { :approves } else { :denies })
     and is_from_manager(decision.reply, submission, directory)
     and is_in_time(decision.reply, submission)
@@ -228,6 +229,7 @@ spec fn State.is_outcome_of(
 spec fn State.is_decided_by(self, reply: Message) -> Bool {
   (:approved(decision) | :denied(decision)) = self else return false
   decision.reply == reply
+    and reply.sender == :address(decision.manager)
     and reply.verdict == (if self is :approved(_) { :approves } else { :denies })
 }
 
