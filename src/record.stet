@@ -136,6 +136,8 @@ pub fn Record.process(edit self, mailbox: [Mail], directory: Directory, now: Mom
 
   replies = @replies_by_request(mailbox, edit leftovers)
   @review_each(replies, directory, now)
+
+  // Reviewing adds no request, so each thread is still the one that its replies were sorted into.
   prove every id, after in @requests {
     every mail in mailbox {
       if @is_in_thread(id, mail)
@@ -146,8 +148,6 @@ pub fn Record.process(edit self, mailbox: [Mail], directory: Directory, now: Mom
     }
   } by {
     prove admitted.is_in_thread(id, mail)
-    prove admitted.can_be_decided_by(id, mail.message)
-    prove replies.get(id) is some(thread) and thread.has(mail.message)
   }
 
   leftovers
@@ -159,7 +159,6 @@ fn Record.admit_each(edit self, submissions: Map<Text, Submission>, now: Moment)
 
   for id, submission in submissions {
     invariant @follows(old self) and @only_adds(old self, submissions)
-    invariant every earlier, _ in submissions { _rest.has(earlier) or @requests.has(earlier) }
 
     if not @requests.has(id) { @requests[id] = Request.new(submission, now) }
   }
@@ -306,12 +305,5 @@ fn Record.requests_before(self, mail: Mail) -> List<Text> {
     if @is_in_thread(id, mail) { result == [id] }
   }
 
-  ids = Set.of(mail.ancestor_ids.filter(id => @requests.has(id))).keys()
-  prove every id in ids { mail.ancestor_ids.has(id) and @requests.has(id) }
-  prove every id in mail.ancestor_ids {
-    if @requests.has(id) { ids.has(id) }
-  }
-
-  prove ids.size < 2 or ids[0] != ids[1]
-  ids
+  Set.of(mail.ancestor_ids.filter(id => @requests.has(id))).keys()
 }

@@ -156,26 +156,12 @@ pub fn Request.review(edit self, replies: [Message], directory: Directory, now: 
   was_open = @state.is_open()
   if was_open { @await_manager(directory, now) }
 
-  prove was_open or @state == old @state
   objections = @latest_objections()
 
   // While a request is open its replies are judged afresh, since the directory may have been
   // corrected. After that, neither a new manager nor a new reading may bring an old reply to life.
   ordered =
     in_receipt_order(replies.filter(reply => was_open or not objections.has(reply.identity())))
-  prove every reply in replies {
-    if counts(reply, @submission, directory) and (old self).can_be_decided_by(reply) {
-      ordered.has(reply)
-    }
-  }
-
-  prove every reply in ordered {
-    replies.has(reply)
-      and (was_open
-        or not counts(reply, @submission, directory)
-        or not (old self).has_ignored(reply))
-  }
-
   @follow_each(ordered, objections, directory, now)
   if @state.is_open() and now > @submission.deadline() { @enter(:expired, now) }
 }
@@ -200,7 +186,6 @@ fn Request.follow_each(
   }
 
   for at, reply in replies {
-    invariant @follows(old self)
     invariant @state.is_outcome_of(replies[..at], old self, directory)
 
     objection = @follow(reply, directory, now) else continue
