@@ -8,6 +8,7 @@
 - **May someone who is listed as their own manager approve their own request?** For now, no. They count as having no manager.
 - **May a comma come between a greeting and its name, or a colon end a greeting's line?** For now, no, so "Thanks, Ann. Approved." and "Approved." below "Dear Ann:" decide nothing. They have the same form as "Thanks, tentatively. Approved." and as the heading of a quote.
 - **Should "Approved. Please proceed once HR agrees." approve?** It does, since a later sentence only counts as a condition if it starts with one. With a comma in place of the full stop, it decides nothing.
+- **Should text that's taken for a quote be able to take an approval back?** For now, no. So "Approved" approves although "if HR agrees" follows on an indented line, or "But wait" follows below a quote in a reply that's read from its HTML.
 
 ## Rules that always hold
 1. Only the manager that the directory lists for me can approve or deny my request, and I can never do it myself.
