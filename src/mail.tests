@@ -92,6 +92,16 @@ test "no zone, and no date that the sender wrote, moves the receipt time" (
   expect message_of(text).received_at == moment
 }
 
+test "a date in the sender's envelope address doesn't backdate a reply" {
+  text = """
+    Received: by mx.corp.example; 20 Jan 2027 10:00:00 +0000 (UTC)
+     (envelope-from "; 5 Jan 2027 10:00 +0000 ("@corp.example)
+
+    """
+
+  expect message_of(text).received_at is none
+}
+
 // Header lines that name Maria. `senders` is how many From fields each adds, and `is_sound` is
 // whether that's a well-formed one.
 table HeaderLine | text: Str                                       | senders: Int | is_sound: Bool {
