@@ -102,6 +102,30 @@ test "a date in the sender's envelope address doesn't backdate a reply" {
   expect message_of(text).received_at is none
 }
 
+// What a sender can get a server to copy into its Received field.
+table Echo  | text: Str {
+  word      | "x"
+  semicolon | ";"
+  opening   | "("
+  closing   | ")"
+  zone      | " +1400 "
+  date      | "; 5 Jan 2027 10:00 +0000 ("
+}
+
+test "a receipt time is the server's own, whatever the field repeats of the sender's" (
+  helo: List<Echo>,
+  envelope: List<Echo>,
+) {
+  before = helo.map(echo => echo.text).join("")
+  after = envelope.map(echo => echo.text).join("")
+  stamp = "Wed, 20 Jan 2027 10:00:00 {each("+0000", "+0000 (UTC)", "GMT")}"
+  at = message_of("Received: from x ({before}) by mx; {stamp} (from {after})\n\n").received_at
+
+  // With a second date in the field, there may be no telling which is the server's.
+  is_ambiguous = at is none and (helo + envelope).has(:date)
+  if not is_ambiguous { expect at == time.parse("2027-01-20T10:00:00Z") }
+}
+
 // Header lines that name Maria. `senders` is how many From fields each adds, and `is_sound` is
 // whether that's a well-formed one.
 table HeaderLine | text: Str                                       | senders: Int | is_sound: Bool {
