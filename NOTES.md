@@ -25,7 +25,7 @@
 - A request is "received" while no manager is known for it, because its From field is malformed or the directory has none. It's "awaiting approval" once one is. Either expires after seven days.
 - The requester is the request's sender. Addresses are compared without regard to case, and there are no aliases.
 - A well-formed From is one field with one mailbox, whose address is plain ASCII. Groups, quoted local parts, bytes that aren't UTF-8, an unquoted `@` or comma in the name, and an unquoted dot at its start are malformed.
-- The receipt time is the date in the top Received field, which needs a time zone. The Date field and the mbox separator line are never used.
+- The receipt time is the date in the top Received field, which needs a time zone. There is none if a comment after that date holds a semicolon and another date, since the sender may have written either. The Date field and the mbox separator line are never used.
 - Seven days is 168 hours, and a reply on the last second counts. One that was received before its request doesn't.
 - A reply belongs to the one request that its In-Reply-To and References name. Its subject has to include the request's, apart from a leading `[tag]` or `Fwd:`.
 - A denial is held to the same rules as an approval. The first decision to be received stands, and a denial wins a tie.

@@ -80,10 +80,21 @@ const end_of_time = Moment.from_seconds(253_402_300_800)
 // may have written the rest, and the Date field.
 fn receipt_time(headers: mime.Headers) -> Moment? {
   field = try headers.get("received")
-  stamp = try field.cut_last(';').1
-  date = try zone.parse_email_date(try stamp.trim().utf8())
-  moment = try date.moment()
-  if Moment.epoch() <= moment < end_of_time { moment } else { none }
+  text = field.utf8_lossy()
+  stamps = (try text.cut(';').1).split(';').list()
+
+  // The last stamp may be the sender's text, in a comment that follows the server's.
+  commented = stamps[..stamps.size - 1].filter(stamp => stamp.has('('))
+  dates = (commented + stamps.last_items(1)).filter_map(stamp => date_in(stamp))
+  moment = try (try dates.first()).moment()
+  is_agreed = dates.all(date => date.moment() == moment)
+  if is_agreed and Moment.epoch() <= moment < end_of_time { moment } else { none }
+}
+
+// Whatever a later comment holds, it can't hide the date. But a comment may be the date's zone.
+fn date_in(stamp: Str) -> zone.ParsedTime? {
+  date = zone.parse_email_date(stamp.cut('(').0.trim())
+  if date?.moment() is not none { date } else { zone.parse_email_date(stamp.trim()) else date }
 }
 
 // See RFC 3834.
