@@ -309,6 +309,11 @@ test "the replies that common mail programs write approve" {
   ])).verdict == :approves
 }
 
+test "a requester who calls herself Approved isn't approved by the heading of her quote" {
+  text = "\nApproved. Ann <ann@corp.example> writes:\n\n> May I?\n\nNo. Why do you need it?\n"
+  expect message_of(text).verdict == :unclear
+}
+
 test "a damaged message is unreadable" {
   text = each(
     "From: maria@corp.example\n\nApproved",
