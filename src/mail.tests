@@ -1,7 +1,7 @@
 import time
 import zone
 import ./address { Address }
-import ./drafts { Draft }
+import ./drafts { Answer, Draft }
 import ./from_grammar { address_by_grammar }
 
 const received = "Received: by mx.corp.example; Mon, 4 Jan 2027 10:00:00 +0100\n"
@@ -312,6 +312,51 @@ test "the replies that common mail programs write approve" {
 test "a requester who calls herself Approved isn't approved by the heading of her quote" {
   text = "\nApproved. Ann <ann@corp.example> writes:\n\n> May I?\n\nNo. Why do you need it?\n"
   expect message_of(text).verdict == :unclear
+}
+
+// How mail programs head a quote, with a * for the name that its author chose.
+const headings: List<Text> = [
+  "On 4 Jan 2027, * wrote:",
+  "* wrote:",
+  "* <ann@corp.example> writes:",
+  "* schreef op 04-01-2027 om 09:00:",
+  "* <ann@corp.example> schrieb am Mo., 4. Jan. 2027, 09:00:",
+  "* a écrit\u{a0}:",
+  "* 於 2027/1/4 寫道：",
+]
+
+table Layout | content_type: Str           | quote: Str {
+  plain      | "text/plain"                | "\n> May I?\n\n"
+  spaced     | "text/plain"                | "\n\n> May I?\n\n"
+  flowed     | "text/plain; format=Flowed" | "\n> May I?\n\n"
+  html       | "text/html"                 | "<blockquote>May I?</blockquote>"
+}
+
+// A reply that has the manager's words above and below a quote. Flowed text may wrap at any space.
+fn Layout.reply(self, above: Str, heading: Str, below: Str) -> Text {
+  top = match self {
+    :plain | :spaced => "{above}\n{heading}"
+    :flowed => "{above}\n{heading.replace(" ", " \n")}"
+    :html => "{above}<div class=moz-cite-prefix>{heading.replace("<", "&lt;")}<br></div>"
+  }
+
+  "Content-Type: {@content_type}; charset=utf-8\n\n{top}{@quote}{below}\n"
+}
+
+test "no name in the heading of a quote approves" (layout: Layout, rest: Text) {
+  name = "{each("Approved.", "I approve!", "Hi Ann, approved;")} {on_one_line("Ann{rest}")}"
+  for heading in headings {
+    for above in ["", "Hi,"] {
+      text = layout.reply(above, heading.replace("*", name), "Why?")
+      expect (text, message_of(text).verdict) != (text, :approves)
+    }
+  }
+}
+
+test "the manager's own decision counts above any heading" {
+  answer = each(Answer.all)
+  text = each(Layout.all).reply(answer.words, each(headings).replace("*", "Ann Lee"), "")
+  expect message_of(text).verdict == answer.verdict
 }
 
 test "a damaged message is unreadable" {
