@@ -34,6 +34,7 @@
 - "Yes", "Approved?", "Denied because of what?" and "Approved if HR agrees" decide nothing. Nor does an approval that's followed by a denial, or by a sentence that starts with a word such as "but", even after a greeting or thanks and a name. The manager can reply again.
 - A word that decides, negates, sets a condition, asks or reports someone's words is never a name. src/verdict.stet lists them, and any other word can be one. So "Hi Cho said," isn't a greeting. Nor is one with a question mark, a quotation mark or a word that starts with `>` or `|`, or that ends its line with a colon. After an approval, or alone on the first line, each word of a name also has to start with a letter, `&` or `@`.
 - Quoted text is a line that starts with `>` or `|` or is indented by anything but a single space, the rest of its paragraph, and all that follows a signature mark, a rule of dashes or underscores, a `From:` line, or a "wrote:" with no marked quote.
+- A line that ends with a colon, just above a marked quote or at the end of the text, can't approve. It may be the quote's heading, with a name that the requester chose. In flowed text, that includes the lines that wrap into it.
 - A reply's plain version is read. Its HTML is read, down to the first quote, if there's no plain version, or that has no quote marks although the HTML has a `<blockquote>`. Otherwise, if the HTML has a quote, the plain version only decides if the HTML starts with the same decision outside its quotes. Only a `<blockquote>` is taken to end, so an answer below any other quote element decides nothing.
 - Attachments, damaged or cut-off messages, and replies marked Auto-Submitted decide nothing.
 - Each run judges an open request's replies afresh, by that run's directory and today's rules of wording, so an earlier reply can come to count if it's still in the mailbox. The report then stops listing it as ignored, and the history keeps the old entry. Once the request is recorded as expired, replies that were already ignored stay ignored.

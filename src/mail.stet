@@ -52,7 +52,7 @@ pub fn Mail.parse(bytes: [u8]) -> Mail {
     } else if is_automatic(headers) {
       :automatic
     } else {
-      read_verdict(own_lines)
+      verdict_of(text else "", own_lines, root)
     },
     excerpt: excerpt_of(own_lines),
   }
@@ -61,6 +61,22 @@ pub fn Mail.parse(bytes: [u8]) -> Mail {
     message,
     ancestor_ids: message_ids(headers, "in-reply-to") + message_ids(headers, "references"),
   }
+}
+
+fn verdict_of(text: Str, own_lines: [Str], root: mime.Part) -> Verdict {
+  verdict = read_verdict(own_lines)
+  if verdict is not :approves { return verdict }
+
+  headings = quoting.heading_lines(text, is_flowed(root))
+  opening = opening_verdict(own_lines.filter(line => not headings.has(line)))
+  if opening is :approves { :approves } else { :unclear }
+}
+
+// See RFC 3676.
+fn is_flowed(root: mime.Part) -> Bool {
+  root.body_parts("text/plain").first() is some(part)
+    and part.headers.param_lossy("content-type", "format") is some(format)
+    and format.equals_no_case_ascii("flowed")
 }
 
 // `get_all` would convert the values from a charset that the sender chose.

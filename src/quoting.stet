@@ -34,6 +34,25 @@ pub fn own_lines(text: Str) -> List<Str> {
   own
 }
 
+// Returns the lines, trimmed, that may head a quote in any language. They may hold a name that the
+// quoted sender chose. In flowed text, a line that ends with a space goes on in the next.
+pub fn heading_lines(text: Str, is_flowed: Bool) -> Set<Text> {
+  var headings = Set<Text>(), is_in_heading = false
+  var is_above_quote = true  // The text of an HTML reply stops at its quote.
+  for raw_line in reverse text.lines() {
+    line = unicode.trim(raw_line)
+    has_colon = line.ends_with(":") or line.ends_with("：")
+    is_in_heading = (has_colon and is_above_quote)
+      or line.ends_with("wrote:")
+      or (is_in_heading and is_flowed and raw_line.ends_with(" "))
+    if line.is_empty() { continue }
+    if is_in_heading { headings.add(line) }
+    is_above_quote = has_quote_mark(line)
+  }
+
+  headings
+}
+
 pub fn has_marked_quote(text: Str) -> Bool { text.lines().any(line => has_quote_mark(line)) }
 
 fn has_quote_mark(line: Str) -> Bool { line.starts_with(">") or line.starts_with("|") }
