@@ -49,6 +49,17 @@ test "a subject that's only a tag still has to be repeated" {
     is :ignore(:other_subject)
 }
 
+test "an approval of some other matter doesn't approve an account" {
+  (asked, answered) = each(
+    ("[Admin account] Friday off", "Re: Friday off"),
+    ("Admin account", "Re: Admin accounting course"),
+  )
+
+  submission = Submission { ..anns_submission(), subject: asked }
+  reply = Message { ..reply_from("maria", :approves), subject: answered }
+  expect verify(reply, submission, ann_reports_to("maria")) is :ignore(:other_subject)
+}
+
 table SubjectPart | text: Str {
   tag             | "[IT] "
   bracket         | "["
