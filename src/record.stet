@@ -2,7 +2,7 @@
 
 import json { Json }
 import ./directory { Directory }
-import ./mail { Mail, Message }
+import ./mail { Mail, Message, mentions_account }
 import ./request { Request, is_justified, is_unanswered }
 import ./verification { Submission, counts }
 
@@ -210,14 +210,7 @@ spec fn is_review_of(
 fn is_request(mail: Mail) -> Bool {
   starts_thread = mail.ancestor_ids.all(id => id == mail.message.id)
     and not mail.message.subject.lower_ascii().starts_with("re:")
-  starts_thread and mentions_account(mail.message)
-}
-
-const non_letters = ascii_set_where(byte => not byte.is_letter())
-
-fn mentions_account(message: Message) -> Bool {
-  subject = message.subject.lower_ascii()
-  subject.split_in(non_letters).any(word => word == "account" or word == "accounts")
+  starts_thread and mentions_account(mail.message.subject)
 }
 
 // Returns the first request to be received under each id. A mailbox needn't be in order of time,
@@ -287,7 +280,7 @@ fn Record.replies_by_request(
     if is_request(mail) { continue }
     match @requests_before(mail) {
       [id] => replies.get_or_insert(id, []).push(mail.message)
-      [] if mentions_account(mail.message) => {
+      [] if mentions_account(mail.message.subject) => {
         leftovers.set_aside.push((mail.message, :unknown_request))
       }
       [] => leftovers.unrelated += 1

@@ -3,7 +3,7 @@
 import json { Json }
 import ./address { Address }
 import ./directory { Directory }
-import ./mail { Message }
+import ./mail { Message, mentions_account }
 import ./verification {
   Approval, Decision, Grant, Objection, Submission, counts, is_from_manager, is_in_time,
 }
@@ -50,7 +50,7 @@ pub spec fn Request.follows(self, earlier: Request) -> Bool {
 }
 
 // Whether an approved or denied state rests on one of these replies, which says so, is from the
-// manager whom the decision names, and came in time.
+// manager whom the decision names, came in time, and has a subject that's about an account too.
 pub spec fn is_justified(
   state: State,
   submission: Submission,
@@ -63,6 +63,7 @@ pub spec fn is_justified(
     and decision.reply.verdict == (if state is :approved(_) { :approves } else { :denies })
     and is_from_manager(decision.reply, submission, directory)
     and is_in_time(decision.reply, submission)
+    and (mentions_account(decision.reply.subject) or not mentions_account(submission.subject))
 }
 
 // Whether this is the state of a request that has had no answer. It has expired if its seven days
