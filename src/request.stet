@@ -63,7 +63,14 @@ pub spec fn is_justified(
     and decision.reply.verdict == (if state is :approved(_) { :approves } else { :denies })
     and is_from_manager(decision.reply, submission, directory)
     and is_in_time(decision.reply, submission)
-    and (mentions_account(decision.reply.subject) or not mentions_account(submission.subject))
+    and is_about_account(decision.reply.subject, submission.subject)
+}
+
+// Whether the reply's subject mentions an account, if the request's does.
+spec fn is_about_account(reply_subject: Str, request_subject: Str) -> Bool {
+  opaque
+
+  mentions_account(reply_subject) or not mentions_account(request_subject)
 }
 
 // Whether this is the state of a request that has had no answer. It has expired if its seven days

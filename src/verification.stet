@@ -2,7 +2,7 @@
 
 import ./address { Address, Sender }
 import ./directory { Directory }
-import ./mail { Message }
+import ./mail { Message, mentions_account }
 
 // What was asked for, by whom and when.
 pub data Submission { id: Text, requester: Sender, subject: Text, received_at: Moment }
@@ -36,8 +36,13 @@ pub table Objection | reason: Str {
 // The last moment at which a reply may be received.
 pub fn Submission.deadline(self) -> Moment { @received_at + 7 * 24h }
 
+// Whether a reply's subject is about this request. Its topic alone may not mention an account.
+pub fn Submission.matches(self, subject: Str) -> Bool {
+  subject.contains(@topic()) and (mentions_account(subject) or not mentions_account(@subject))
+}
+
 // The subject without a leading "[tag]" or "Fwd:", which a reply may move, change or drop.
-pub fn Submission.topic(self) -> Str {
+fn Submission.topic(self) -> Str {
   var topic = @subject[..]
   while without_prefix(topic) is some(rest) and not rest.is_blank() { topic = rest.trim() }
   topic
@@ -79,7 +84,7 @@ pub spec fn is_in_time(reply: Message, submission: Submission) -> Bool {
 pub spec fn counts(reply: Message, submission: Submission, directory: Directory) -> Bool {
   is_from_manager(reply, submission, directory)
     and is_in_time(reply, submission)
-    and reply.subject.contains(submission.topic())
+    and submission.matches(reply.subject)
     and reply.verdict is :approves | :denies
 }
 
@@ -101,7 +106,7 @@ pub fn verify(reply: Message, submission: Submission, directory: Directory) -> R
 
   // The requester chooses the thread's ids, and could give the manager some other question to
   // approve under the same ones.
-  if not reply.subject.contains(submission.topic()) { return :ignore(:other_subject) }
+  if not submission.matches(reply.subject) { return :ignore(:other_subject) }
 
   decision = Decision { manager, reply }
   match reply.verdict {
