@@ -280,6 +280,24 @@ test "replies that only look like everyday approvals leave the request waiting" 
   })
 }
 
+const request_with_late_from = """
+  From someone@corp.example Mon Jan  4 09:00:00 2027
+  Received: by mx.corp.example; 5 Jan 2027 09:00:00 +0000
+  Message-ID: <1@corp.example>
+  Subject: VPN account for Ann
+  From: ann@corp.example
+
+
+  """
+
+test "a request that a run saw half delivered can still be approved" with scenarios {
+  with_tool(() => {
+    _ = report_at("2027-01-05T09:00:00Z", request_with_late_from.cut_text("From: ").0)
+    text = report_at("2027-01-07T12:00:00Z", dated_thread(["Approved"]))
+    expect text.starts_with("Ready to set up (1)")
+  })
+}
+
 // Each asks for an account on the day that's given, and names the request after themselves.
 table Employee | day: Int | manager: Writer {
   ann          | 0        | :maria
