@@ -6,6 +6,8 @@ import server/scenarios {
   CommandResult, check_all_or_nothing, check_concurrent, read_file, read_file_bytes, run_command,
   write_file,
 }
+import ./request { State }
+import ./verification { Submission }
 
 const staff = "employee,manager\nann@corp.example,maria@corp.example\n"
 const command = "inbox staff.csv record.json"
@@ -295,6 +297,37 @@ test "a request that a run saw half delivered can still be approved" with scenar
     _ = report_at("2027-01-05T09:00:00Z", request_with_late_from.cut_text("From: ").0)
     text = report_at("2027-01-07T12:00:00Z", dated_thread(["Approved"]))
     expect text.starts_with("Ready to set up (1)")
+  })
+}
+
+fn saved_requests() -> List<(Submission, State)> {
+  saved = read_file("record.json") else panic("nothing was saved")
+  Record.decode(saved).requests.values().map(request => (request.submission, request.state))
+}
+
+test "wherever one run's mailbox is cut off, the next run gets the requests right" with scenarios {
+  // Until it names the request, this reply looks like one.
+  headers = "Message-ID: <2@x>\nSubject: AW: VPN account for Ann\nReferences: <1@corp.example>"
+  thread = request_with_late_from + email_at(asked_at + 1h, maria, headers, "Approved")
+  inbox = thread.replace("\n", each("\n", "\r\n"))
+  with_tool(() => {
+    write_file("record.json", Record.new().encode())
+    expect report_at("2027-01-07T12:00:00Z", inbox).starts_with("Ready to set up (1)")
+    expected = saved_requests()
+    for size in 0..inbox.size {
+      write_file("record.json", Record.new().encode())
+      write_file("inbox", inbox[..size])
+      _ = run_command("--now 2027-01-07T12:00:00Z {command}")
+      _ = report_at("2027-01-07T12:00:00Z", inbox)
+      expect (size, saved_requests()) == (size, expected)
+    }
+  })
+}
+
+test "a request needs no body, even at the end of the mailbox" with scenarios {
+  inbox = request_with_late_from.replace("\n", each("\n", "\r\n"))
+  with_tool(() => {
+    expect report_at("2027-01-07T12:00:00Z", inbox).contains("Waiting (1)")
   })
 }
 
