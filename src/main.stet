@@ -44,10 +44,13 @@ fn read_directory(file: cli.File) -> Directory {
 fn read_mailbox(file: cli.File) -> List<Mail> {
   var mailbox = List<Mail>(), messages = mbox.Reader.new()
   messages.max_message_bytes = system.no_limit
+  var file_end = List<u8>(), is_all_header = false
   {
     var input = io.reader(file.path())
-    while messages.next(() => input.next()) is some(message) {
-      if not message.is_folder_data() { mailbox.push(Mail.parse(message.bytes)) }
+    while messages.next(() => next_chunk(edit input, edit file_end)) is some(message) {
+      if message.is_folder_data() { continue }
+      is_all_header = not has_blank_line(message.bytes)
+      mailbox.push(Mail.parse(message.bytes))
     }
   } catch e {
     fail Failure {
@@ -59,8 +62,23 @@ fn read_mailbox(file: cli.File) -> List<Mail> {
     }
   }
 
+  // A request is never replaced, so it mustn't be recorded with half of its header.
+  if is_all_header and not has_blank_line(file_end) {
+    _ = mailbox.pop()
+    Log.line("approver: {file}: the last message is cut off in its header, so it wasn't read")
+  }
+
   mailbox
 }
+
+// Keeps the file's last bytes, since the mbox reader drops the blank line that ends a message.
+fn next_chunk(edit input: io.Reader, edit file_end: List<u8>) -> List<u8>? {
+  chunk = try input.next()
+  file_end = concat([file_end, chunk.last_items(3)]).last_items(3)
+  chunk
+}
+
+fn has_blank_line(bytes: [u8]) -> Bool { bytes.contains("\n\n") or bytes.contains("\n\r\n") }
 
 // Returns the report. Runs on the same record take turns.
 fn update_record(file: cli.File, mailbox: [Mail], managers: Directory, now: Moment?) -> Text {

@@ -294,7 +294,8 @@ const request_with_late_from = """
 
 test "a request that a run saw half delivered can still be approved" with scenarios {
   with_tool(() => {
-    _ = report_at("2027-01-05T09:00:00Z", request_with_late_from.cut_text("From: ").0)
+    write_file("inbox", request_with_late_from.cut_text("From: ").0)
+    expect run_command(command).stderr.starts_with("approver: inbox: the last message is cut off")
     text = report_at("2027-01-07T12:00:00Z", dated_thread(["Approved"]))
     expect text.starts_with("Ready to set up (1)")
   })
