@@ -332,6 +332,27 @@ test "a request needs no body, even at the end of the mailbox" with scenarios {
   })
 }
 
+fn with_field(message: Str, field: Str) -> Text { message.replace("Subject:", "{field}\nSubject:") }
+
+const hidden_mail_warning = "approver: inbox: message 1 may hide other messages"
+
+test "a request whose Content-Length takes in the manager's denial is pointed out" with scenarios {
+  with_tool(() => {
+    denial = reply(maria, 2h, "Denied")
+    size = "May I have one?\n".size + denial.size
+    request = with_field(ann_asks(3h), "Content-Length: {size}")
+    write_file("inbox", request + denial + reply(maria, 1h, "Approved"))
+    expect run_command(command).stderr.starts_with(hidden_mail_warning)
+  })
+}
+
+test "a reply isn't taken for the folder's own data" with scenarios {
+  with_tool(() => {
+    denial = with_field(reply(maria, 1h, "Denied"), "X-IMAP: 1 2")
+    expect report_on(ann_asks(2h) + denial).contains("Turned down (1)")
+  })
+}
+
 // Each asks for an account on the day that's given, and names the request after themselves.
 table Employee | day: Int | manager: Writer {
   ann          | 0        | :maria
