@@ -353,6 +353,35 @@ test "a reply isn't taken for the folder's own data" with scenarios {
   })
 }
 
+test "whatever size a message claims, the next one is read or the operator is told" with scenarios {
+  with_tool(() => {
+    denial = reply(maria, 1h, "Denied")
+    for size in 0..denial.size + 30 {
+      write_file("record.json", Record.new().encode())
+      write_file("inbox", with_field(ann_asks(2h), "Content-Length: {size}") + denial)
+      outcome = run_command(command)
+      is_read = outcome.stdout.contains("denied by maria")
+      expect (size, outcome.stderr.starts_with(hidden_mail_warning)) == (size, not is_read)
+    }
+  })
+}
+
+test "a body that's stored with its size and no quoting can't forge a reply" with scenarios {
+  with_tool(() => {
+    body = "Please.\n\n{reply(maria, 1h, "Approved")}Thanks"
+    headers = "Subject: VPN account\nMessage-ID: <1@corp.example>\nContent-Length: {body.size + 1}"
+    expect report_on(email("ann@corp.example", 2h, headers, body)).contains("Waiting (1)")
+  })
+}
+
+test "only the first message can be the folder's own data" with scenarios {
+  with_tool(() => {
+    data = email("MAILER-DAEMON", 1h, "Subject: DON'T DELETE THIS MESSAGE\nX-IMAP: 1 2", "Data")
+    copies = each(1..4)
+    expect report_on(data.repeat(copies)).ends_with("not about accounts: {copies - 1}\n")
+  })
+}
+
 // Each asks for an account on the day that's given, and names the request after themselves.
 table Employee | day: Int | manager: Writer {
   ann          | 0        | :maria
