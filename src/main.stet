@@ -8,6 +8,7 @@ import io
 import json
 import system
 import extra/mbox
+import extra/mime
 import ./directory { Directory, DirectoryError }
 import ./mail { Mail }
 import ./record { Record }
@@ -44,11 +45,16 @@ fn read_directory(file: cli.File) -> Directory {
 fn read_mailbox(file: cli.File) -> List<Mail> {
   var mailbox = List<Mail>(), messages = mbox.Reader.new()
   messages.max_message_bytes = system.no_limit
-  var file_end = List<u8>(), is_all_header = false
+  var file_end = List<u8>(), is_all_header = false, number = 0
   {
     var input = io.reader(file.path())
     while messages.next(() => next_chunk(edit input, edit file_end)) is some(message) {
-      if message.is_folder_data() { continue }
+      number += 1
+      if number == 1 and message.is_folder_data() { continue }
+      if may_hide_mail(message.bytes) {
+        Log.line("approver: {file}: message {number} may hide other messages in its Content-Length")
+      }
+
       is_all_header = not has_blank_line(message.bytes)
       mailbox.push(Mail.parse(message.bytes))
     }
@@ -69,6 +75,19 @@ fn read_mailbox(file: cli.File) -> List<Mail> {
   }
 
   mailbox
+}
+
+// A Content-Length may be the mail store's, around a body that only looks like more mail. Or it may
+// be the sender's, and take in the messages that follow. Only the operator can tell which.
+fn may_hide_mail(bytes: [u8]) -> Bool {
+  if not bytes.contains("\nFrom ") { return false }
+  if mime.Headers.parse(bytes).get("content-length") is none { return false }
+
+  var parts = mbox.Reader.new(), unread: List<u8>? = concat(["From -\n", bytes])
+  parts.max_message_bytes = system.no_limit
+  parts.trusts_content_length = false
+  _ = parts.next(() => unread.take())
+  parts.next(() => unread.take()) is not none
 }
 
 // Keeps the file's last bytes, since the mbox reader drops the blank line that ends a message.
