@@ -69,6 +69,20 @@ test "an approval that's taken back or has a condition decides nothing" {
   expect verdict_of(text) == :unclear
 }
 
+test "punctuation doesn't hide that an approval is taken back" {
+  text = each(
+    "Approved. (But only read-only.)",
+    "Approved\n(if HR agrees)",
+    "Approved.\n- only if HR agrees",
+    "Approved.\n\nHowever:\n- no admin rights",
+    "Approved. Sorry, but no.",
+    "Approved. Correction: not approved.",
+    "Approved. Oops, denied.",
+  )
+
+  expect verdict_of(text) == :unclear
+}
+
 test "nothing approves without the word" (lines: List<Text>) {
   text = lines.join("\n")
   if verdict_of(text) == :approves { expect text.lower_ascii().contains("approve") }
