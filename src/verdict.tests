@@ -83,6 +83,45 @@ test "punctuation doesn't hide that an approval is taken back" {
   expect verdict_of(text) == :unclear
 }
 
+table Ornament | before: Str | after: Str {
+  bare         | ""          | ""
+  brackets     | "("         | ")"
+  bold         | "*"         | "*"
+  italic       | "_"         | "_"
+  quoted       | "“"         | "”"
+  bullet       | "- "        | ""
+  numbered     | "1) "       | ""
+  emoji        | "⚠ "        | ""
+  colon        | ""          | ":"
+  ellipsis     | "…"         | "…"
+  question     | ""          | "?"
+}
+
+fn Ornament.around(self, words: Str) -> Text { "{@before}{words}{@after}" }
+
+test "whatever takes an approval back does so however it's punctuated" {
+  ornament = each(Ornament.all)
+  for words in reversals + conditions + denials {
+    for start in ["", "Sorry, ", "Thanks Ann, "] {
+      for rest in [start + ornament.around(words), ornament.around(start + words)] {
+        for text in ["Approved. {rest}", "Approved\n{rest}\nMaria"] {
+          expect (text, verdict_of(text)) == (text, :unclear)
+        }
+      }
+    }
+  }
+}
+
+test "a denial in any later clause takes an approval back" {
+  text = "Approved.\n\n{each("Oops,", "Correction:", "I misread it -")} {each(denials)}."
+  expect verdict_of(text) == :unclear
+}
+
+test "punctuation doesn't make other words take an approval back" {
+  words = each("Thanks Ann", "Noël starts on Monday, not Tuesday", "Sorry for the delay", "")
+  expect verdict_of("Approved. {each(Ornament.all).around(words)}") == :approves
+}
+
 test "nothing approves without the word" (lines: List<Text>) {
   text = lines.join("\n")
   if verdict_of(text) == :approves { expect text.lower_ascii().contains("approve") }
