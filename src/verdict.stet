@@ -75,8 +75,9 @@ const conditions: List<Text> = [
 ]
 
 type Clause {
-  text: Text,  // in lower case, and without courtesies
-  gist: Text,  // what follows any greeting and name, so it's empty if that's the whole clause
+  words: Text,  // in lower case
+  text: Text,   // those, without courtesies
+  gist: Text,   // what follows any greeting and name, so it's empty if that's the whole clause
   may_follow_approval: Bool,
 }
 
@@ -124,12 +125,20 @@ fn is_denial_phrase(words: Str) -> Bool {
 }
 
 fn Sentence.undermines(self, approval: Sentence) -> Bool {
-  gist = @clauses[0].gist
-  opening = first_word(gist)
+  gists = @clauses.map(clause => clause.bare_gist())
+  opening = first_word(gists.first_where(gist => gist is not ("" | "sorry")) else "")
   @is_denial()
-    or is_denial_phrase(gist)
+    or gists.any(gist => is_denial_phrase(gist))
     or reversals.has(opening)
     or (@paragraph == approval.paragraph and conditions.has(opening))
+}
+
+// The gist with no punctuation. That's too loose to decide by, but finds the "but" in "(but".
+fn Clause.bare_gist(self) -> Text {
+  // A greeting that follows punctuation hasn't been found yet.
+  gist = if is_spelled_out(first_word(@words)) { @gist } else { @words }
+  words = letter_runs(gist).join(" ").replace("don t ", "don't ")
+  after_address(words, greetings) else without_courtesies(words)
 }
 
 fn first_word(clause: Str) -> Text { clause.cut(' ').0 }
@@ -210,6 +219,7 @@ fn Clause.new(written: Str, follows_comma: Bool) -> Clause {
   gist = after_address(words, greetings) else text
   is_thanks = gist == "" and after_address(words, thanks) == "" and is_spelled_out(words)
   Clause {
+    words,
     text,
     gist,
     may_follow_approval: follows_comma and (is_thanks or instructions.has(text)),
