@@ -359,6 +359,11 @@ test "the manager's own decision counts above any heading" {
   expect message_of(text).verdict == answer.verdict
 }
 
+test "a line that's only like a quote still takes an approval back" {
+  body = each("Approved\n  if HR agrees", "Approved.\n\nBut first see what HR wrote:\n> Not yet")
+  expect message_of("\n{body}\n").verdict == :unclear
+}
+
 test "a damaged message is unreadable" {
   text = each(
     "From: maria@corp.example\n\nApproved",
