@@ -364,6 +364,21 @@ test "a line that's only like a quote still takes an approval back" {
   expect message_of("\n{body}\n").verdict == :unclear
 }
 
+test "what goes on from the manager's words can take an approval back, but can't give one" {
+  indent = each("", " ", "  ", "\t", "\u{a0}\u{a0}", "  - ")
+  above = each("", "Hi,\n", "Hi,\nOn 4 Jan 2027, Ann wrote:\n> But why?\n\n")
+  ending = each("", ", as HR wrote:\n> Wait", ", as HR wrote:\n\nWait")
+  for rest in ["If HR agrees", "But not yet", "Denied"] {
+    for between in ["", "{indent}She starts on Monday.\n"] {
+      text = "\n{above}Approved.\n{between}{indent}{rest}{ending}\n"
+      expect (text, message_of(text).verdict) == (text, :unclear)
+    }
+  }
+
+  expect message_of("\n{above}Approved.\n{indent}See you{ending}\n").verdict == :approves
+  expect message_of("\n{above}\t{indent}Approved{ending}\n").verdict == :unclear
+}
+
 test "a damaged message is unreadable" {
   text = each(
     "From: maria@corp.example\n\nApproved",
