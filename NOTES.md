@@ -8,7 +8,7 @@
 - **May someone who is listed as their own manager approve their own request?** For now, no. They count as having no manager.
 - **May a comma come between a greeting and its name, or a colon end a greeting's line?** For now, no, so "Thanks, Ann. Approved." and "Approved." below "Dear Ann:" decide nothing. They have the same form as "Thanks, tentatively. Approved." and as the heading of a quote.
 - **Should "Approved. Please proceed once HR agrees." approve?** It does, since a later sentence only counts as a condition if it starts with one. With a comma in place of the full stop, it decides nothing.
-- **Should text that's taken for a quote be able to take an approval back?** For now, no. So "Approved" approves although "if HR agrees" follows on an indented line, or "But wait" follows below a quote in a reply that's read from its HTML.
+- **Should text that's taken for a quote be able to take an approval back?** Mostly it can't, since it may be someone else's. So "Approved" approves although "But not admin" follows in an indented paragraph, on the line just below a `>` quote, below a rule of dashes, after an inline picture, or below a quote in a reply that's read from its HTML. The alternative is to let all unmarked text take it back, and have managers reply again when the quoted request starts a sentence with "but".
 
 ## Rules that always hold
 1. Only the manager that the directory lists for me can approve or deny my request, and I can never do it myself.
@@ -34,6 +34,7 @@
 - "Yes", "Approved?", "Denied because of what?" and "Approved if HR agrees" decide nothing. Nor does an approval that's followed by a denial, or by a sentence that starts with a word such as "but", even after "sorry", or a greeting or thanks and a name. Brackets, bullets and other punctuation around those words make no difference. The manager can reply again.
 - A word that decides, negates, sets a condition, asks or reports someone's words is never a name. src/verdict.stet lists them, and any other word can be one. So "Hi Cho said," isn't a greeting. Nor is one with a question mark, a quotation mark or a word that starts with `>` or `|`, or that ends its line with a colon. After an approval, or alone on the first line, each word of a name also has to start with a letter, `&` or `@`.
 - Quoted text is a line that starts with `>` or `|` or is indented by anything but a single space, the rest of its paragraph, and all that follows a signature mark, a rule of dashes or underscores, a `From:` line, or a "wrote:" with no marked quote.
+- Two kinds of quoted line can still take an approval back: one that ends with "wrote:", and an indented one that goes on from the manager's own with no blank line between.
 - A line that ends with a colon, just above a marked quote or at the end of the text, can't approve. It may be the quote's heading, with a name that the requester chose. In flowed text, that includes the lines that wrap into it.
 - A reply's plain version is read. Its HTML is read, down to the first quote, if there's no plain version, or that has no quote marks although the HTML has a `<blockquote>`. Otherwise, if the HTML has a quote, the plain version only decides if the HTML starts with the same decision outside its quotes. Only a `<blockquote>` is taken to end, so an answer below any other quote element decides nothing.
 - Attachments, damaged or cut-off messages, and replies marked Auto-Submitted decide nothing.

@@ -6,7 +6,7 @@ import extra/mime
 import ./address { Sender }
 import ./html_text
 import ./quoting
-import ./verdict { Verdict, opening_verdict, read_verdict }
+import ./verdict { Verdict, opening_verdict, read_verdict, takes_approval_back }
 
 pub data Message {
   id: Text?,
@@ -70,13 +70,15 @@ pub fn Mail.parse(bytes: [u8]) -> Mail {
   }
 }
 
+// A line that may or may not be the sender's own can't approve, but can take an approval back.
 fn verdict_of(text: Str, own_lines: [Str], root: mime.Part) -> Verdict {
   verdict = read_verdict(own_lines)
   if verdict is not :approves { return verdict }
 
   headings = quoting.heading_lines(text, is_flowed(root))
   opening = opening_verdict(own_lines.filter(line => not headings.has(line)))
-  if opening is :approves { :approves } else { :unclear }
+  is_taken_back = takes_approval_back(quoting.own_lines(text, with_doubtful: true))
+  if opening is :approves and not is_taken_back { :approves } else { :unclear }
 }
 
 // See RFC 3676.

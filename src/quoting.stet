@@ -4,7 +4,8 @@
 import unicode
 
 // Returns the sender's own lines, trimmed. Blank lines are kept, since they end paragraphs.
-pub fn own_lines(text: Str) -> List<Str> {
+// `with_doubtful` adds those that end with "wrote:", or go on from the sender's with an indent.
+pub fn own_lines(text: Str, with_doubtful: Bool = false) -> List<Str> {
   claim every line in result { not line.starts_with(">") and not line.starts_with("|") }
 
   lines = text.lines()
@@ -20,9 +21,12 @@ pub fn own_lines(text: Str) -> List<Str> {
       break
     } else if line.ends_with("wrote:") {
       if own.last() is some(previous) and starts_attribution(previous) { _ = own.pop() }
+      if with_doubtful and not is_in_quote { own.push(line) }
 
       // If the quote has no marks, nothing shows where it ends.
       if not starts_with_quote_mark(lines[at + 1..]) { break }
+    } else if with_doubtful and not is_in_quote and own.last() is some(last) and last != "" {
+      own.push(line)
     } else if is_in_quote or is_indented(raw_line) {
       // Some mail programs quote by indenting, and some wrap a quoted line without marking its end.
       is_in_quote = true

@@ -96,6 +96,13 @@ pub fn read_verdict(lines: [Str]) -> Verdict {
   :unclear
 }
 
+// Whether the lines have an approval, wherever it is, and then a sentence that takes it back.
+pub fn takes_approval_back(lines: [Str]) -> Bool {
+  sentences = sentences_of(lines)
+  at = sentences.find_where(sentence => sentence.is_approval()) else return false
+  sentences[at + 1..].any(later => later.undermines(sentences[at]))
+}
+
 // What the first sentence says, whether or not a later one takes it back.
 pub fn opening_verdict(lines: [Str]) -> Verdict {
   for line in after_name_line(lines) {
