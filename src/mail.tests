@@ -379,6 +379,10 @@ test "what goes on from the manager's words can take an approval back, but can't
   expect message_of("\n{above}\t{indent}Approved{ending}\n").verdict == :unclear
 }
 
+test "a zero-width space doesn't hide a decision" {
+  expect message_of("Content-Type: text/html\n\n<div>Denied&#8203;</div>\n").verdict == :denies
+}
+
 test "a damaged message is unreadable" {
   text = each(
     "From: maria@corp.example\n\nApproved",
