@@ -383,6 +383,20 @@ test "a zero-width space doesn't hide a decision" {
   expect message_of("Content-Type: text/html\n\n<div>Denied&#8203;</div>\n").verdict == :denies
 }
 
+test "a mark that can't be seen changes no verdict, wherever it is" {
+  mark = each("\u{200b}", "\u{200e}", "\u{200f}", "\u{2060}", "\u{feff}")
+  body = each("Approved", "Denied.", "> Approved", "  Approved", "Approved.\nBut wait")
+  for at in 0..=body.size {
+    expected = message_of("\n{body}\n").verdict
+    marked = "{body[..at]}{mark}{body[at..]}"
+    plain = "Content-Type: text/plain; charset=utf-8\n\n{marked}\n"
+    page = "Content-Type: text/html; charset=utf-8\n\n<pre>{marked}</pre><blockquote>May I?\n"
+    for text in [plain, page, multipart("alternative", ["{plain}\n> May I?", page])] {
+      expect (text, message_of(text).verdict) == (text, expected)
+    }
+  }
+}
+
 test "a damaged message is unreadable" {
   text = each(
     "From: maria@corp.example\n\nApproved",
