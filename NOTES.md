@@ -37,6 +37,7 @@
 - Two kinds of quoted line can still take an approval back: one that ends with "wrote:", and an indented one that goes on from the manager's own with no blank line between.
 - A line that ends with a colon, just above a marked quote or at the end of the text, can't approve. It may be the quote's heading, with a name that the requester chose. In flowed text, that includes the lines that wrap into it.
 - A reply's plain version is read. Its HTML is read, down to the first quote, if there's no plain version, or that has no quote marks although the HTML has a `<blockquote>`. Otherwise, if the HTML has a quote, the plain version only decides if the HTML starts with the same decision outside its quotes. Only a `<blockquote>` is taken to end, so an answer below any other quote element decides nothing.
+- Zero-width spaces and direction marks are removed from a reply's text before it's read.
 - Attachments, damaged or cut-off messages, and replies marked Auto-Submitted decide nothing.
 - If the mailbox ends inside a message's header, that message isn't read, and the run says so on standard error.
 - If a message's Content-Length covers what look like other messages, those aren't read. The run goes on, and gives the message's place in the mailbox on standard error.

@@ -146,7 +146,7 @@ fn decides_by_quote(plain: Str, page: Str) -> Bool {
   decision = opening_verdict(quoting.own_lines(plain))
   decision is not :unclear
     and html_text.text_around_quotes(page) is some(text)
-    and opening_verdict(quoting.own_lines(text)) != decision
+    and opening_verdict(quoting.own_lines(visible(text))) != decision
 }
 
 // Only the first part is read. A later one may go on with a quote that the first one began.
@@ -158,7 +158,18 @@ fn first_part_text(root: mime.Part, preferred_type: Str) -> Text? {
   // A wrong charset only garbles a few letters, but a damaged encoding may lose whole words.
   _ = part.decoded_body_strict() catch _ { return none }
   text = part.text_lossy()
-  if is_html(part) { html_text.text_above_quote(text) } else { text }
+  visible(if is_html(part) { html_text.text_above_quote(text) } else { text })
+}
+
+// Editors leave these zero-width spaces and direction marks in what's typed.
+const invisible_marks: List<Text> = ["\u{200b}", "\u{200e}", "\u{200f}", "\u{2060}", "\u{feff}"]
+
+fn visible(take text: Text) -> Text {
+  for mark in invisible_marks {
+    if text.contains(mark) { text = text.replace(mark, "") }
+  }
+
+  text
 }
 
 fn is_html(part: mime.Part) -> Bool { part.headers.content_type() == "text/html" }
