@@ -2,12 +2,18 @@
 
 ## Open questions
 - **Does the mail server reject forged senders?** The spec trusts the From field, so the tool does too. Anyone who can get a message with the manager's address into the mailbox can approve.
-- **Which messages are requests?** For now, any that starts a thread and has the word "account" or "accounts" in its subject.
+- **Which messages are requests?** For now, any that starts a thread and has the word "account" or "accounts" in its subject. That takes in a bank's newsletter, and an out-of-office reply that names no earlier message.
+- **Does the mail server drop or replace a sender's Content-Length field?** If not, someone who guesses the size of the next message can hide it, even if it's a denial, and the run only warns. The field is trusted because a mailbox from Dovecot or mutt needs it: without it, a body could hold a forged reply. If yours never uses it, it should be ignored.
+- **Should a reply's subject have to equal the request's?** For now it only has to include it, apart from a tag. So a requester who shows the manager "Close the Admin account" or "Wiki account", under the same Message-ID, gets "Admin account" or "[Admin] Wiki account" approved. A stricter match would refuse subjects that mail systems have altered, and the bodies could still differ.
+- **Does the mailbox always end with a blank line?** For now it needn't. So if a run sees a reply that's been delivered just up to the end of a line, it's taken as whole, and "Approved" approves although "if HR agrees" was to follow. The alternative is to leave such a last message for the next run.
+- **Should a reply that names two requests decide either?** For now it's set aside, even if it's a denial and its subject fits just one.
 - **Is expiry final?** The spec only says so of approved and denied. For now, a reply that the server received in time still counts if the tool first sees it after the request expired, as when an earlier run had a stale copy of the mailbox.
 - **Can a manager take an approval back?** Not by the spec. For now, the first decision stands, and a later denial is shown beside it.
 - **May someone who is listed as their own manager approve their own request?** For now, no. They count as having no manager.
 - **May a comma come between a greeting and its name, or a colon end a greeting's line?** For now, no, so "Thanks, Ann. Approved." and "Approved." below "Dear Ann:" decide nothing. They have the same form as "Thanks, tentatively. Approved." and as the heading of a quote.
-- **Should "Approved. Please proceed once HR agrees." approve?** It does, since a later sentence only counts as a condition if it starts with one. With a comma in place of the full stop, it decides nothing.
+- **Should "Approved. Please proceed once HR agrees." approve?** It does, since a later sentence only counts as a condition if it starts with a listed word, in the approval's own paragraph. So "Approved" also approves above "as long as HR agrees", or above a blank line and "If HR agrees". The alternative is to allow nothing after an approval but thanks and a name, which would refuse most signatures and footers.
+- **Should "Denied, why?" and "Not approved, yet" deny?** They do, for good, since anything after the comma is taken for a reason.
+- **Do managers use mail programs in other languages?** Only English headings end the manager's text. Below "Von:" with no quote marks, a requester's "Not urgent." takes back the manager's "Approved". And "Approved. Ann schreef:" above such a quote approves, if Ann has put that word in her name. README.md lists the other quotes that can't be told from the manager's words. Accepting only a reply that's the one word would close most of them.
 - **Should text that's taken for a quote be able to take an approval back?** Mostly it can't, since it may be someone else's. So "Approved" approves although "But not admin" follows in an indented paragraph, on the line just below a `>` quote, below a rule of dashes, after an inline picture, or below a quote in a reply that's read from its HTML. The alternative is to let all unmarked text take it back, and have managers reply again when the quoted request starts a sentence with "but".
 
 ## Rules that always hold
@@ -38,7 +44,7 @@
 - A line that ends with a colon, just above a marked quote or at the end of the text, can't approve. It may be the quote's heading, with a name that the requester chose. In flowed text, that includes the lines that wrap into it.
 - A reply's plain version is read. Its HTML is read, down to the first quote, if there's no plain version, or that has no quote marks although the HTML has a `<blockquote>`. Otherwise, if the HTML has a quote, the plain version only decides if the HTML starts with the same decision outside its quotes. Only a `<blockquote>` is taken to end, so an answer below any other quote element decides nothing.
 - Zero-width spaces and direction marks are removed from a reply's text before it's read.
-- Attachments, damaged or cut-off messages, and replies marked Auto-Submitted decide nothing.
+- Attachments, messages that are damaged or cut off in mid-line, and replies marked Auto-Submitted decide nothing.
 - If the mailbox ends inside a message's header, that message isn't read, and the run says so on standard error.
 - If a message's Content-Length covers what look like other messages, those aren't read. The run goes on, and gives the message's place in the mailbox on standard error.
 - Each run judges an open request's replies afresh, by that run's directory and today's rules of wording, so an earlier reply can come to count if it's still in the mailbox. The report then stops listing it as ignored, and the history keeps the old entry. Once the request is recorded as expired, replies that were already ignored stay ignored.
