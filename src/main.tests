@@ -366,6 +366,19 @@ test "whatever size a message claims, the next one is read or the operator is to
   })
 }
 
+test "no damage above a Content-Length keeps the operator from being told" (junk: Text)
+    with scenarios {
+  damage = each("--\n: x", "stray line", "\u{1}: x", "X: {junk}")
+  with_tool(() => {
+    denial = reply(maria, 1h, "Denied")
+    field = "{damage}\ncontent-length:{"May I have one?\n".size + denial.size}"
+    write_file("inbox", with_field(ann_asks(2h), field) + denial)
+    outcome = run_command(command)
+    is_read = outcome.stdout.contains("from maria") or outcome.stdout.contains("by maria")
+    expect is_read or outcome.stderr.starts_with(hidden_mail_warning)
+  })
+}
+
 test "a body that's stored with its size and no quoting can't forge a reply" with scenarios {
   with_tool(() => {
     body = "Please.\n\n{reply(maria, 1h, "Approved")}Thanks"
