@@ -8,7 +8,6 @@ import io
 import json
 import system
 import extra/mbox
-import extra/mime
 import ./directory { Directory, DirectoryError }
 import ./mail { Mail }
 import ./record { Record }
@@ -80,8 +79,10 @@ fn read_mailbox(file: cli.File) -> List<Mail> {
 // A Content-Length may be the mail store's, around a body that only looks like more mail. Or it may
 // be the sender's, and take in the messages that follow. Only the operator can tell which.
 fn may_hide_mail(bytes: [u8]) -> Bool {
-  if not bytes.contains("\nFrom ") { return false }
-  if mime.Headers.parse(bytes).get("content-length") is none { return false }
+  // In a damaged header, the mbox reader may find a field that mime doesn't.
+  if not (bytes.contains("\nFrom ") and bytes.lower_ascii().contains("content-length")) {
+    return false
+  }
 
   var parts = mbox.Reader.new(), unread: List<u8>? = concat(["From -\n", bytes])
   parts.max_message_bytes = system.no_limit
