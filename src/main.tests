@@ -375,7 +375,9 @@ test "no damage above a Content-Length keeps the operator from being told" (junk
     write_file("inbox", with_field(ann_asks(2h), field) + denial)
     outcome = run_command(command)
     is_read = outcome.stdout.contains("from maria") or outcome.stdout.contains("by maria")
-    expect is_read or outcome.stderr.starts_with(hidden_mail_warning)
+
+    // The damage may hold a separator line, so the request needn't be the first message.
+    expect is_read or outcome.stderr.contains("may hide other messages")
   })
 }
 
