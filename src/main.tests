@@ -510,3 +510,53 @@ test "it stays ignored, and is listed once, if the request has expired" with sce
     expect read_file_bytes("record.json") == copy expired_record
   })
 }
+
+const monday = time.parse("2027-01-04T09:00:00Z") else panic("not a time")
+
+// Ann's request `n` minutes after 09:00, and Maria's reply to it an hour later.
+fn exchange(n: Int, asked: Str, answered: Str, body: Str) -> Text {
+  asking = "Subject: {asked}\nMessage-ID: <q{n}@corp.example>"
+  answering = """
+    Subject: {answered}
+    Message-ID: <r{n}@corp.example>
+    In-Reply-To: <q{n}@corp.example>
+    """
+  email_at(monday + n * 1m, "ann@corp.example", asking, "Please.")
+    + email_at(monday + 1h + n * 1m, maria, answering, body)
+}
+
+const thursday = "2027-01-07T12:00:00Z"
+
+test "a reply only decides under the request's subject, apart from prefixes" with scenarios {
+  inbox = exchange(1, "Admin account", "Re: Close the Admin account", "Approved")
+    + exchange(2, "Payroll account", "Re: Payroll account closure", "Denied")
+    + exchange(3, "Fwd: VPN account", "aw: RE: WG: VPN account", "Approved")
+  with_tool(() => {
+    expect report_at(thursday, inbox) == """
+      Ready to set up (1)
+      - Fwd: VPN account
+          from ann@corp.example at 2027-01-04 09:03:00 UTC, <q3@corp.example>
+          approved by maria@corp.example at 2027-01-04 10:03:00 UTC: "Approved"
+          in this state since the run at 2027-01-07 12:00:00 UTC
+
+      Waiting (2)
+      - Admin account
+          from ann@corp.example at 2027-01-04 09:01:00 UTC, <q1@corp.example>
+          awaiting approval by maria@corp.example until 2027-01-11 09:01:00 UTC
+          ignored a reply from maria@corp.example at 2027-01-04 10:01:00 UTC: "Approved"
+            because its subject isn't the request's
+          in this state since the run at 2027-01-07 12:00:00 UTC
+      - Payroll account
+          from ann@corp.example at 2027-01-04 09:02:00 UTC, <q2@corp.example>
+          awaiting approval by maria@corp.example until 2027-01-11 09:02:00 UTC
+          ignored a reply from maria@corp.example at 2027-01-04 10:02:00 UTC: "Denied"
+            because its subject isn't the request's
+          in this state since the run at 2027-01-07 12:00:00 UTC
+
+      Turned down (0)
+
+      Messages not about accounts: 0
+
+      """
+  })
+}
