@@ -5,7 +5,7 @@ import ./address { Address }
 import ./directory { Directory }
 import ./mail { Message, mentions_account }
 import ./verification {
-  Approval, Decision, Grant, Objection, Submission, counts, is_from_manager, is_in_time,
+  Approval, Decision, Grant, Objection, Submission, counts, is_from_manager, is_in_time, topic_of,
 }
 
 pub type State =
@@ -50,7 +50,7 @@ pub spec fn Request.follows(self, earlier: Request) -> Bool {
 }
 
 // Whether an approved or denied state rests on one of these replies, which says so, is from the
-// manager whom the decision names, came in time, and has a subject that's about an account too.
+// manager whom the decision names, came in time, and has the request's subject.
 pub spec fn is_justified(
   state: State,
   submission: Submission,
@@ -63,14 +63,16 @@ pub spec fn is_justified(
     and decision.reply.verdict == (if state is :approved(_) { :approves } else { :denies })
     and is_from_manager(decision.reply, submission, directory)
     and is_in_time(decision.reply, submission)
-    and is_about_account(decision.reply.subject, submission.subject)
+    and is_same_matter(decision.reply.subject, submission.subject)
 }
 
-// Whether the reply's subject mentions an account, if the request's does.
-spec fn is_about_account(reply_subject: Str, request_subject: Str) -> Bool {
+// Whether the subjects are equal apart from their prefixes and tags, and the reply's mentions an
+// account if the request's does.
+spec fn is_same_matter(reply_subject: Str, request_subject: Str) -> Bool {
   opaque
 
-  mentions_account(reply_subject) or not mentions_account(request_subject)
+  topic_of(reply_subject) == topic_of(request_subject)
+    and (mentions_account(reply_subject) or not mentions_account(request_subject))
 }
 
 // Whether this is the state of a request that has had no answer. It has expired if its seven days

@@ -30,3 +30,42 @@ pub fn reply_from(name: Str, verdict: Verdict, delay: Duration = 1h) -> Message 
     excerpt: "",
   }
 }
+
+// What mail systems put at the start of a subject.
+pub table Lead | text: Str    | tag: Str {
+  reply        | "Re: "       | ""
+  tight_reply  | "RE:"        | ""
+  forward      | "Fwd: "      | ""
+  fw           | "fW:\u{a0}"  | ""
+  aw           | "AW: "       | ""
+  wg           | "wg: "       | ""
+  sv           | "Sv: "       | ""
+  antw         | "Antw: "     | ""
+  admin        | "[Admin] "   | "Admin"
+  tight_admin  | "[Admin]"    | "Admin"
+  ticket       | "[Re: #12] " | "Re: #12"
+}
+
+pub type Leads = List<Lead> where it.size <= 4
+
+pub fn subject_of(leads: Leads, topic: Str) -> Text {
+  leads.map(lead => lead.text).join("") + topic
+}
+
+// No two of these ask for the same thing.
+pub const topics: List<Text> = [
+  "Admin account",
+  "admin account",
+  "Close the Admin account",
+  "Admin account closure",
+  "Admin account [old]",
+  "Close Re: Admin account",
+  "Close [IT] Admin account",
+  "No: Admin account",
+  "Ref: Admin account",
+  "Re Admin account",
+  "[Admin account",
+  "[Admin account]",
+  "[Wiki account]",
+  "account",
+]

@@ -38,12 +38,13 @@ pub fn Submission.deadline(self) -> Moment { @received_at + 7 * 24h }
 
 // Whether a reply's subject is about this request. Its topic alone may not mention an account.
 pub fn Submission.matches(self, subject: Str) -> Bool {
-  subject.contains(@topic()) and (mentions_account(subject) or not mentions_account(@subject))
+  subject.contains(topic_of(@subject))
+    and (mentions_account(subject) or not mentions_account(@subject))
 }
 
 // The subject without a leading "[tag]" or "Fwd:", which a reply may move, change or drop.
-fn Submission.topic(self) -> Str {
-  var topic = @subject[..]
+pub fn topic_of(subject: Str) -> Str {
+  var topic = subject
   while without_prefix(topic) is some(rest) and not rest.is_blank() { topic = rest.trim() }
   topic
 }

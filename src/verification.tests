@@ -1,4 +1,6 @@
-import ./samples { ann_reports_to, anns_submission, no_one_listed, reply_from, week }
+import ./samples {
+  Leads, ann_reports_to, anns_submission, no_one_listed, reply_from, subject_of, topics, week,
+}
 import ./verdict { Verdict }
 
 fn objection_to(reply: Message, directory: Directory) -> Objection? {
@@ -76,4 +78,21 @@ test "a reply that repeats the request's whole subject always has the right one"
   submission = Submission { ..anns_submission(), subject }
   reply = Message { ..reply_from("maria", :approves), subject: "Re: {subject}" }
   expect verify(reply, submission, ann_reports_to("maria")) is :approve(_)
+}
+
+test "a reply decides just if it has the request's subject, whatever leads either" (
+  asked_with: Leads,
+  answered_with: Leads,
+  is_denial: Bool,
+) {
+  good = reply_from("maria", if is_denial { :denies } else { :approves })
+  directory = ann_reports_to("maria")
+  for asked in topics {
+    submission = Submission { ..anns_submission(), subject: subject_of(asked_with, asked) }
+    for answered in topics {
+      reply = Message { ..good, subject: subject_of(answered_with, answered) }
+      decides = verify(reply, submission, directory) is not :ignore(_)
+      expect (asked, answered, decides) == (asked, answered, asked == answered)
+    }
+  }
 }
