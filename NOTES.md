@@ -4,7 +4,6 @@
 - **Does the mail server reject forged senders?** The spec trusts the From field, so the tool does too. Anyone who can get a message with the manager's address into the mailbox can approve.
 - **Which messages are requests?** For now, any that starts a thread and has the word "account" or "accounts" in its subject. That takes in a bank's newsletter, and an out-of-office reply that names no earlier message.
 - **Does the mail server drop or replace a sender's Content-Length field?** If not, someone who guesses the size of the next message can hide it, even if it's a denial, and the run only warns. The field is trusted because a mailbox from Dovecot or mutt needs it: without it, a body could hold a forged reply. If yours never uses it, it should be ignored.
-- **Should a reply's subject have to equal the request's?** For now it only has to include it, apart from a tag. So a requester who shows the manager "Close the Admin account" or "Wiki account", under the same Message-ID, gets "Admin account" or "[Admin] Wiki account" approved. A stricter match would refuse subjects that mail systems have altered, and the bodies could still differ.
 - **Does the mailbox always end with a blank line?** For now it needn't. So if a run sees a reply that's been delivered just up to the end of a line, it's taken as whole, and "Approved" approves although "if HR agrees" was to follow. The alternative is to leave such a last message for the next run.
 - **Should a reply that names two requests decide either?** For now it's set aside, even if it's a denial and its subject fits just one.
 - **Is expiry final?** The spec only says so of approved and denied. For now, a reply that the server received in time still counts if the tool first sees it after the request expired, as when an earlier run had a stale copy of the mailbox.
@@ -23,9 +22,10 @@
 4. A reply that the server received more than seven days after the request never approves it.
 5. Once a request is approved or denied it stays so, whatever happens to the mailbox or the directory.
 6. Nothing that the record says about a request is ever lost or rewritten.
-7. If my manager clearly answers in time, my request is decided.
+7. If my manager clearly answers in time, under my request's subject, my request is decided.
 8. A greeting or thanks never turns a quote, a question, a condition or a refusal into an approval.
 9. A greeting or thanks before my manager's decision doesn't change the decision.
+10. A reply decides my request only if it has my request's subject, apart from leading prefixes and tags.
 
 ## Other rules
 - A request is "received" while no manager is known for it, because its From field is malformed or the directory has none. It's "awaiting approval" once one is. Either expires after seven days.
@@ -33,7 +33,8 @@
 - A well-formed From is one field with one mailbox, whose address is plain ASCII. Groups, quoted local parts, bytes that aren't UTF-8, an unquoted `@` or comma in the name, and an unquoted dot at its start are malformed.
 - The receipt time is the date in the top Received field, which needs a time zone. There is none if a comment after that date holds a semicolon and another date, since the sender may have written either. The Date field and the mbox separator line are never used.
 - Seven days is 168 hours, and a reply on the last second counts. One that was received before its request doesn't.
-- A reply belongs to the one request that its In-Reply-To and References name. Its subject has to include the request's, apart from a leading `[tag]` or `Fwd:`, and to have the word "account" or "accounts" itself.
+- A reply belongs to the one request that its In-Reply-To and References name.
+- Any `[tag]`, `Re:`, `Fw:`, `Fwd:`, `AW:`, `WG:`, `SV:` and `Antw:` are dropped from the start of both subjects, in any order and letter case. If a subject has nothing else, the last of them stays. What remains has to be equal, in letter case too, and the reply's subject has to have the word "account" or "accounts" itself.
 - A denial is held to the same rules as an approval. The first decision to be received stands, and a denial wins a tie.
 - The decision has to be the first sentence of the manager's own text, after the greetings and thanks that README.md lists, and one of the phrases in src/verdict.stet. Punctuation or a line break has to part it from a name, so "Thanks Cho approved" decides nothing.
 - The full stop after a title or an initial in a greeting or thanks, as in "Dear Dr. Lee", doesn't end the sentence unless a decision follows it.

@@ -3,9 +3,10 @@
 import json { Json }
 import ./address { Address }
 import ./directory { Directory }
-import ./mail { Message, mentions_account }
+import ./mail { Message }
 import ./verification {
-  Approval, Decision, Grant, Objection, Submission, counts, is_from_manager, is_in_time, topic_of,
+  Approval, Decision, Grant, Objection, Submission, counts, is_from_manager, is_in_time,
+  is_same_matter,
 }
 
 pub type State =
@@ -64,15 +65,6 @@ pub spec fn is_justified(
     and is_from_manager(decision.reply, submission, directory)
     and is_in_time(decision.reply, submission)
     and is_same_matter(decision.reply.subject, submission.subject)
-}
-
-// Whether the subjects are equal apart from their prefixes and tags, and the reply's mentions an
-// account if the request's does.
-spec fn is_same_matter(reply_subject: Str, request_subject: Str) -> Bool {
-  opaque
-
-  topic_of(reply_subject) == topic_of(request_subject)
-    and (mentions_account(reply_subject) or not mentions_account(request_subject))
 }
 
 // Whether this is the state of a request that has had no answer. It has expired if its seven days

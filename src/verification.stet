@@ -1,5 +1,6 @@
 // Decides whether a reply counts. Only this module can create an Approval.
 
+import unicode
 import ./address { Address, Sender }
 import ./directory { Directory }
 import ./mail { Message, mentions_account }
@@ -26,7 +27,7 @@ pub table Objection | reason: Str {
   no_receipt_time   | "its top Received field has no readable time"
   too_early         | "it was received before the request"
   too_late          | "it was received more than seven days after the request"
-  other_subject     | "its subject doesn't include the request's"
+  other_subject     | "its subject isn't the request's"
   unreadable        | "it's damaged, or has no text"
   automatic         | "it was sent automatically"
   unclear           | "its unquoted text is no plain approval or denial"
@@ -38,21 +39,25 @@ pub fn Submission.deadline(self) -> Moment { @received_at + 7 * 24h }
 
 // Whether a reply's subject is about this request. Its topic alone may not mention an account.
 pub fn Submission.matches(self, subject: Str) -> Bool {
-  subject.contains(topic_of(@subject))
+  topic_of(subject) == topic_of(@subject)
     and (mentions_account(subject) or not mentions_account(@subject))
 }
 
-// The subject without a leading "[tag]" or "Fwd:", which a reply may move, change or drop.
-pub fn topic_of(subject: Str) -> Str {
-  var topic = subject
-  while without_prefix(topic) is some(rest) and not rest.is_blank() { topic = rest.trim() }
+// The subject without its leading tags and prefixes, which a reply may add, move, change or drop.
+// If it has nothing else, the last of them stays.
+fn topic_of(subject: Str) -> Str {
+  var topic = unicode.trim(subject)
+  while without_prefix(topic) is some(rest) and not rest.is_empty() { topic = rest }
   topic
 }
 
+const prefix_words: List<Text> = ["re", "fw", "fwd", "aw", "wg", "sv", "antw"]
+
 fn without_prefix(subject: Str) -> Str? {
-  if subject.starts_with("[") { return subject.cut(']').1 }
+  if subject.starts_with("[") { return unicode.trim(try subject.cut(']').1) }
   (word, rest) = subject.cut(':')
-  if word.equals_no_case_ascii("fwd") or word.equals_no_case_ascii("fw") { rest } else { none }
+  if not prefix_words.any(prefix => word.equals_no_case_ascii(prefix)) { return none }
+  unicode.trim(try rest)
 }
 
 pub fn Submission.manager_in(self, directory: Directory) -> Address? {
@@ -81,11 +86,20 @@ pub spec fn is_in_time(reply: Message, submission: Submission) -> Bool {
     and 0 <= at.micros() - submission.received_at.micros() <= 604_800 * 1_000_000
 }
 
+// Whether the subjects are equal apart from their prefixes and tags, and the reply's mentions an
+// account if the request's does.
+pub spec fn is_same_matter(reply_subject: Str, request_subject: Str) -> Bool {
+  opaque
+
+  topic_of(reply_subject) == topic_of(request_subject)
+    and (mentions_account(reply_subject) or not mentions_account(request_subject))
+}
+
 // Whether the reply's verdict has to be followed.
 pub spec fn counts(reply: Message, submission: Submission, directory: Directory) -> Bool {
   is_from_manager(reply, submission, directory)
     and is_in_time(reply, submission)
-    and submission.matches(reply.subject)
+    and is_same_matter(reply.subject, submission.subject)
     and reply.verdict is :approves | :denies
 }
 
