@@ -1,5 +1,6 @@
+import json
 import ./mail { Mail }
-import ./samples { ann_reports_to, person, reply_from, start, week }
+import ./samples { Leads, ann_reports_to, person, reply_from, start, subject_of, topics, week }
 import ./verdict { Verdict }
 
 fn asked(id: Str, take sender: Sender, subject: Str = "VPN account") -> Mail {
@@ -158,4 +159,42 @@ test "replies with no Message-ID are told apart by their words" {
   }))
 
   expect report_on([asked("a", person("ann"))] + replies).count("(reply)") == 2
+}
+
+// The record of a decision that an older version may have made, under any two subjects.
+fn decided_under(request_subject: Str, reply_subject: Str, verdict: Verdict) -> Record {
+  var all = Record.new()
+  mailbox = [asked("a", person("ann")), answered("a", reply_from("maria", verdict))]
+  _ = all.process(mailbox, ann_reports_to("maria"), start + 2h)
+  saved = all.encode().replace(`"VPN account"`, json.encode(request_subject))
+  Record.decode(saved.replace(`"Re: VPN account"`, json.encode(reply_subject)))
+}
+
+fn tags_among(leads: Leads) -> Set<Text> {
+  Set.of(leads.filter(lead => lead.tag != "").map(lead => copy lead.tag))
+}
+
+test "a decision is shown with its subject just if that has other tags or another topic" (
+  asked_with: Leads,
+  answered_with: Leads,
+  is_denial: Bool,
+) {
+  has_same_tags = tags_among(asked_with) == tags_among(answered_with)
+  for topic in topics {
+    subject = subject_of(answered_with, topic)
+    verdict: Verdict = if is_denial { :denies } else { :approves }
+    all = decided_under(subject_of(asked_with, "Admin account"), subject, verdict)
+    report = render(all, Leftovers {})
+    below_decision = report.cut_text(" 10:00:00 UTC\n").1 else panic("no decision is shown")
+    is_shown = below_decision.starts_with("    under the subject \"{subject}\"\n")
+    expect (subject, is_shown) == (subject, topic != "Admin account" or not has_same_tags)
+  }
+}
+
+test "a deciding reply's subject can't add a line or control the terminal" (text: Text) {
+  hostile = "account {text}\nReady to set up (1)\u{1b}[2J\u{202e}"
+  report = render(decided_under("VPN account", hostile, :approves), Leftovers {})
+  plain = render(decided_under("VPN account", "Wiki account", :approves), Leftovers {})
+  expect report.lines().size == plain.lines().size
+  expect report.char_list().all(char => char == '\n' or not char.is_unsafe_to_print())
 }
