@@ -26,6 +26,7 @@
 8. A greeting or thanks never turns a quote, a question, a condition or a refusal into an approval.
 9. A greeting or thanks before my manager's decision doesn't change the decision.
 10. A reply decides my request only if it has my request's subject, apart from leading prefixes and tags.
+11. A decision that was made under other tags or another subject is never reported without that subject.
 
 ## Other rules
 - A request is "received" while no manager is known for it, because its From field is malformed or the directory has none. It's "awaiting approval" once one is. Either expires after seven days.
@@ -35,6 +36,7 @@
 - Seven days is 168 hours, and a reply on the last second counts. One that was received before its request doesn't.
 - A reply belongs to the one request that its In-Reply-To and References name.
 - Any `[tag]`, `Re:`, `Fw:`, `Fwd:`, `AW:`, `WG:`, `SV:` and `Antw:` are dropped from the start of both subjects, in any order and letter case. If a subject has nothing else, the last of them stays. What remains has to be equal, in letter case too, and the reply's subject has to have the word "account" or "accounts" itself.
+- A tag refuses nothing. If either subject has a leading tag that the other lacks, the report shows the deciding reply's subject below the decision. The tags' order and repeats don't matter, and their letter case does. It's shown too for a recorded decision whose subjects wouldn't match today.
 - A denial is held to the same rules as an approval. The first decision to be received stands, and a denial wins a tie.
 - The decision has to be the first sentence of the manager's own text, after the greetings and thanks that README.md lists, and one of the phrases in src/verdict.stet. Punctuation or a line break has to part it from a name, so "Thanks Cho approved" decides nothing.
 - The full stop after a title or an initial in a greeting or thanks, as in "Dear Dr. Lee", doesn't end the sentence unless a decision follows it.

@@ -59,6 +59,12 @@ fn describe(request: Request) -> List<Text> {
     "    {explain(request)}",
   ]
 
+  // A tag may change what's asked for, and an older version may have accepted another subject.
+  if request.state.decision() is some(decision)
+      and not submission.matches_with_tags(decision.reply.subject) {
+    lines.push("    under the subject \"{decision.reply.subject}\"")
+  }
+
   for identity, ignored in request.latest_objections() {
     if request.state.decision() is some(decision) and decision.reply.identity() == identity {
       continue

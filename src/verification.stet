@@ -43,12 +43,27 @@ pub fn Submission.matches(self, subject: Str) -> Bool {
     and (mentions_account(subject) or not mentions_account(@subject))
 }
 
+// Whether the subject matches, and each leading tag of either is in both.
+pub fn Submission.matches_with_tags(self, subject: Str) -> Bool {
+  @matches(subject) and tags_of(subject) == tags_of(@subject)
+}
+
 // The subject without its leading tags and prefixes, which a reply may add, move, change or drop.
 // If it has nothing else, the last of them stays.
 fn topic_of(subject: Str) -> Str {
   var topic = unicode.trim(subject)
   while without_prefix(topic) is some(rest) and not rest.is_empty() { topic = rest }
   topic
+}
+
+fn tags_of(subject: Str) -> Set<Text> {
+  var tags = Set<Text>(), remaining = unicode.trim(subject)
+  while without_prefix(remaining) is some(rest) {
+    if remaining.starts_with("[") { tags.add(remaining[1..].cut(']').0) }
+    remaining = rest
+  }
+
+  tags
 }
 
 const prefix_words: List<Text> = ["re", "fw", "fwd", "aw", "wg", "sv", "antw"]
