@@ -618,3 +618,46 @@ test "a recorded decision under another subject stands, and is shown with it" wi
     expect read_file_bytes("record.json") == copy other_subject_record
   })
 }
+
+test "Ann's name doesn't approve from a wrapped heading, or above an unmarked quote"
+    with scenarios {
+  (body, words) = each(
+    (
+      "Approved. Ann Lee\n<ann@corp.example> writes:\n\n> Please.\n\nNo. Why?",
+      "Approved. Ann Lee <ann@corp.example> writes: No. Why?",
+    ),
+    ("Approved. Ann schreef:\n\nPlease.\n\nNo. Why?", "Approved. Ann schreef: Please. No. Why?"),
+  )
+
+  with_tool(() => {
+    text = report_at(thursday, exchange(1, "VPN account", "Re: VPN account", body))
+    expect text.starts_with("Ready to set up (0)\n\nWaiting (1)\n")
+    expect text.contains(
+      "UTC: \"{words}\"\n      because its unquoted text is no plain approval or denial\n"
+    )
+  })
+}
+
+test "an On heading, a colon in a later paragraph or after a denial changes nothing"
+    with scenarios {
+  (body, decision, words) = each(
+    (
+      "Approved.\nOn 4 Jan 2027, Ann Lee <ann@corp.example>\nwrote:\n> Please.",
+      "approved",
+      "Approved.",
+    ),
+    (
+      "Approved.\n\nPlease add her to:\nfinance",
+      "approved",
+      "Approved. Please add her to: finance",
+    ),
+    ("Denied. My reasons:\nno budget", "denied", "Denied. My reasons: no budget"),
+  )
+
+  with_tool(() => {
+    text = report_at(thursday, exchange(1, "VPN account", "Re: VPN account", body))
+    expect text.contains(
+      "{decision} by maria@corp.example at 2027-01-04 10:01:00 UTC: \"{words}\"\n"
+    )
+  })
+}
