@@ -353,6 +353,77 @@ test "no name in the heading of a quote approves" (layout: Layout, rest: Text) {
   }
 }
 
+// Breaks the line at each of its first spaces for which `breaks` says so.
+fn wrapped(line: Str, breaks: [Bool]) -> Text {
+  var text = ""
+  for at, word in line.split(' ').list() {
+    if at > 0 {
+      text.push(if breaks.get(at - 1) == true { '\n' } else { ' ' })
+    }
+
+    text.add(word)
+  }
+
+  text
+}
+
+test "no name approves, however its heading is wrapped and whatever is quoted" (
+  breaks: List<Bool>,
+  quoted: Answer,
+) {
+  name = each("Approved. Ann Lee", "Hi, I approve! Ann", "Approved. Online Sales")
+  for heading in headings {
+    for above in ["", "Hi,\n", "Hi,\n\n"] {
+      for mark in ["> ", "\n> ", "", "\n"] {
+        top = above + wrapped(heading.replace("*", name), breaks)
+        text = "\n{top}\n{mark}{quoted.words}\n\nNo. Why?\n"
+        expect (text, message_of(text).verdict) != (text, :approves)
+      }
+    }
+  }
+}
+
+test "a decision counts above an On heading, however that's wrapped" (breaks: List<Bool>) {
+  answer = each(Answer.approval, Answer.denial)
+  for date in ["Monday", "4 Jan 2027 at 09:00"] {
+    for quote in ["> May I?", "\n> My reasons:", "May I?", "\nMy reasons:"] {
+      heading = wrapped("On {date}, Ann Lee <ann@corp.example> wrote:", breaks)
+      text = "\n{answer.words}\n{heading}\n{quote}\n"
+      expect (text, message_of(text).verdict) == (text, answer.verdict)
+    }
+  }
+}
+
+type Effect = nothing | keeps | voids
+
+// What may come below a decision. The first that has an effect settles whether an approval counts.
+table Sequel | text: Str                              | effect: Effect {
+  words      | "She starts on Monday."                | :nothing
+  repeat     | "Approved."                            | :nothing
+  time       | "See you at 9:00"                      | :nothing
+  colon      | "Add her to: "                         | :voids
+  wide_colon | "理由："                               | :voids
+  on_colon   | "On these days:"                       | :voids
+  heading    | "Ann Lee <ann@corp.example> writes:"   | :voids
+  on_heading | "On Monday, Ann wrote:\n> Dear Maria:" | :keeps
+  blank      | ""                                     | :keeps
+  quote      | "> Dear Maria:"                        | :keeps
+  indented   | "    Dear Maria:"                      | :keeps
+  signature  | "-- "                                  | :keeps
+}
+
+test "an approval counts just if no unquoted line of its paragraph then ends with a colon" (
+  sequels: List<Sequel>,
+) {
+  below = sequels.map(sequel => "{sequel.text}\n").join("")
+  is_void = sequels.first_where(sequel => sequel.effect is not :nothing)?.effect == :voids
+  for above in ["", "Hi Bob,\n", "Ann,\n\n", "Hi,\nAnn wrote:\n> Bob said\nApproved.\n\n"] {
+    text = "Content-Type: text/plain; charset=utf-8\n\n{above}Approved.\n{below}"
+    expect (text, message_of(text).verdict) == (text, if is_void { :unclear } else { :approves })
+    expect message_of(text.replace("Approved.", "Denied.")).verdict == :denies
+  }
+}
+
 test "the manager's own decision counts above any heading" {
   answer = each(Answer.all)
   text = each(Layout.all).reply(answer.words, each(headings).replace("*", "Ann Lee"), "")
