@@ -44,7 +44,8 @@
 - A word that decides, negates, sets a condition, asks or reports someone's words is never a name. src/verdict.stet lists them, and any other word can be one. So "Hi Cho said," isn't a greeting. Nor is one with a question mark, a quotation mark or a word that starts with `>` or `|`, or that ends its line with a colon. After an approval, or alone on the first line, each word of a name also has to start with a letter, `&` or `@`.
 - Quoted text is a line that starts with `>` or `|` or is indented by anything but a single space, the rest of its paragraph, and all that follows a signature mark, a rule of dashes or underscores, a `From:` line, or a "wrote:" with no marked quote.
 - Two kinds of quoted line can still take an approval back: one that ends with "wrote:", and an indented one that goes on from the manager's own with no blank line between.
-- A line that ends with a colon, just above a marked quote or at the end of the text, can't approve. It may be the quote's heading, with a name that the requester chose. In flowed text, that includes the lines that wrap into it.
+- An approval decides nothing if its line, or a later unquoted line of its paragraph, ends with `:` or `：`. It may be a quote's heading, with a name that the requester chose. In flowed text, its line includes those that it wraps into. A denial isn't affected.
+- That counts a line that ends with "wrote:", unless it ends a heading that starts a line below the approval with the word "On". Such a heading may be wrapped over any number of lines, but a colon at the end of an earlier one still counts.
 - A reply's plain version is read. Its HTML is read, down to the first quote, if there's no plain version, or that has no quote marks although the HTML has a `<blockquote>`. Otherwise, if the HTML has a quote, the plain version only decides if the HTML starts with the same decision outside its quotes. Only a `<blockquote>` is taken to end, so an answer below any other quote element decides nothing.
 - Zero-width spaces and direction marks are removed from a reply's text before it's read.
 - Attachments, messages that are damaged or cut off in mid-line, and replies marked Auto-Submitted decide nothing.

@@ -6,7 +6,7 @@ import extra/mime
 import ./address { Sender }
 import ./html_text
 import ./quoting
-import ./verdict { Verdict, opening_verdict, read_verdict, takes_approval_back }
+import ./verdict { Verdict, opening_line, opening_verdict, read_verdict, takes_approval_back }
 
 pub data Message {
   id: Text?,
@@ -75,10 +75,10 @@ fn verdict_of(text: Str, own_lines: [Str], root: mime.Part) -> Verdict {
   verdict = read_verdict(own_lines)
   if verdict is not :approves { return verdict }
 
-  headings = quoting.heading_lines(text, is_flowed(root))
-  opening = opening_verdict(own_lines.filter(line => not headings.has(line)))
-  is_taken_back = takes_approval_back(quoting.own_lines(text, with_doubtful: true))
-  if opening is :approves and not is_taken_back { :approves } else { :unclear }
+  position = opening_line(own_lines) else panic("an approval is on some line")
+  is_doubtful = quoting.may_be_heading(text, position, is_flowed(root))
+    or takes_approval_back(quoting.own_lines(text, with_doubtful: true))
+  if is_doubtful { :unclear } else { :approves }
 }
 
 // See RFC 3676.

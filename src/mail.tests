@@ -424,10 +424,17 @@ test "an approval counts just if no unquoted line of its paragraph then ends wit
   }
 }
 
-test "the manager's own decision counts above any heading" {
+test "the manager's own decision counts above any heading that's set off from it" {
   answer = each(Answer.all)
-  text = each(Layout.all).reply(answer.words, each(headings).replace("*", "Ann Lee"), "")
-  expect message_of(text).verdict == answer.verdict
+  layout = each(Layout.all)
+  heading = each(headings).replace("*", "Ann Lee")
+  blank_line = if layout is :html { "<br><br>" } else { "\n" }
+  expect message_of(layout.reply(answer.words + blank_line, heading, "")).verdict == answer.verdict
+
+  // With no blank line, an approval may be the start of the heading, unless that starts with "On".
+  is_doubtful = answer is :approval and not heading.starts_with("On ")
+  expect message_of(layout.reply(answer.words, heading, "")).verdict
+    == if is_doubtful { :unclear } else { answer.verdict }
 }
 
 test "a line that's only like a quote still takes an approval back" {
@@ -446,7 +453,9 @@ test "what goes on from the manager's words can take an approval back, but can't
     }
   }
 
-  expect message_of("\n{above}Approved.\n{indent}See you{ending}\n").verdict == :approves
+  has_unquoted_colon = ending != "" and indent is "" | " "
+  expect message_of("\n{above}Approved.\n{indent}See you{ending}\n").verdict
+    == if has_unquoted_colon { :unclear } else { :approves }
   expect message_of("\n{above}\t{indent}Approved{ending}\n").verdict == :unclear
 }
 

@@ -8,53 +8,72 @@ import unicode
 pub fn own_lines(text: Str, with_doubtful: Bool = false) -> List<Str> {
   claim every line in result { not line.starts_with(">") and not line.starts_with("|") }
 
+  numbered_own_lines(text, with_doubtful).map(line => line.text)
+}
+
+// `at` is the line's position in the whole text.
+type OwnLine { at: Int, text: Str }
+
+fn numbered_own_lines(text: Str, with_doubtful: Bool) -> List<OwnLine> {
+  claim every line in result { not has_quote_mark(line.text) }
+
   lines = text.lines()
-  var own = List<Str>(), is_in_quote = false
+  var own = List<OwnLine>(), is_in_quote = false
   for at, raw_line in lines {
     line = unicode.trim(raw_line)
     if line.is_empty() {
       is_in_quote = false
-      own.push(line)
+      own.push(OwnLine { at, text: line })
     } else if has_quote_mark(line) {
       is_in_quote = true
     } else if ends_own_text(line) {
       break
     } else if line.ends_with("wrote:") {
-      if own.last() is some(previous) and starts_attribution(previous) { _ = own.pop() }
-      if with_doubtful and not is_in_quote { own.push(line) }
+      if own.last() is some(previous) and starts_attribution(previous.text) { _ = own.pop() }
+      if with_doubtful and not is_in_quote { own.push(OwnLine { at, text: line }) }
 
       // If the quote has no marks, nothing shows where it ends.
       if not starts_with_quote_mark(lines[at + 1..]) { break }
-    } else if with_doubtful and not is_in_quote and own.last() is some(last) and last != "" {
-      own.push(line)
+    } else if with_doubtful and not is_in_quote and own.last() is some(last) and last.text != "" {
+      own.push(OwnLine { at, text: line })
     } else if is_in_quote or is_indented(raw_line) {
       // Some mail programs quote by indenting, and some wrap a quoted line without marking its end.
       is_in_quote = true
     } else {
-      own.push(line)
+      own.push(OwnLine { at, text: line })
     }
   }
 
   own
 }
 
-// Returns the lines, trimmed, that may head a quote in any language. They may hold a name that the
-// quoted sender chose. In flowed text, a line that ends with a space goes on in the next.
-pub fn heading_lines(text: Str, is_flowed: Bool) -> Set<Text> {
-  var headings = Set<Text>(), is_in_heading = false
-  var is_above_quote = true  // The text of an HTML reply stops at its quote.
-  for raw_line in reverse text.lines() {
+// Whether the line at this position in `own_lines`, or a later unquoted line of its paragraph, ends
+// with a colon. It may then be a quote's heading, with a name that the quoted sender chose. A later
+// "On ... wrote:" doesn't count, since the name in that can't reach back to this line.
+pub fn may_be_heading(text: Str, position: Int, is_flowed: Bool) -> Bool {
+  start = numbered_own_lines(text, with_doubtful: false)[position].at
+  var is_later_line = false, follows_on = false
+  for raw_line in text.lines()[start..] {
     line = unicode.trim(raw_line)
-    has_colon = line.ends_with(":") or line.ends_with("：")
-    is_in_heading = (has_colon and is_above_quote)
-      or line.ends_with("wrote:")
-      or (is_in_heading and is_flowed and raw_line.ends_with(" "))
-    if line.is_empty() { continue }
-    if is_in_heading { headings.add(line) }
-    is_above_quote = has_quote_mark(line)
+    if is_later_line {
+      is_quoted = has_quote_mark(line) or is_indented(raw_line) or ends_own_text(line)
+      if line.is_empty() or is_quoted { return false }
+      if starts_with_on(line) { follows_on = true }
+    }
+
+    if follows_on and line.ends_with("wrote:") { return false }
+    if line.ends_with(":") or line.ends_with("：") { return true }
+
+    // In flowed text, a line that ends with a space goes on in the next.
+    if not (is_flowed and raw_line.ends_with(" ")) { is_later_line = true }
   }
 
-  headings
+  false
+}
+
+fn starts_with_on(line: Str) -> Bool {
+  rest = line.strip_prefix("On") else return false
+  not (rest.chars.first() is some(char) and unicode.is_letter(char))
 }
 
 pub fn has_marked_quote(text: Str) -> Bool { text.lines().any(line => has_quote_mark(line)) }

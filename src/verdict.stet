@@ -103,16 +103,19 @@ pub fn takes_approval_back(lines: [Str]) -> Bool {
   sentences[at + 1..].any(later => later.undermines(sentences[at]))
 }
 
+// The position of the line that has the first sentence.
+pub fn opening_line(lines: [Str]) -> Int? {
+  rest = after_name_line(lines)
+  at = try rest.find_where(line => not sentences_of([line]).is_empty())
+  lines.size - rest.size + at
+}
+
 // What the first sentence says, whether or not a later one takes it back.
 pub fn opening_verdict(lines: [Str]) -> Verdict {
-  for line in after_name_line(lines) {
-    sentences = sentences_of([line])
-    first = sentences.first() else continue
-    if first.is_denial() { return :denies }
-    return if first.is_approval() { :approves } else { :unclear }
-  }
-
-  :unclear
+  at = opening_line(lines) else return :unclear
+  sentences = sentences_of([lines[at]])
+  if sentences[0].is_denial() { return :denies }
+  if sentences[0].is_approval() { :approves } else { :unclear }
 }
 
 fn Sentence.is_approval(self) -> Bool {
