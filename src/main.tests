@@ -661,3 +661,58 @@ test "an On heading, a colon in a later paragraph or after a denial changes noth
     )
   })
 }
+
+// Ann's request, her note about lunch, Maria's denial, and Ann's next request.
+fn four_messages() -> (Text, Text, Text, Text) {
+  ann = "ann@corp.example"
+  denying =
+    "Subject: Re: VPN account\nMessage-ID: <r1@corp.example>\nIn-Reply-To: <q1@corp.example>"
+  (
+    email_at(monday + 1m, ann, "Subject: VPN account\nMessage-ID: <q1@corp.example>", "Please."),
+    email_at(monday + 2m, ann, "Subject: Lunch\nMessage-ID: <x@corp.example>", "Noon?"),
+    email_at(monday + 61m, maria, denying, "Denied."),
+    email_at(monday + 2m, ann, "Subject: Wiki account\nMessage-ID: <q2@corp.example>", "Please."),
+  )
+}
+
+test "the report begins with the warnings about mail that wasn't read" with scenarios {
+  (request, lunch, denial, next) = four_messages()
+  hiding = with_field(lunch, "Content-Length: {"Noon?\n".size + denial.size}")
+  with_tool(() => {
+    write_file("inbox", request + hiding + denial + next.cut_text("Message-ID").0)
+    outcome = run_command("--now {thursday} {command}")
+    expect outcome.exit_code == 0
+    expect outcome.stderr == """
+      approver: inbox: message 2 may hide other messages in its Content-Length
+      approver: inbox: the last message is cut off in its header, so it wasn't read
+      approver: started a new record in record.json
+
+      """
+    expect outcome.stdout == """
+      Warning: message 2 may hide other messages in its Content-Length
+      Warning: the last message is cut off in its header, so it wasn't read
+
+      Ready to set up (0)
+
+      Waiting (1)
+      - VPN account
+          from ann@corp.example at 2027-01-04 09:01:00 UTC, <q1@corp.example>
+          awaiting approval by maria@corp.example until 2027-01-11 09:01:00 UTC
+          in this state since the run at 2027-01-07 12:00:00 UTC
+
+      Turned down (0)
+
+      Messages not about accounts: 1
+
+      """
+  })
+}
+
+test "a report on a mailbox that was all read has no warning" with scenarios {
+  (request, lunch, denial, next) = four_messages()
+  with_tool(() => {
+    text = report_at(thursday, request + lunch + denial + next)
+    expect text.starts_with("Ready to set up (0)\n\nWaiting (1)\n- Wiki account\n")
+    expect text.contains("Turned down (1)\n- VPN account\n") and not text.contains("Warning")
+  })
+}
