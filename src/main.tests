@@ -716,3 +716,35 @@ test "a report on a mailbox that was all read has no warning" with scenarios {
     expect text.contains("Turned down (1)\n- VPN account\n") and not text.contains("Warning")
   })
 }
+
+type Hiders = List<Bool> where it.size <= 6
+
+test "whatever a run warns of the mailbox, its report begins with, in mailbox order" (
+  hiders: Hiders,
+  is_cut_off: Bool,
+) with scenarios {
+  (request, lunch, denial, _) = four_messages()
+  hiding = with_field(lunch, "Content-Length: {"Noon?\n".size + denial.size}") + denial
+  var inbox = "", warnings = List<Text>()
+  for at, hides in hiders {
+    inbox.add(if hides { hiding } else { request })
+    if hides {
+      warnings.push("message {at + 1} may hide other messages in its Content-Length")
+    }
+  }
+
+  if is_cut_off {
+    inbox.add(request.cut_text("Subject").0)
+    warnings.push("the last message is cut off in its header, so it wasn't read")
+  }
+
+  top = warnings.map(warning => "Warning: {warning}\n").join("")
+  with_tool(() => {
+    write_file("record.json", Record.new().encode())
+    write_file("inbox", inbox)
+    outcome = run_command(command)
+    expect outcome.exit_code == 0
+    expect outcome.stderr == warnings.map(warning => "approver: inbox: {warning}\n").join("")
+    expect outcome.stdout.cut_text("Ready to set up").0 == if top == "" { "" } else { "{top}\n" }
+  })
+}
