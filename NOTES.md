@@ -27,6 +27,7 @@
 9. A greeting or thanks before my manager's decision doesn't change the decision.
 10. A reply decides my request only if it has my request's subject, apart from leading prefixes and tags.
 11. A decision that was made under other tags or another subject is never reported without that subject.
+12. Whenever a run warns that mail may not have been read, its report says so too.
 
 ## Other rules
 - A request is "received" while no manager is known for it, because its From field is malformed or the directory has none. It's "awaiting approval" once one is. Either expires after seven days.
@@ -49,8 +50,9 @@
 - A reply's plain version is read. Its HTML is read, down to the first quote, if there's no plain version, or that has no quote marks although the HTML has a `<blockquote>`. Otherwise, if the HTML has a quote, the plain version only decides if the HTML starts with the same decision outside its quotes. Only a `<blockquote>` is taken to end, so an answer below any other quote element decides nothing.
 - Zero-width spaces and direction marks are removed from a reply's text before it's read.
 - Attachments, messages that are damaged or cut off in mid-line, and replies marked Auto-Submitted decide nothing.
-- If the mailbox ends inside a message's header, that message isn't read, and the run says so on standard error.
-- If a message's Content-Length covers what look like other messages, those aren't read. The run goes on, and gives the message's place in the mailbox on standard error.
+- If the mailbox ends inside a message's header, that message isn't read, and the run warns of it.
+- If a message's Content-Length covers what look like other messages, those aren't read. The run goes on, and its warning gives the message's place in the mailbox.
+- Both warnings go to standard error. They also begin the report, one to a line in mailbox order, above one blank line. They don't change the exit code, and the record doesn't keep them.
 - Each run judges an open request's replies afresh, by that run's directory and today's rules of wording, so an earlier reply can come to count if it's still in the mailbox. The report then stops listing it as ignored, and the history keeps the old entry. Once the request is recorded as expired, replies that were already ignored stay ignored.
 - A reply is known by its Message-ID, sender, receipt time and subject, and if it has no Message-ID, by the text that the record keeps. It's listed once, even if its words are now read differently.
 - A blank manager in the directory means none. A bad address, or two managers for one employee, stops the run.

@@ -40,9 +40,10 @@ fn read_directory(file: cli.File) -> Directory {
   }
 }
 
-// Only one message's body is in memory at a time.
-fn read_mailbox(file: cli.File) -> List<Mail> {
-  var mailbox = List<Mail>(), messages = mbox.Reader.new()
+// Returns the mail, and a warning for each place where some may not have been read. Only one
+// message's body is in memory at a time.
+fn read_mailbox(file: cli.File) -> (List<Mail>, List<LogLine>) {
+  var mailbox = List<Mail>(), warnings = List<LogLine>(), messages = mbox.Reader.new()
   messages.max_message_bytes = system.no_limit
   var file_end = List<u8>(), is_all_header = false, number = 0
   {
@@ -51,7 +52,7 @@ fn read_mailbox(file: cli.File) -> List<Mail> {
       number += 1
       if number == 1 and message.is_folder_data() { continue }
       if may_hide_mail(message.bytes) {
-        Log.line("approver: {file}: message {number} may hide other messages in its Content-Length")
+        warn(file, edit warnings, "message {number} may hide other messages in its Content-Length")
       }
 
       is_all_header = not has_blank_line(message.bytes)
@@ -70,10 +71,16 @@ fn read_mailbox(file: cli.File) -> List<Mail> {
   // A request is never replaced, so it mustn't be recorded with half of its header.
   if is_all_header and not has_blank_line(file_end) {
     _ = mailbox.pop()
-    Log.line("approver: {file}: the last message is cut off in its header, so it wasn't read")
+    warn(file, edit warnings, "the last message is cut off in its header, so it wasn't read")
   }
 
-  mailbox
+  (mailbox, warnings)
+}
+
+// Whoever reads a saved report never sees standard error, so each warning goes to both.
+fn warn(file: cli.File, edit warnings: List<LogLine>, take warning: LogLine) {
+  Log.line("approver: {file}: {warning}")
+  warnings.push(warning)
 }
 
 // A Content-Length may be the mail store's, around a body that only looks like more mail. Or it may
@@ -101,7 +108,13 @@ fn next_chunk(edit input: io.Reader, edit file_end: List<u8>) -> List<u8>? {
 fn has_blank_line(bytes: [u8]) -> Bool { bytes.contains("\n\n") or bytes.contains("\n\r\n") }
 
 // Returns the report. Runs on the same record take turns.
-fn update_record(file: cli.File, mailbox: [Mail], managers: Directory, now: Moment?) -> Text {
+fn update_record(
+  file: cli.File,
+  mailbox: [Mail],
+  warnings: [LogLine],
+  managers: Directory,
+  now: Moment?,
+) -> Text {
   claim if succeeds { io.update returned _ }
 
   var text = "", is_new = false
@@ -109,7 +122,7 @@ fn update_record(file: cli.File, mailbox: [Mail], managers: Directory, now: Mome
     is_new = saved is none
     var requests = if saved is some(bytes) { Record.decode(bytes) } else { Record.new() }
     leftovers = requests.process(mailbox, managers, now else Clock.now())
-    text = report.render(requests, leftovers)
+    text = report.render(requests, leftovers, warnings)
     requests.encode().into_bytes()
   }) catch e {
     fail Failure {
@@ -131,9 +144,9 @@ fn run(options: Options) {
   claim never uses Stdout except [io.write_stdout]
 
   managers = read_directory(options.directory)
-  mailbox = read_mailbox(options.mailbox)
+  (mailbox, warnings) = read_mailbox(options.mailbox)
 
-  text = update_record(options.record, mailbox, managers, options.now)
+  text = update_record(options.record, mailbox, warnings, managers, options.now)
   io.write_stdout(text) catch e { fail Failure { message: "the report is incomplete: {e}" } }
 }
 

@@ -25,9 +25,11 @@ fn section_of(state: State) -> Section {
 }
 
 // Each section starts with the requests that changed most recently.
-pub fn render(record: Record, leftovers: Leftovers) -> Text {
+pub fn render(record: Record, leftovers: Leftovers, warnings: [LogLine] = []) -> Text {
   requests = record.requests.values().sorted_by(request => -entered_at(request).micros())
-  var lines = List<Text>()
+  var lines: List<Text> = warnings.map(warning => "Warning: {warning}")
+  if not warnings.is_empty() { lines.push("") }
+
   for section in Section.all {
     members = requests.filter(request => section_of(request.state) == section)
     lines.push("{section.title} ({members.size})")
