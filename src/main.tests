@@ -748,3 +748,12 @@ test "whatever a run warns of the mailbox, its report begins with, in mailbox or
     expect outcome.stdout.cut_text("Ready to set up").0 == if top == "" { "" } else { "{top}\n" }
   })
 }
+
+test "a first message that passes for the folder's data can't hide mail unnoticed" with scenarios {
+  (request, lunch, denial, _) = four_messages()
+  hiding = with_field(lunch, "X-IMAP: 1 2\nContent-Length: {"Noon?\n".size + denial.size}")
+  with_tool(() => {
+    expect report_at(thursday, request).contains("Waiting (1)")
+    expect report_at(thursday, hiding + denial).starts_with("Warning: message 1 may hide other")
+  })
+}
