@@ -354,14 +354,18 @@ test "a reply isn't taken for the folder's own data" with scenarios {
 }
 
 test "whatever size a message claims, the next one is read or the operator is told" with scenarios {
+  other_field = each("", "X-IMAP: 1 2\n")
   with_tool(() => {
     denial = reply(maria, 1h, "Denied")
+    _ = report_on(ann_asks(2h))
+    waiting = read_file("record.json") else panic("nothing was saved")
     for size in 0..denial.size + 30 {
-      write_file("record.json", Record.new().encode())
-      write_file("inbox", with_field(ann_asks(2h), "Content-Length: {size}") + denial)
+      write_file("record.json", waiting)
+      write_file("inbox", with_field(ann_asks(2h), "{other_field}Content-Length: {size}") + denial)
       outcome = run_command(command)
       is_read = outcome.stdout.contains("denied by maria")
       expect (size, outcome.stderr.starts_with(hidden_mail_warning)) == (size, not is_read)
+      expect (size, outcome.stdout.starts_with("Warning: message 1 ")) == (size, not is_read)
     }
   })
 }
