@@ -50,11 +50,11 @@ fn read_mailbox(file: cli.File) -> (List<Mail>, List<LogLine>) {
     var input = io.reader(file.path())
     while messages.next(() => next_chunk(edit input, edit file_end)) is some(message) {
       number += 1
-      if number == 1 and message.is_folder_data() { continue }
       if may_hide_mail(message.bytes) {
         warn(file, edit warnings, "message {number} may hide other messages in its Content-Length")
       }
 
+      if number == 1 and message.is_folder_data() { continue }
       is_all_header = not has_blank_line(message.bytes)
       mailbox.push(Mail.parse(message.bytes))
     }
