@@ -761,3 +761,18 @@ test "a first message that passes for the folder's data can't hide mail unnotice
     expect report_at(thursday, hiding + denial).starts_with("Warning: message 1 may hide other")
   })
 }
+
+test "a courtesy beside a decision leaves it alone, and one inside it voids it" with scenarios {
+  inbox = exchange(1, "VPN account", "Re: VPN account", "Not sure approved")
+    + exchange(2, "Wiki account", "Re: Wiki account", "Sure approved thanks")
+    + exchange(3, "Admin account", "Re: Admin account", "OK not approved")
+  with_tool(() => {
+    text = report_at(thursday, inbox)
+    expect text.starts_with("Ready to set up (1)\n- Wiki account\n")
+    expect text.contains("Waiting (1)\n- VPN account\n")
+    expect text.contains("Turned down (1)\n- Admin account\n")
+    expect text.contains(
+      "\"Not sure approved\"\n      because its unquoted text is no plain approval or denial\n"
+    )
+  })
+}
