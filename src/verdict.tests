@@ -313,3 +313,42 @@ test "thanks that stand after an approval leave it alone" {
     each("Thanks Ann.", "Thanks for waiting until Monday.", "Many thanks,\nMaria", "Hi to Bob!")
   expect verdict_of("Approved. {rest}") == :approves
 }
+
+// The phrase with the courtesy at each place, and whether that's inside it.
+fn with_courtesy(phrase: Str, courtesy: Str) -> List<(Text, Bool)> {
+  var all: List<(Text, Bool)> = [("{courtesy} {phrase}", false), ("{phrase} {courtesy}", false)]
+  for at, byte in phrase.bytes {
+    if byte == ' ' { all.push(("{phrase[..at]} {courtesy}{phrase[at..]}", true)) }
+  }
+
+  all
+}
+
+test "any courtesy may stand before or after any decision's phrase, and never inside it" {
+  courtesy = each(courtesies)
+  for phrase in approvals + denials {
+    verdict: Verdict = if denials.has(phrase) { :denies } else { :approves }
+    ending = if denials.has(phrase) {
+      " because it's {phrase} {courtesy} by HR"
+    } else {
+      ", thanks"
+    }
+
+    for (words, is_inside) in with_courtesy(phrase, courtesy) {
+      for text in [words, "Hi Ann, {words}.", words + ending] {
+        expect (text, verdict_of(text)) == (text, if is_inside { :unclear } else { verdict })
+      }
+    }
+  }
+}
+
+test "a denial takes an approval back, wherever a courtesy stands in it" {
+  courtesy = each(courtesies)
+  for denial in denials {
+    for (words, _) in with_courtesy(denial, courtesy) {
+      for text in ["Approved.\n\n{words}", "Approved.\n\nThanks {words}"] {
+        expect (text, verdict_of(text)) == (text, :unclear)
+      }
+    }
+  }
+}
