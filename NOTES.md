@@ -40,6 +40,7 @@
 - A tag refuses nothing. If either subject has a leading tag that the other lacks, the report shows the deciding reply's subject below the decision. The tags' order and repeats don't matter, and their letter case does. It's shown too for a recorded decision whose subjects wouldn't match today.
 - A denial is held to the same rules as an approval. The first decision to be received stands, and a denial wins a tie.
 - The decision has to be the first sentence of the manager's own text, after the greetings and thanks that README.md lists, and one of the phrases in src/verdict.stet. Punctuation or a line break has to part it from a name, so "Thanks Cho approved" decides nothing.
+- Courtesies may stand before or after a decision's phrase, and never inside it, so "Not sure approved" and "I sure approve" decide nothing. A denial with one inside it still takes an earlier approval in the same reply back.
 - The full stop after a title or an initial in a greeting or thanks, as in "Dear Dr. Lee", doesn't end the sentence unless a decision follows it.
 - "Yes", "Approved?", "Denied because of what?" and "Approved if HR agrees" decide nothing. Nor does an approval that's followed by a denial, or by a sentence that starts with a word such as "but", even after "sorry", or a greeting or thanks and a name. Brackets, bullets and other punctuation around those words make no difference. The manager can reply again.
 - A word that decides, negates, sets a condition, asks or reports someone's words is never a name. src/verdict.stet lists them, and any other word can be one. So "Hi Cho said," isn't a greeting. Nor is one with a question mark, a quotation mark or a word that starts with `>` or `|`, or that ends its line with a colon. After an approval, or alone on the first line, each word of a name also has to start with a letter, `&` or `@`.

@@ -119,25 +119,33 @@ pub fn opening_verdict(lines: [Str]) -> Verdict {
 }
 
 fn Sentence.is_approval(self) -> Bool {
-  approvals.has(@clauses[0].text) and @clauses[1..].all(clause => clause.may_follow_approval)
+  approvals.has(@clauses[0].text)
+    and @clauses[0].is_unbroken()
+    and @clauses[1..].all(clause => clause.may_follow_approval)
 }
 
 // Unlike an approval, a denial may go on to give a reason, in later clauses or after "because".
 fn Sentence.is_denial(self) -> Bool {
   clause =
     @clauses.first_where(clause => clause.gist is not ("" | "no" | "sorry")) else return false
-  is_denial_phrase(clause.text)
+  is_denial_phrase(clause.text) and clause.is_unbroken()
 }
 
 // "Denied because of what?" is a question.
 fn is_denial_phrase(words: Str) -> Bool {
-  denials.has("{words} ".cut_text(" because ").0.trim()) and not words.contains("?")
+  denials.has(before_reason(words)) and not words.contains("?")
 }
 
+fn before_reason(words: Str) -> Text { "{words} ".cut_text(" because ").0.trim() }
+
+// Whether no courtesy stands inside the phrase, as "sure" does in "not sure approved".
+fn Clause.is_unbroken(self) -> Bool { before_reason(@words).contains(before_reason(@text)) }
+
+// A denial with a courtesy inside it decides nothing, but is enough to cast doubt.
 fn Sentence.undermines(self, approval: Sentence) -> Bool {
   gists = @clauses.map(clause => clause.bare_gist())
   opening = first_word(gists.first_where(gist => gist is not ("" | "sorry")) else "")
-  @is_denial()
+  @clauses.any(clause => is_denial_phrase(clause.text))
     or gists.any(gist => is_denial_phrase(gist))
     or reversals.has(opening)
     or (@paragraph == approval.paragraph and conditions.has(opening))
@@ -237,9 +245,18 @@ fn Clause.new(written: Str, follows_comma: Bool) -> Clause {
 }
 
 fn without_courtesies(words: Str) -> Text {
-  var padded = " {words} "
-  for courtesy in courtesies { padded = padded.replace(" {courtesy} ", " ") }
-  padded.trim()
+  var kept = List<Str>(), rest = words
+  while not rest.is_empty() {
+    if after_phrase(rest, courtesies) is some(after) {
+      rest = after
+    } else {
+      (word, after) = rest.cut(' ')
+      kept.push(word)
+      rest = after else ""
+    }
+  }
+
+  kept.join(" ")
 }
 
 // If the words start with one of the phrases, returns what follows it and any name.
