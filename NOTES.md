@@ -1,20 +1,5 @@
 # Notes
 
-## Open questions
-- **Does the mail server reject forged senders?** The spec trusts the From field, so the tool does too. Anyone who can get a message with the manager's address into the mailbox can approve.
-- **Which messages are requests?** For now, any that starts a thread and has the word "account" or "accounts" in its subject. That takes in a bank's newsletter, and an out-of-office reply that names no earlier message.
-- **Does the mail server drop or replace a sender's Content-Length field?** If not, someone who guesses the size of the next message can hide it, even if it's a denial, and the run only warns. The field is trusted because a mailbox from Dovecot or mutt needs it: without it, a body could hold a forged reply. If yours never uses it, it should be ignored.
-- **Does the mailbox always end with a blank line?** For now it needn't. So if a run sees a reply that's been delivered just up to the end of a line, it's taken as whole, and "Approved" approves although "if HR agrees" was to follow. The alternative is to leave such a last message for the next run.
-- **Should a reply that names two requests decide either?** For now it's set aside, even if it's a denial and its subject fits just one.
-- **Is expiry final?** The spec only says so of approved and denied. For now, a reply that the server received in time still counts if the tool first sees it after the request expired, as when an earlier run had a stale copy of the mailbox.
-- **Can a manager take an approval back?** Not by the spec. For now, the first decision stands, and a later denial is shown beside it.
-- **May someone who is listed as their own manager approve their own request?** For now, no. They count as having no manager.
-- **May a comma come between a greeting and its name, or a colon end a greeting's line?** For now, no, so "Thanks, Ann. Approved." and "Approved." below "Dear Ann:" decide nothing. They have the same form as "Thanks, tentatively. Approved." and as the heading of a quote.
-- **Should "Approved. Please proceed once HR agrees." approve?** It does, since a later sentence only counts as a condition if it starts with a listed word, in the approval's own paragraph. So "Approved" also approves above "as long as HR agrees", or above a blank line and "If HR agrees". The alternative is to allow nothing after an approval but thanks and a name, which would refuse most signatures and footers.
-- **Should "Denied, why?" and "Not approved, yet" deny?** They do, for good, since anything after the comma is taken for a reason.
-- **Do managers use mail programs in other languages?** Only English headings end the manager's text. Below "Von:" with no quote marks, a requester's "Not urgent." takes back the manager's "Approved". And "Approved. Ann schreef:" above such a quote approves, if Ann has put that word in her name. README.md lists the other quotes that can't be told from the manager's words. Accepting only a reply that's the one word would close most of them.
-- **Should text that's taken for a quote be able to take an approval back?** Mostly it can't, since it may be someone else's. So "Approved" approves although "But not admin" follows in an indented paragraph, on the line just below a `>` quote, below a rule of dashes, after an inline picture, or below a quote in a reply that's read from its HTML. The alternative is to let all unmarked text take it back, and have managers reply again when the quoted request starts a sentence with "but".
-
 ## Rules that always hold
 1. Only the manager that the directory lists for me can approve or deny my request, and I can never do it myself.
 2. A malformed From field never approves.
@@ -30,31 +15,40 @@
 12. Whenever a run warns that mail may not have been read, its report says so too.
 
 ## Other rules
+- A request is any message that starts a thread and has the word "account" or "accounts" in its subject. That takes in a bank's newsletter, and an out-of-office reply that names no earlier message. The word isn't found if a character that isn't ASCII touches it, as in "account—urgent".
 - A request is "received" while no manager is known for it, because its From field is malformed or the directory has none. It's "awaiting approval" once one is. Either expires after seven days.
 - The requester is the request's sender. Addresses are compared without regard to case, and there are no aliases.
+- Someone who is listed as their own manager counts as having none.
+- The From field is trusted. Anyone who can get a message with the manager's address into the mailbox can approve.
 - A well-formed From is one field with one mailbox, whose address is plain ASCII. Groups, quoted local parts, bytes that aren't UTF-8, an unquoted `@` or comma in the name, and an unquoted dot at its start are malformed.
 - The receipt time is the date in the top Received field, which needs a time zone. There is none if a comment after that date holds a semicolon and another date, since the sender may have written either. The Date field and the mbox separator line are never used.
 - Seven days is 168 hours, and a reply on the last second counts. One that was received before its request doesn't.
-- A reply belongs to the one request that its In-Reply-To and References name.
+- A reply belongs to the one request that its In-Reply-To and References name. One that names two is set aside, even if it's a denial and its subject fits just one.
 - Any `[tag]`, `Re:`, `Fw:`, `Fwd:`, `AW:`, `WG:`, `SV:` and `Antw:` are dropped from the start of both subjects, in any order and letter case. If a subject has nothing else, the last of them stays. What remains has to be equal, in letter case too, and the reply's subject has to have the word "account" or "accounts" itself.
 - A tag refuses nothing. If either subject has a leading tag that the other lacks, the report shows the deciding reply's subject below the decision. The tags' order and repeats don't matter, and their letter case does. It's shown too for a recorded decision whose subjects wouldn't match today.
-- A denial is held to the same rules as an approval. The first decision to be received stands, and a denial wins a tie.
+- A denial is held to the same rules as an approval. The first decision to be received stands, and a denial wins a tie. A manager can't take an approval back in a later reply, but that reply is shown beside it.
 - The decision has to be the first sentence of the manager's own text, after the greetings and thanks that README.md lists, and one of the phrases in src/verdict.stet. Punctuation or a line break has to part it from a name, so "Thanks Cho approved" decides nothing.
+- No comma may come between a greeting and its name, and no colon may end a greeting's line. So "Thanks, Ann. Approved." and "Approved." below "Dear Ann:" decide nothing. They have the same form as "Thanks, tentatively. Approved." and as the heading of a quote.
+- Anything after a denial and a comma is taken for a reason, so "Denied, why?" and "Not approved, yet" deny, for good.
 - Courtesies may stand before or after a decision's phrase, and never inside it, so "Not sure approved" and "I sure approve" decide nothing. A denial with one inside it still takes an earlier approval in the same reply back.
 - The full stop after a title or an initial in a greeting or thanks, as in "Dear Dr. Lee", doesn't end the sentence unless a decision follows it.
 - "Yes", "Approved?", "Denied because of what?" and "Approved if HR agrees" decide nothing. Nor does an approval that's followed by a denial, or by a sentence that starts with a word such as "but", even after "sorry", or a greeting or thanks and a name. Brackets, bullets and other punctuation around those words make no difference. The manager can reply again.
+- A later sentence only sets a condition if it starts with a listed word, in the approval's own paragraph, and the owner wants no more words listed. So "Approved. Please proceed once HR agrees." approves, as does "Approved" above "as long as HR agrees", or above a blank line and "If HR agrees".
 - A word that decides, negates, sets a condition, asks or reports someone's words is never a name. src/verdict.stet lists them, and any other word can be one. So "Hi Cho said," isn't a greeting. Nor is one with a question mark, a quotation mark or a word that starts with `>` or `|`, or that ends its line with a colon. After an approval, or alone on the first line, each word of a name also has to start with a letter, `&` or `@`.
 - Quoted text is a line that starts with `>` or `|` or is indented by anything but a single space, the rest of its paragraph, and all that follows a signature mark, a rule of dashes or underscores, a `From:` line, or a "wrote:" with no marked quote.
-- Two kinds of quoted line can still take an approval back: one that ends with "wrote:", and an indented one that goes on from the manager's own with no blank line between.
+- Only English headings end the manager's text. Below "Von:" with no quote marks, a requester's "Not urgent." takes back the manager's "Approved".
+- Two kinds of quoted line can still take an approval back: one that ends with "wrote:", and an indented one that goes on from the manager's own with no blank line between. No other can, since it may be someone else's. So "Approved" approves although "But not admin" follows in an indented paragraph, on the line just below a `>` quote, below a rule of dashes, after an inline picture, or below a quote in a reply that's read from its HTML.
 - An approval decides nothing if its line, or a later unquoted line of its paragraph, ends with `:` or `：`. It may be a quote's heading, with a name that the requester chose. In flowed text, its line includes those that it wraps into. A denial isn't affected.
 - That counts a line that ends with "wrote:", unless it ends a heading that starts a line below the approval with the word "On". Such a heading may be wrapped over any number of lines, but a colon at the end of an earlier one still counts.
 - A reply's plain version is read. Its HTML is read, down to the first quote, if there's no plain version, or that has no quote marks although the HTML has a `<blockquote>`. Otherwise, if the HTML has a quote, the plain version only decides if the HTML starts with the same decision outside its quotes. Only a `<blockquote>` is taken to end, so an answer below any other quote element decides nothing.
 - Zero-width spaces and direction marks are removed from a reply's text before it's read.
 - Attachments, messages that are damaged or cut off in mid-line, and replies marked Auto-Submitted decide nothing.
+- The mailbox needn't end with a blank line. So a last reply that's been delivered just up to the end of a line is taken as whole, and "Approved" approves although "if HR agrees" was to follow.
 - If the mailbox ends inside a message's header, that message isn't read, and the run warns of it.
-- If a message's Content-Length covers what look like other messages, those aren't read. The run goes on, and its warning gives the message's place in the mailbox.
+- Content-Length is trusted, because without it a body in a mailbox from Dovecot or mutt could hold a forged reply. If it covers what look like other messages, those aren't read, even if one is a denial. The run goes on, and its warning gives the message's place in the mailbox.
 - Both warnings go to standard error. They also begin the report, one to a line in mailbox order, above one blank line. They don't change the exit code, and the record doesn't keep them.
 - Each run judges an open request's replies afresh, by that run's directory and today's rules of wording, so an earlier reply can come to count if it's still in the mailbox. The report then stops listing it as ignored, and the history keeps the old entry. Once the request is recorded as expired, replies that were already ignored stay ignored.
+- Expiry isn't final. A reply that the server received in time still counts if the tool first sees it after the request expired, as when an earlier run had a stale copy of the mailbox.
 - A reply is known by its Message-ID, sender, receipt time and subject, and if it has no Message-ID, by the text that the record keeps. It's listed once, even if its words are now read differently.
 - A blank manager in the directory means none. A bad address, or two managers for one employee, stops the run.
 - If several requests share a Message-ID, the first to be received is the request, wherever it is in the mailbox. One that's already in the record is never replaced.
