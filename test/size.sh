@@ -31,6 +31,8 @@ BEGIN {
   long_reply("attributions", "plain", "", "Bob wrote:\n\n> Approved\n")
   long_reply("greetings", "plain", "", "Hi Dr. Lee, thanks Ann, ")
   long_reply("blanks", "plain", "Bob wrote:\n", "\n")
+  long_reply("courtesies", "plain", "Not ", "sure ")
+  long_reply("colons", "plain", "Approved.\n", "Ann Lee\nwrites:\n")
   long_reply("nested", "html", "", "<div><b>x")
   header("boss0", "both", "request0")
   print "Content-Type: multipart/alternative; boundary=b\n\n--b\n\nApproved\n\n> Please\n--b"
@@ -47,4 +49,4 @@ echo "two runs on 60,000 messages took $(( $(date +%s) - start )) s"
 cmp first second
 grep -qx 'Ready to set up (20000)' first
 grep -qx 'Turned down (1)' first
-[ "$(grep -c 'ignored a reply' first)" = 20006 ]
+[ "$(grep -c 'ignored a reply' first)" = 20008 ]
