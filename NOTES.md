@@ -1,5 +1,8 @@
 # Notes
 
+## Open questions
+- Should a denial that was received before the approval count as a follow-up, if the tool only sees it in a later run? Today it doesn't, as the ticket says. So the request stays under "Ready to set up", or stays finished, and then only `--all` shows the denial.
+
 ## Rules that always hold
 1. Only the manager that the directory lists for me can approve or deny my request, and I can never do it myself.
 2. A malformed From field never approves.
@@ -13,6 +16,9 @@
 10. A reply decides my request only if it has my request's subject, apart from leading prefixes and tags.
 11. A decision that was made under other tags or another subject is never reported without that subject.
 12. Whenever a run warns that mail may not have been read, its report says so too.
+13. An account is recorded as set up only if its request was approved, only once, and never by its requester.
+14. An approval or a follow-up is in every report from the run that first records it until an operator finishes its request in a later run.
+15. Finishing a request never changes whether or how it's decided.
 
 ## Other rules
 - A request is any message that starts a thread and has the word "account" or "accounts" in its subject. That takes in a bank's newsletter, and an out-of-office reply that names no earlier message. The word isn't found if a character that isn't ASCII touches it, as in "account—urgent".
@@ -26,7 +32,7 @@
 - A reply belongs to the one request that its In-Reply-To and References name. One that names two is set aside, even if it's a denial and its subject fits just one.
 - Any `[tag]`, `Re:`, `Fw:`, `Fwd:`, `AW:`, `WG:`, `SV:` and `Antw:` are dropped from the start of both subjects, in any order and letter case. If a subject has nothing else, the last of them stays. What remains has to be equal, in letter case too, and the reply's subject has to have the word "account" or "accounts" itself.
 - A tag refuses nothing. If either subject has a leading tag that the other lacks, the report shows the deciding reply's subject below the decision. The tags' order and repeats don't matter, and their letter case does. It's shown too for a recorded decision whose subjects wouldn't match today.
-- A denial is held to the same rules as an approval. The first decision to be received stands, and a denial wins a tie. A manager can't take an approval back in a later reply, but that reply is shown beside it.
+- A denial is held to the same rules as an approval. The first decision to be received stands, and a denial wins a tie. A manager can't take an approval back in a later reply, but that reply is a follow-up.
 - The decision has to be the first sentence of the manager's own text, after the greetings and thanks that README.md lists, and one of the phrases in src/verdict.stet. Punctuation or a line break has to part it from a name, so "Thanks Cho approved" decides nothing.
 - No comma may come between a greeting and its name, and no colon may end a greeting's line. So "Thanks, Ann. Approved." and "Approved." below "Dear Ann:" decide nothing. They have the same form as "Thanks, tentatively. Approved." and as the heading of a quote.
 - Anything after a denial and a comma is taken for a reason, so "Denied, why?" and "Not approved, yet" deny, for good.
@@ -53,6 +59,14 @@
 - A blank manager in the directory means none. A bad address, or two managers for one employee, stops the run.
 - If several requests share a Message-ID, the first to be received is the request, wherever it is in the mailbox. One that's already in the record is never replaced.
 - A message is set aside if it's a request with no Message-ID, no receipt time or another request's id, or a reply about an account that fits no single request. The report lists those, and the record doesn't.
-- The tool doesn't know which accounts have been set up, so approved requests stay listed. Each section starts with the latest change.
+- A follow-up is a recorded reply to an approved request from the manager who approved it, however late, and whatever its subject or today's directory says. One that's read as an approval, is marked Auto-Submitted, or was received before the approval doesn't count. Nor does a damaged copy of the approval itself, if it has the approval's Message-ID.
+- So a reply is a follow-up if it's damaged, has no receipt time, or came in the approval's own second. One that's set aside, or whose From field is malformed, isn't.
+- A recorded reply counts as it was last recorded, even if it would be read differently today. Older versions didn't record that a damaged reply was automatic, so such a one counts.
+- `--set-up` takes an approved request that has never been set up, even a dismissed one or one that has a follow-up. `--dismiss` takes any request that isn't finished. Neither may be by the requester, but anyone can dismiss a request whose From field is malformed.
+- Actions are judged by the record as the last run left it, so a request that's new or newly approved in this run's mail is refused. If any ID is refused, each such ID is named and nothing is recorded, not even the new mail.
+- An ID's letter case matters, and it needs both angle brackets or neither. `--by` and `--note` apply to every ID in the run, and if one is repeated, its last value is used.
+- A note is kept as it was given, and each control character in it is shown as U+FFFD. A blank one counts as none, but even a blank `--note` is a wrong argument without an action. One that looks like an option has to be joined on, as in `--note=-x`.
+- A finished request stops being finished when it becomes approved or a new follow-up is recorded, even later in the run that finished it, and at no other time. That goes by the order of the runs, as do the lines for a request's actions, whatever `--now` says.
+- Each section starts with the latest change of state. An action or a follow-up moves nothing in that order.
 - The report and the record keep the first 200 bytes of each reply's own text. Times are in UTC.
 - `--now` takes an RFC 3339 time, with its seconds and its zone. It may be earlier than the last run, and a reply that was received after it still counts.
