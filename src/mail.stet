@@ -28,6 +28,15 @@ pub fn Message.identity(self) -> Message {
   }
 }
 
+// Whether these are one message, even if either was damaged or was read by another version.
+pub fn Message.is_copy_of(self, other: Message) -> Bool {
+  @id == other.id
+    and @sender == other.sender
+    and @received_at == other.received_at
+    and @subject == other.subject
+    and (@id is not none or @excerpt == other.excerpt)
+}
+
 const non_letters = ascii_set_where(byte => not byte.is_letter())
 
 pub fn mentions_account(subject: Str) -> Bool {

@@ -121,7 +121,8 @@ test "a reply finds a request that's only in the record" with scenarios {
   with_tool(() => {
     expect report_on(ann_asks(2h)).contains("Waiting (1)")
     expect report_on(reply(maria, 1h, "Approved")).starts_with("Ready to set up (1)")
-    expect report_on(reply(maria, 0h, "Denied")).starts_with("Ready to set up (1)")
+    text = report_on(reply(maria, 0h, "Denied"))
+    expect text.starts_with("To check (1)") and text.contains("approved by maria")
   })
 }
 
@@ -452,7 +453,13 @@ fn expected_standing(employee: Employee, letters: Letters, today: Day) -> Str {
   for day in employee.day..=min(today, employee.day + 7) {
     if letters.has((employee.manager, :denial, employee, day)) { return "Turned down: denied" }
     if letters.has((employee.manager, :approval, employee, day)) {
-      return "Ready to set up: approved"
+      has_follow_up = letters.any(((writer, wording, about, sent)) => {
+        (writer, about) == (employee.manager, employee)
+          and wording != :approval
+          and day <= sent <= today
+      })
+
+      return if has_follow_up { "To check: approved" } else { "Ready to set up: approved" }
     }
   }
 

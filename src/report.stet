@@ -5,20 +5,22 @@ import time
 import ./address { Sender }
 import ./mail { Message }
 import ./record { Leftovers, Record }
-import ./request { Request, State }
+import ./request { Request }
 import ./verification { Decision }
 
-table Section | title: Str {
-  ready       | "Ready to set up"
-  waiting     | "Waiting"
-  turned_down | "Turned down"
+table Section | title: Str        | is_shown_empty: Bool {
+  to_check    | "To check"        | false
+  ready       | "Ready to set up" | true
+  waiting     | "Waiting"         | true
+  turned_down | "Turned down"     | true
 }
 
-fn section_of(state: State) -> Section {
-  claim (result is :ready) == (state is :approved(_))
+fn section_of(request: Request) -> Section {
+  claim (result is :to_check | :ready) == (request.state is :approved(_))
+  claim (result is :to_check) == request.has_follow_up()
 
-  match state {
-    :approved(_) => :ready
+  match request.state {
+    :approved(_) => if request.has_follow_up() { :to_check } else { :ready }
     :received | :awaiting_approval(_) => :waiting
     :denied(_) | :expired => :turned_down
   }
@@ -30,8 +32,10 @@ pub fn render(record: Record, leftovers: Leftovers, warnings: [LogLine] = []) ->
   var lines: List<Text> = warnings.map(warning => "Warning: {warning}")
   if not warnings.is_empty() { lines.push("") }
 
+  sections = requests.group_by(request => section_of(request))
   for section in Section.all {
-    members = requests.filter(request => section_of(request.state) == section)
+    members = sections.get(section) else []
+    if members.is_empty() and not section.is_shown_empty { continue }
     lines.push("{section.title} ({members.size})")
     for request in members { lines.append(describe(request)) }
     lines.push("")

@@ -198,3 +198,34 @@ test "a deciding reply's subject can't add a line or control the terminal" (text
   expect report.lines().size == plain.lines().size
   expect report.char_list().all(char => char == '\n' or not char.is_unsafe_to_print())
 }
+
+test "an approval with a follow-up is listed first, below any warning" {
+  mailbox = [
+    asked("a", person("ann")),
+    answered("a", reply_from("maria", :approves)),
+    answered("a", Message { ..reply_from("maria", :unclear, 2h), excerpt: "Wait, hold off." }),
+  ]
+
+  var all = Record.new()
+  leftovers = all.process(mailbox, ann_reports_to("maria"), start + 3h)
+  expect render(all, leftovers, ["some mail wasn't read"]) == """
+    Warning: some mail wasn't read
+
+    To check (1)
+    - VPN account
+        from ann@corp.example at 2027-01-04 09:00:00 UTC, <a>
+        approved by maria@corp.example at 2027-01-04 10:00:00 UTC
+        ignored a reply from maria@corp.example at 2027-01-04 11:00:00 UTC: "Wait, hold off."
+          because the request had already been decided
+        in this state since the run at 2027-01-04 12:00:00 UTC
+
+    Ready to set up (0)
+
+    Waiting (0)
+
+    Turned down (0)
+
+    Messages not about accounts: 0
+
+    """
+}

@@ -242,6 +242,12 @@ pub fn Request.latest_objections(self) -> Map<Message, Ignored> {
   objections
 }
 
+// Each reply counts as it was last recorded, since an older version may have misread it.
+pub fn Request.has_follow_up(self) -> Bool {
+  :approved(approval) = @state else return false
+  @latest_objections().any((_, ignored) => approval.is_followed_up_by(ignored.reply))
+}
+
 spec fn is_in_receipt_order(replies: [Message]) -> Bool {
   every later in 0..replies.size {
     every earlier in 0..later { not comes_before(replies[later], replies[earlier]) }

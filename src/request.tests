@@ -114,3 +114,54 @@ test "running every day ends as running once does" (sent: List<(Person, Verdict,
 
   expect request.state.word() == expected_state(sent, 9)
 }
+
+test "a follow-up is any word from the approver but an approval, from the approval's second on" {
+  name = each("maria", "bob", "ann")
+  verdict = each(Verdict.all)
+  delay = each(1h - 1s, 1h, 1h + 1s, week * 50)
+  later = Message { ..reply_from(name, verdict, delay), id: "later@corp", subject: "Lunch" }
+
+  var request = reviewed([reply_from("maria", :approves, 1h)])
+  expect not request.has_follow_up()
+  request.review([later], each(ann_reports_to("maria"), ann_reports_to("bob")), start + 3h)
+  expect request.state is :approved(_)
+  expect request.has_follow_up()
+    == (name == "maria" and verdict is :denies | :unclear | :unreadable and delay >= 1h)
+}
+
+test "a reply with no receipt time may have come after the approval" {
+  undated = Message { ..reply_from("maria", :denies), received_at: none }
+  expect reviewed([undated, reply_from("maria", :approves)]).has_follow_up()
+}
+
+test "only an approved request has follow-ups" {
+  first = reply_from("maria", each(Verdict.denies, Verdict.unclear))
+  expect not reviewed([first, reply_from("maria", :unclear, 2h)]).has_follow_up()
+}
+
+test "a follow-up counts even if it was recorded before its approval" {
+  var request = reviewed([reply_from("maria", :unclear, 2h)], delay: each(3h, week * 2))
+  request.review([reply_from("maria", :approves, 1h)], ann_reports_to("maria"), start + week * 3)
+  expect request.has_follow_up()
+}
+
+test "an approval that was once misread or cut off isn't its own follow-up" {
+  approval = reply_from("maria", :approves)
+  var request =
+    reviewed([Message { ..approval, verdict: each(Verdict.unclear, Verdict.unreadable) }])
+  request.review([approval], ann_reports_to("maria"), start + 3h)
+  expect request.state is :approved(_) and not request.has_follow_up()
+}
+
+test "a second approval that was once misread is no follow-up" {
+  approvals = [reply_from("maria", :approves, 1h), reply_from("maria", :approves, 2h)]
+  var request = reviewed(approvals.map(reply => Message { ..reply, verdict: :unclear }))
+  request.review(approvals, ann_reports_to("maria"), start + 3h)
+  expect request.state is :approved(_) and not request.has_follow_up()
+}
+
+test "with no Message-ID, other words in the approval's second are a follow-up" {
+  approval = Message { ..reply_from("maria", :approves), id: none, excerpt: "Approved" }
+  expect reviewed([approval, Message { ..approval, verdict: :unclear, excerpt: "Wait" }])
+    .has_follow_up()
+}

@@ -149,3 +149,14 @@ pub fn verify(reply: Message, submission: Submission, directory: Directory) -> R
 }
 
 pub fn open(approval: Approval<Grant>) -> Grant { reveal approval }
+
+// Whether the reply may hold second thoughts about this approval. A reply with no receipt time may
+// have come after it.
+pub fn Decision.is_followed_up_by(self, reply: Message) -> Bool {
+  is_earlier =
+    reply.received_at is some(at) and @reply.received_at is some(approved_at) and at < approved_at
+  reply.sender == :address(@manager)
+    and reply.verdict is not (:approves | :automatic)
+    and not is_earlier
+    and not reply.is_copy_of(@reply)
+}
