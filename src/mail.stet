@@ -23,7 +23,11 @@ pub data Message {
 pub fn Message.identity(self) -> Message {
   Message {
     ..self,
-    verdict: if @verdict is :approves | :denies { :unclear } else { @verdict },
+    verdict: match @verdict {
+      :approves | :denies | :unclear => :unclear
+      :automatic => :automatic
+      :unreadable | :automatic_and_unreadable => :unreadable
+    },
     excerpt: if @id is none { @excerpt } else { "" },
   }
 }
@@ -64,7 +68,7 @@ pub fn Mail.parse(bytes: [u8]) -> Mail {
     received_at: receipt_time(headers),
     subject: on_one_line(headers.get_text("subject") else ""),
     verdict: if text is none {
-      :unreadable
+      if is_automatic(headers) { :automatic_and_unreadable } else { :unreadable }
     } else if is_automatic(headers) {
       :automatic
     } else {

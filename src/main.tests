@@ -783,3 +783,13 @@ test "a courtesy beside a decision leaves it alone, and one inside it voids it" 
     )
   })
 }
+
+test "a reply with no text is a follow-up, unless it's automatic" with scenarios {
+  (field, section) = each(("no", "To check (1)"), ("auto-replied", "Ready to set up (1)"))
+  with_tool(() => {
+    fields = "Auto-Submitted: {field}\nContent-Type: image/png"
+    picture = with_field(reply(maria, 1h, "Away"), fields)
+    expect report_on(ann_asks(3h) + picture).contains("because it's damaged, or has no text")
+    expect report_on(reply(maria, 2h, "Approved")).starts_with(section)
+  })
+}

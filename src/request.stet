@@ -87,7 +87,7 @@ pub spec fn is_unanswered(
 spec fn Request.has_ignored(self, reply: Message) -> Bool {
   any entry in @history {
     entry.event is :ignored(earlier, _)
-      and earlier.verdict is not (:automatic | :unreadable)
+      and earlier.verdict is not (:automatic | :unreadable | :automatic_and_unreadable)
       and Message { ..earlier, verdict: reply.verdict, excerpt: reply.excerpt } == reply
       and (reply.id is not none or earlier.excerpt == reply.excerpt)
   }

@@ -165,3 +165,12 @@ test "with no Message-ID, other words in the approval's second are a follow-up" 
   expect reviewed([approval, Message { ..approval, verdict: :unclear, excerpt: "Wait" }])
     .has_follow_up()
 }
+
+test "a damaged reply that's now known to be automatic isn't recorded again" {
+  damaged = reply_from("maria", :unreadable, 2h)
+  before = reviewed([reply_from("maria", :approves), damaged])
+  var request = copy before
+  reread = Message { ..damaged, verdict: :automatic_and_unreadable }
+  request.review([reread], ann_reports_to("maria"), start + 3h)
+  expect request == before
+}

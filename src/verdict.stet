@@ -12,6 +12,7 @@ pub type Verdict =
   | unclear
   | automatic   // The message was sent by a program, as an out-of-office reply is.
   | unreadable  // The message is damaged, or has no text.
+  | automatic_and_unreadable
 
 const approvals: List<Text> = [
   "approved",

@@ -144,7 +144,7 @@ pub fn verify(reply: Message, submission: Submission, directory: Directory) -> R
     :denies => :deny(decision)
     :unclear => :ignore(:unclear)
     :automatic => :ignore(:automatic)
-    :unreadable => :ignore(:unreadable)
+    :unreadable | :automatic_and_unreadable => :ignore(:unreadable)
   }
 }
 
@@ -156,7 +156,7 @@ pub fn Decision.is_followed_up_by(self, reply: Message) -> Bool {
   is_earlier =
     reply.received_at is some(at) and @reply.received_at is some(approved_at) and at < approved_at
   reply.sender == :address(@manager)
-    and reply.verdict is not (:approves | :automatic)
+    and reply.verdict is not (:approves | :automatic | :automatic_and_unreadable)
     and not is_earlier
     and not reply.is_copy_of(@reply)
 }
