@@ -3,7 +3,7 @@
 import json { Json }
 import ./directory { Directory }
 import ./mail { Mail, Message, mentions_account }
-import ./request { Request, is_justified, is_unanswered }
+import ./request { Action, Refusal, Request, is_justified, is_unanswered }
 import ./verification { Submission, counts }
 
 // The requests are keyed by their Message-ID.
@@ -30,6 +30,9 @@ pub table Obstacle | reason: Str {
 
 // The mail that isn't in the record.
 pub data Leftovers { set_aside: List<(Message, Obstacle)> = [], unrelated: Int = 0 }
+
+// The ids whose requests can't take an action.
+pub data Refused { refusals: List<(Text, Refusal)> }
 
 spec fn rests_on_mail(id: Str, request: Request, mailbox: [Mail], directory: Directory) -> Bool {
   (:approved(decision) | :denied(decision)) = request.state else return true
@@ -93,6 +96,22 @@ pub fn Record.new() -> Record { Record { requests: Map() } }
 pub fn Record.decode(saved: [u8]) -> Record { json.decode_saved<Record>(saved) }
 
 pub fn Record.encode(self) -> Text { "{json.pretty(json.encode(self))}\n" }
+
+// Finishes each of these requests. If it fails, others may have been finished, so don't save it.
+pub fn Record.finish_each(edit self, ids: Set<Text>, action: Action, now: Moment) {
+  var refusals = List<(Text, Refusal)>()
+  for id in ids {
+    refusal: Refusal? = if edit @requests.get(id) is some(request) {
+      request.finish(action, now)
+    } else {
+      :unknown_id
+    }
+
+    if refusal is some(reason) { refusals.push((id, reason)) }
+  }
+
+  if not refusals.is_empty() { fail Refused { refusals } }
+}
 
 // Adds the mailbox's new requests, and brings every request up to date, even if its mail is gone.
 pub fn Record.process(edit self, mailbox: [Mail], directory: Directory, now: Moment) -> Leftovers {

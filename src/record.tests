@@ -1,5 +1,5 @@
 import ./request { State }
-import ./samples { ann_reports_to, no_one_listed, person, reply_from, start, week }
+import ./samples { action_by, ann_reports_to, no_one_listed, person, reply_from, start, week }
 import ./verdict { Verdict }
 
 fn request_mail(id: Text?, subject: Str = "VPN account") -> Mail {
@@ -99,4 +99,20 @@ test "a reply that was ignored doesn't revive an expired request once it can be 
   _ = record.process([reread], ann_reports_to("maria"), start + week * 3)
   expect record.state_of("a") == :expired
   expect record == before
+}
+
+test "each id that can't take an action is named" {
+  var record = processed([request_mail("a"), answer(["a"]), request_mail("b")]).0
+  expect record.finish_each(
+    Set.of(["A", "a", "b"]),
+    action_by("it", :set_up),
+    start,
+  ) fails Refused { refusals: [("A", :unknown_id), ("b", :not_approved)] }
+}
+
+test "an action finishes just the named requests, and reads back as it was saved" (note: Text?) {
+  var record = processed([request_mail("a"), request_mail("b"), request_mail("c")]).0
+  record.finish_each(Set.of(["a", "c"]), action_by("it", :dismissed, note), start)
+  expect record.requests.map((_, request) => request.is_finished()) == [true, false, true]
+  expect Record.decode(record.encode()) == record
 }

@@ -25,7 +25,21 @@ pub fn State.decision(self) -> read Decision? {
   }
 }
 
-pub type Event = entered(State) | ignored(reply: Message, objection: Objection)
+// What an operator did to finish a request.
+pub data Action { kind: ActionKind, operator: Address, note: Text? }
+
+pub type ActionKind = set_up | dismissed
+
+// Why a request can't take an action.
+pub table Refusal  | reason: LogLine {
+  unknown_id       | "it isn't in the record"
+  own_request      | "the operator is its requester"
+  not_approved     | "the record doesn't show it as approved"
+  already_set_up   | "it has already been set up"
+  already_finished | "it's already finished"
+}
+
+pub type Event = entered(State) | ignored(reply: Message, objection: Objection) | finished(Action)
 
 pub data Entry { recorded_at: Moment, event: Event }
 
@@ -246,6 +260,38 @@ pub fn Request.latest_objections(self) -> Map<Message, Ignored> {
 pub fn Request.has_follow_up(self) -> Bool {
   :approved(approval) = @state else return false
   @latest_objections().any((_, ignored) => approval.is_followed_up_by(ignored.reply))
+}
+
+// Records the action, or returns why not.
+pub fn Request.finish(edit self, action: Action, now: Moment) -> Refusal? {
+  if @submission.requester == :address(action.operator) { return :own_request }
+  match action.kind {
+    :set_up => {
+      if @state is not :approved(_) { return :not_approved }
+      if @history.any(entry => entry.event is :finished(Action { kind: :set_up, .. })) {
+        return :already_set_up
+      }
+    }
+    :dismissed => if @is_finished() { return :already_finished }
+  }
+
+  @history.push(Entry { recorded_at: now, event: :finished(action) })
+  none
+}
+
+// This goes by the history's order and not by its times, which --now can set back.
+pub fn Request.is_finished(self) -> Bool {
+  at = @history.find_last_where(entry => entry.event is :finished(_)) else return false
+  not @history[at..].any(entry => entry.event.needs_attention(@state))
+}
+
+// Whether this is a request's approval, or a follow-up to it.
+fn Event.needs_attention(self, state: State) -> Bool {
+  match self {
+    :entered(entered) => entered is :approved(_)
+    :ignored(reply, _) => state is :approved(approval) and approval.is_followed_up_by(reply)
+    :finished(_) => false
+  }
 }
 
 spec fn is_in_receipt_order(replies: [Message]) -> Bool {

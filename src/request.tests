@@ -1,4 +1,6 @@
-import ./samples { ann_reports_to, anns_submission, no_one_listed, reply_from, start, week }
+import ./samples {
+  action_by, ann_reports_to, anns_submission, no_one_listed, reply_from, start, week,
+}
 import ./verdict { Verdict }
 
 fn reviewed(replies: [Message], manager: Str = "maria", delay: Duration = 2h) -> Request {
@@ -21,6 +23,7 @@ fn Request.story(self) -> Text {
   words = @history.map(entry => match entry.event {
     :entered(state) => state.word()
     :ignored(_, objection) => "({objection.name})"
+    :finished(action) => "[{action.kind.name}]"
   })
 
   words.join(" ")
@@ -173,4 +176,70 @@ test "a damaged reply that's now known to be automatic isn't recorded again" {
   reread = Message { ..damaged, verdict: :automatic_and_unreadable }
   request.review([reread], ann_reports_to("maria"), start + 3h)
   expect request == before
+}
+
+fn Request.act(edit self, kind: ActionKind, operator: Str = "it") -> Refusal? {
+  @finish(action_by(operator, kind), start + 2h)
+}
+
+test "an approved request is set up once, even if it was dismissed" {
+  var request = reviewed([reply_from("maria", :approves)])
+  expect not request.is_finished()
+  expect request.act(:dismissed) is none and request.is_finished()
+  expect request.act(:dismissed) == :already_finished
+  expect request.act(:set_up) is none and request.is_finished()
+  expect request.act(:set_up) == :already_set_up
+  expect request.act(:dismissed) == :already_finished
+  expect request.story() == "received awaiting approved [dismissed] [set_up]"
+}
+
+test "any other request can only be dismissed" {
+  var request = each(
+    Request.new(anns_submission(), start),
+    reviewed([]),
+    reviewed([], delay: week * 2),
+    reviewed([reply_from("maria", :denies)]),
+  )
+
+  before = copy request
+  expect request.act(:set_up) == :not_approved and request == before
+  expect request.act(:dismissed) is none and request.is_finished()
+  expect request.state == before.state
+}
+
+test "nobody finishes their own request" {
+  var request = reviewed([reply_from("maria", :approves)])
+  expect request.act(each(ActionKind.all), "ann") == :own_request
+  expect request.story() == "received awaiting approved"
+}
+
+test "a dismissed request is still decided, and only an approval brings it back" {
+  (verdict, state) =
+    each<(Verdict, Str)>((:approves, "approved"), (:denies, "denied"), (:unclear, "expired"))
+
+  var request = reviewed([], delay: each(2h, week * 2))
+  _ = request.act(:dismissed)
+  request.review([reply_from("maria", verdict)], ann_reports_to("maria"), start + week * 3)
+  expect request.state.word() == state
+  expect request.is_finished() == (verdict != :approves)
+}
+
+test "only a new follow-up brings an approved request back, whatever the run's time" {
+  seen = [reply_from("maria", :approves), reply_from("maria", :unclear, 2h)]
+  var request = reviewed(seen)
+  _ = request.act(:set_up)
+  now = start + each(-week, 2h, week * 9)
+  others: List<Message> = [
+    reply_from("bob", :denies, 3h),
+    reply_from("maria", :approves, 3h),
+    reply_from("maria", :automatic, 3h),
+    reply_from("maria", :denies, 1m),
+  ]
+
+  request.review(others + seen, ann_reports_to("bob"), now)
+  expect request.is_finished()
+  request.review([reply_from("maria", :denies, 3h)], ann_reports_to("bob"), now)
+  expect not request.is_finished()
+  expect request.act(:set_up) == :already_set_up
+  expect request.act(:dismissed) is none and request.is_finished()
 }

@@ -1,7 +1,8 @@
 // Values that several modules' tests share. Ann asks for an account, and Maria is her manager.
-import ./address { Sender }
+import ./address { Address, Sender }
 import ./directory { Directory }
 import ./mail { Message }
+import ./request { Action, ActionKind }
 import ./verdict { Verdict }
 import ./verification { Submission }
 
@@ -29,6 +30,10 @@ pub fn reply_from(name: Str, verdict: Verdict, delay: Duration = 1h) -> Message 
     verdict,
     excerpt: "",
   }
+}
+
+pub fn action_by(name: Str, kind: ActionKind, take note: Text? = none) -> Action {
+  Action { kind, operator: Address("{name}@corp.example"), note }
 }
 
 // What mail systems put at the start of a subject.
