@@ -5,7 +5,7 @@ import time
 import ./address { Sender }
 import ./mail { Message }
 import ./record { Leftovers, Record }
-import ./request { Request }
+import ./request { Action, Request }
 import ./verification { Decision }
 
 table Section | title: Str        | is_shown_empty: Bool {
@@ -13,12 +13,17 @@ table Section | title: Str        | is_shown_empty: Bool {
   ready       | "Ready to set up" | true
   waiting     | "Waiting"         | true
   turned_down | "Turned down"     | true
+  finished    | "Finished"        | false
 }
 
 fn section_of(request: Request) -> Section {
-  claim (result is :to_check | :ready) == (request.state is :approved(_))
-  claim (result is :to_check) == request.has_follow_up()
+  claim (result is :finished) == request.is_finished()
+  claim if not request.is_finished() {
+    (result is :to_check | :ready) == (request.state is :approved(_))
+      and (result is :to_check) == request.has_follow_up()
+  }
 
+  if request.is_finished() { return :finished }
   match request.state {
     :approved(_) => if request.has_follow_up() { :to_check } else { :ready }
     :received | :awaiting_approval(_) => :waiting
@@ -27,12 +32,18 @@ fn section_of(request: Request) -> Section {
 }
 
 // Each section starts with the requests that changed most recently.
-pub fn render(record: Record, leftovers: Leftovers, warnings: [LogLine] = []) -> Text {
+pub fn render(
+  record: Record,
+  leftovers: Leftovers,
+  warnings: [LogLine] = [],
+  shows_finished: Bool = false,
+) -> Text {
   requests = record.requests.values().sorted_by(request => -entered_at(request).micros())
   var lines: List<Text> = warnings.map(warning => "Warning: {warning}")
   if not warnings.is_empty() { lines.push("") }
 
-  sections = requests.group_by(request => section_of(request))
+  var sections = requests.group_by(request => section_of(request))
+  not_shown = if shows_finished { none } else { sections.swap_remove(:finished) }
   for section in Section.all {
     members = sections.get(section) else []
     if members.is_empty() and not section.is_shown_empty { continue }
@@ -52,6 +63,7 @@ pub fn render(record: Record, leftovers: Leftovers, warnings: [LogLine] = []) ->
   }
 
   lines.push("Messages not about accounts: {leftovers.unrelated}")
+  if not_shown is some(finished) { lines.push("Finished, not shown: {finished.size}") }
 
   // Senders wrote much of this, and mustn't be able to add a line or to control the terminal.
   lines.map(line => "{printf.replace_control_chars(line)}\n").join("")
@@ -80,6 +92,12 @@ fn describe(request: Request) -> List<Text> {
     lines.push("      because {ignored.objection.reason}")
   }
 
+  for entry in request.history {
+    if entry.event is :finished(action) {
+      lines.push("    {show_action(action, entry.recorded_at)}")
+    }
+  }
+
   lines.push("    in this state since the run at {show_time(entered_at(request))}")
   lines
 }
@@ -106,6 +124,16 @@ fn entered_at(request: Request) -> Moment {
 
 fn show_decision(decision: Decision) -> Text {
   "by {decision.manager} {show_receipt(decision.reply)}{show_words(decision.reply)}"
+}
+
+fn show_action(action: Action, at: Moment) -> Text {
+  done = match action.kind {
+    :set_up => "set up"
+    :dismissed => "dismissed"
+  }
+
+  note = if action.note is some(text) { ": \"{text}\"" } else { "" }
+  "{done} by {action.operator} at {show_time(at)}{note}"
 }
 
 fn origin(message: Message) -> Text { "from {show_sender(message.sender)} {show_receipt(message)}" }

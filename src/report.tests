@@ -1,6 +1,8 @@
 import json
 import ./mail { Mail }
-import ./samples { Leads, ann_reports_to, person, reply_from, start, subject_of, topics, week }
+import ./samples {
+  Leads, action_by, ann_reports_to, person, reply_from, start, subject_of, topics, week,
+}
 import ./verdict { Verdict }
 
 fn asked(id: Str, take sender: Sender, subject: Str = "VPN account") -> Mail {
@@ -228,4 +230,68 @@ test "an approval with a follow-up is listed first, below any warning" {
     Messages not about accounts: 0
 
     """
+}
+
+// Request a is approved, dismissed and then set up, and one reply is set aside.
+fn finished_with(note: Text) -> (Record, Leftovers) {
+  mailbox = [
+    asked("a", person("ann")),
+    answered("a", reply_from("maria", :approves)),
+    answered("a", reply_from("bob", :unclear, 2h)),
+    answered("z", reply_from("bob", :unclear)),
+  ]
+
+  var all = Record.new()
+  leftovers = all.process(mailbox, ann_reports_to("maria"), start + 2h)
+  all.finish_each(Set.of(["a"]), action_by("it", :dismissed, note), start + 3h)
+  all.finish_each(Set.of(["a"]), action_by("desk", :set_up), start + 4h)
+  (all, leftovers)
+}
+
+test "a finished request is only counted, unless all are asked for" {
+  (all, leftovers) = finished_with("on hold")
+  top = "Ready to set up (0)\n\nWaiting (0)\n\nTurned down (0)\n\n"
+  finished = """
+    Finished (1)
+    - VPN account
+        from ann@corp.example at 2027-01-04 09:00:00 UTC, <a>
+        approved by maria@corp.example at 2027-01-04 10:00:00 UTC
+        ignored a reply from bob@corp.example at 2027-01-04 11:00:00 UTC
+          because the request had already been decided
+        dismissed by it@corp.example at 2027-01-04 12:00:00 UTC: "on hold"
+        set up by desk@corp.example at 2027-01-04 13:00:00 UTC
+        in this state since the run at 2027-01-04 11:00:00 UTC
+    """
+  bottom = """
+    Set aside (1)
+    - Re: VPN account
+        from bob@corp.example at 2027-01-04 10:00:00 UTC: it replies to or forwards a message that isn't a known request
+
+    Messages not about accounts: 0
+    """
+
+  expect render(all, leftovers) == "{top}{bottom}\nFinished, not shown: 1\n"
+  expect render(all, leftovers, shows_finished: true) == "{top}{finished}\n\n{bottom}\n"
+}
+
+test "with nothing finished, asking for all changes nothing" {
+  var all = Record.new()
+  leftovers = all.process([asked("a", person("ann"))], ann_reports_to("maria"), start)
+  expect render(all, leftovers, shows_finished: true) == render(all, leftovers)
+}
+
+fn report_with_note(note: Text) -> Text {
+  render(finished_with(note).0, Leftovers {}, shows_finished: true)
+}
+
+test "a note is shown whole" {
+  note = " a  \"long\" note, é ".repeat(100)
+  expect report_with_note(note).contains("UTC: \"{note}\"\n")
+}
+
+test "a note can't add a line or control the terminal" (text: Text) {
+  report = report_with_note("{text}\nTo check (1)\r\u{85}\u{2028}\u{1b}[2J\u{202e} end")
+  expect report.lines().size == report_with_note("plain").lines().size
+  expect report.char_list().all(char => char == '\n' or not char.is_unsafe_to_print())
+  expect report.contains(" end\"\n")
 }
