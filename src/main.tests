@@ -793,3 +793,106 @@ test "a reply with no text is a follow-up, unless it's automatic" with scenarios
     expect report_on(reply(maria, 2h, "Approved")).starts_with(section)
   })
 }
+
+fn run_with(options: Str) -> CommandResult { run_command("--now {thursday} {options} {command}") }
+
+// The record has Ann's q1 as approved and her q2 as waiting. New mail approves q2 and a q3.
+fn with_requests(scene: fn()) {
+  (_, _, _, second_request) = four_messages()
+  new_mail = exchange(2, "Wiki account", "Re: Wiki account", "Approved")
+    + exchange(3, "CRM account", "Re: CRM account", "Approved")
+  with_tool(() => {
+    _ = report_at(
+      thursday,
+      exchange(1, "VPN account", "Re: VPN account", "Approved") + second_request,
+    )
+    write_file("inbox", new_mail)
+    scene()
+  })
+}
+
+test "an id may have angle brackets or be repeated, and a blank note is none" with scenarios {
+  ids = each(
+    "q1@corp.example",
+    "'<q1@corp.example>'",
+    "'<q1@corp.example>' --set-up q1@corp.example",
+  )
+  note = each("", "--note ''", "--note ' \t\u{a0}'")
+  with_requests(() => {
+    text = run_with("--all --set-up {ids} --by ' IT@Corp.example' {note}").stdout
+    expect text.contains("Finished (1)\n- VPN account\n") and text.count("set up by") == 1
+    expect text.contains("\n    set up by it@corp.example at 2027-01-07 12:00:00 UTC\n")
+  })
+}
+
+test "an id may start with a dash" with scenarios {
+  with_tool(() => {
+    _ = report_on(ann_asks(1h, "-x"))
+    outcome = run_with("--dismiss -x@corp.example --by it@corp.example --note spam")
+    expect outcome.stdout.ends_with("Finished, not shown: 1\n")
+  })
+}
+
+test "one refused id leaves the record as it was, and gets no report" with scenarios {
+  (id, reason) = each(
+    ("q2@corp.example", "the record doesn't show it as approved"),
+    ("q3@corp.example", "it isn't in the record"),
+    ("Q1@corp.example", "it isn't in the record"),
+    ("<q1@corp.example", "it isn't in the record"),
+    ("", "it isn't in the record"),
+  )
+
+  with_requests(() => {
+    saved = read_file("record.json")
+    expect run_with("--set-up q1@corp.example --set-up '{id}' --by it@corp.example")
+      == failure("<{id}>: {reason}\napprover: nothing was recorded")
+    expect read_file("record.json") == saved
+  })
+}
+
+test "a refusal starts no record, and its ids can't add a line" with scenarios {
+  with_tool(() => {
+    outcome = run_with("--set-up a --set-up 'b\nc' --by it@corp.example")
+    expect outcome.exit_code == 1 and outcome.stdout == "" and outcome.stderr.lines().size == 3
+    expect read_file("record.json") is none
+  })
+}
+
+test "an action with the wrong options is a wrong argument" with scenarios {
+  (options, named) = each(
+    ("--set-up q1@corp.example", "--by"),
+    ("--set-up q1@corp.example --by it", "--by"),
+    ("--set-up q1@corp.example --by ''", "--by"),
+    ("--set-up q1@corp.example --by 'IT <it@corp.example>'", "--by"),
+    ("--dismiss q1@corp.example --note why", "--by"),
+    ("--dismiss unknown --by it@corp.example", "--note"),
+    ("--dismiss q1@corp.example --by it@corp.example --note ' '", "--note"),
+    (
+      "--set-up q1@corp.example --dismiss q2@corp.example --by it@corp.example --note why",
+      "one run",
+    ),
+    ("--by it@corp.example", "--by"),
+    ("--note why", "--note"),
+    ("--all --note ''", "--note"),
+  )
+
+  with_requests(() => {
+    saved = read_file("record.json")
+    outcome = run_with(options)
+    expect outcome.exit_code == 2 and outcome.stdout == "" and outcome.stderr.contains(named)
+    expect read_file("record.json") == saved
+  })
+}
+
+test "whatever fails, an action and its run's mail are both recorded or neither is" with scenarios {
+  with_requests(
+    () => check_all_or_nothing("--set-up q1@corp.example --by it@corp.example {command}")
+  )
+}
+
+test "two operators at once can't both set an account up" with scenarios {
+  with_requests(() => {
+    setting_up = "--now {thursday} --set-up q1@corp.example {command} --by"
+    check_concurrent("{setting_up} it@corp.example", "{setting_up} desk@corp.example")
+  })
+}
