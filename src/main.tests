@@ -896,3 +896,218 @@ test "two operators at once can't both set an account up" with scenarios {
     check_concurrent("{setting_up} it@corp.example", "{setting_up} desk@corp.example")
   })
 }
+
+// Saved by the version that couldn't finish a request. It has Maria's "Wait, hold off." about 2.
+const six_requests = embed "golden/before_finishing.json"
+
+fn answer(id: Int, parent: Int, name: Str, delay: Duration, subject: Str, body: Str) -> Text {
+  headers = """
+    Subject: Re: {subject}
+    Message-ID: <{id}@corp.example>
+    In-Reply-To: <{parent}@corp.example>
+    """
+  email_at(monday + delay, "{name}@corp.example", headers, body)
+}
+
+fn run_on(day_and_time: Str, options: Str) -> CommandResult {
+  run_command("--now 2027-01-{day_and_time}:00Z {options} {command}")
+}
+
+fn refusal(id: Str, reason: Str) -> CommandResult {
+  failure("<{id}>: {reason}\napprover: nothing was recorded")
+}
+
+test "two weeks of work on a record that an older version saved" with scenarios {
+  others = "bob@corp.example,maria@corp.example\ncho@corp.example,omar@corp.example\n"
+  by_it = "--by it@corp.example"
+  early_mail = answer(13, 2, "maria", 80m, "Wiki account for Bob", "Wait, hold off.")
+    + answer(17, 3, "omar", 23h, "CRM account for Cho", "Approved.")
+  away = answer(21, 2, "maria", 360h + 30m, "Wiki account for Bob", "Away until Monday.")
+  late_mail = answer(18, 1, "maria", 360h, "VPN account for Ann (urgent)", "Denied, Ann has left.")
+    + answer(19, 6, "omar", 360h + 10m, "Payroll account for Cho", "Make it read-only.")
+    + answer(20, 2, "maria", 360h + 20m, "Wiki account for Bob", "Approved.")
+    + with_field(away, "Auto-Submitted: auto-replied")
+
+  with_tool(() => {
+    write_file("record.json", six_requests)
+    write_file("staff.csv", staff + others)
+    twice = "--set-up '<1@corp.example>' --set-up 1@corp.example"
+    expect run_on("04T13:00", "{twice} --by IT@corp.example --note 'login ann'").stdout == """
+      To check (1)
+      - Wiki account for Bob
+          from bob@corp.example at 2027-01-04 09:10:00 UTC, <2@corp.example>
+          approved by maria@corp.example at 2027-01-04 10:10:00 UTC: "Approved."
+          ignored a reply from maria@corp.example at 2027-01-04 10:20:00 UTC: "Wait, hold off."
+            because the request had already been decided
+          in this state since the run at 2027-01-04 12:00:00 UTC
+
+      Ready to set up (1)
+      - Payroll account for Cho
+          from cho@corp.example at 2027-01-04 09:50:00 UTC, <6@corp.example>
+          approved by omar@corp.example at 2027-01-04 10:30:00 UTC: "Approved."
+          ignored a reply from omar@corp.example at 2027-01-04 10:05:00 UTC: "Why?"
+            because its unquoted text is no plain approval or denial
+          ignored a reply from cho@corp.example at 2027-01-04 10:40:00 UTC: "Thank you."
+            because the request had already been decided
+          in this state since the run at 2027-01-04 12:00:00 UTC
+
+      Waiting (3)
+      - CRM account for Cho
+          from cho@corp.example at 2027-01-04 09:20:00 UTC, <3@corp.example>
+          awaiting approval by omar@corp.example until 2027-01-11 09:20:00 UTC
+          in this state since the run at 2027-01-04 12:00:00 UTC
+      - Your account statement
+          from offers@bank.example at 2027-01-04 09:30:00 UTC, <news@bank.example>
+          received, but the directory lists nobody else as the requester's manager
+          in this state since the run at 2027-01-04 12:00:00 UTC
+      - Mail account for Bob
+          from bob@corp.example at 2027-01-04 09:40:00 UTC, <5@corp.example>
+          awaiting approval by maria@corp.example until 2027-01-11 09:40:00 UTC
+          in this state since the run at 2027-01-04 12:00:00 UTC
+
+      Turned down (0)
+
+      Messages not about accounts: 0
+      Finished, not shown: 1
+
+      """
+
+    // The operator hasn't seen the approval of 3, so it can't be set up or stay dismissed.
+    write_file("inbox", early_mail)
+    expect run_on("05T09:00", "--set-up 6@corp.example --set-up 3@corp.example {by_it}")
+      == refusal("3@corp.example", "the record doesn't show it as approved")
+    expect run_on("05T09:05", "--dismiss 2@corp.example --by Bob@corp.example --note 'no matter'")
+      == refusal("2@corp.example", "the operator is its requester")
+    expect run_on("05T09:10", "--dismiss news@bank.example {by_it}").exit_code == 2
+    ids = ["news@bank", "3@corp", "5@corp", "2@corp"].map(id => "--dismiss {id}.example").join(" ")
+    expect run_on("05T09:15", "{ids} {by_it} --note 'not needed'").stdout == """
+      Ready to set up (2)
+      - CRM account for Cho
+          from cho@corp.example at 2027-01-04 09:20:00 UTC, <3@corp.example>
+          approved by omar@corp.example at 2027-01-05 08:00:00 UTC: "Approved."
+          dismissed by it@corp.example at 2027-01-05 09:15:00 UTC: "not needed"
+          in this state since the run at 2027-01-05 09:15:00 UTC
+      - Payroll account for Cho
+          from cho@corp.example at 2027-01-04 09:50:00 UTC, <6@corp.example>
+          approved by omar@corp.example at 2027-01-04 10:30:00 UTC: "Approved."
+          ignored a reply from omar@corp.example at 2027-01-04 10:05:00 UTC: "Why?"
+            because its unquoted text is no plain approval or denial
+          ignored a reply from cho@corp.example at 2027-01-04 10:40:00 UTC: "Thank you."
+            because the request had already been decided
+          in this state since the run at 2027-01-04 12:00:00 UTC
+
+      Waiting (0)
+
+      Turned down (0)
+
+      Messages not about accounts: 0
+      Finished, not shown: 4
+
+      """
+
+    // Ann has left the directory, and the managers write again.
+    write_file("inbox", early_mail + late_mail)
+    write_file("staff.csv", "employee,manager\n{others}")
+    ready = "--set-up 6@corp.example --set-up 2@corp.example"
+    expect run_on("20T09:00", "{ready} {by_it}").stdout == """
+      To check (2)
+      - VPN account for Ann
+          from ann@corp.example at 2027-01-04 09:00:00 UTC, <1@corp.example>
+          approved by maria@corp.example at 2027-01-04 10:00:00 UTC: "Approved."
+          ignored a reply from maria@corp.example at 2027-01-19 09:00:00 UTC: "Denied, Ann has left."
+            because the request had already been decided
+          set up by it@corp.example at 2027-01-04 13:00:00 UTC: "login ann"
+          in this state since the run at 2027-01-04 12:00:00 UTC
+      - Payroll account for Cho
+          from cho@corp.example at 2027-01-04 09:50:00 UTC, <6@corp.example>
+          approved by omar@corp.example at 2027-01-04 10:30:00 UTC: "Approved."
+          ignored a reply from omar@corp.example at 2027-01-04 10:05:00 UTC: "Why?"
+            because its unquoted text is no plain approval or denial
+          ignored a reply from cho@corp.example at 2027-01-04 10:40:00 UTC: "Thank you."
+            because the request had already been decided
+          ignored a reply from omar@corp.example at 2027-01-19 09:10:00 UTC: "Make it read-only."
+            because the request had already been decided
+          set up by it@corp.example at 2027-01-20 09:00:00 UTC
+          in this state since the run at 2027-01-04 12:00:00 UTC
+
+      Ready to set up (1)
+      - CRM account for Cho
+          from cho@corp.example at 2027-01-04 09:20:00 UTC, <3@corp.example>
+          approved by omar@corp.example at 2027-01-05 08:00:00 UTC: "Approved."
+          dismissed by it@corp.example at 2027-01-05 09:15:00 UTC: "not needed"
+          in this state since the run at 2027-01-05 09:15:00 UTC
+
+      Waiting (0)
+
+      Turned down (0)
+
+      Messages not about accounts: 0
+      Finished, not shown: 3
+
+      """
+
+    expect run_on("20T10:00", "--set-up 1@corp.example {by_it}")
+      == refusal("1@corp.example", "it has already been set up")
+    closing = "--all --dismiss 1@corp.example {by_it} --note 'account closed'"
+    expect run_on("20T11:00", closing).stdout == """
+      To check (1)
+      - Payroll account for Cho
+          from cho@corp.example at 2027-01-04 09:50:00 UTC, <6@corp.example>
+          approved by omar@corp.example at 2027-01-04 10:30:00 UTC: "Approved."
+          ignored a reply from omar@corp.example at 2027-01-04 10:05:00 UTC: "Why?"
+            because its unquoted text is no plain approval or denial
+          ignored a reply from cho@corp.example at 2027-01-04 10:40:00 UTC: "Thank you."
+            because the request had already been decided
+          ignored a reply from omar@corp.example at 2027-01-19 09:10:00 UTC: "Make it read-only."
+            because the request had already been decided
+          set up by it@corp.example at 2027-01-20 09:00:00 UTC
+          in this state since the run at 2027-01-04 12:00:00 UTC
+
+      Ready to set up (1)
+      - CRM account for Cho
+          from cho@corp.example at 2027-01-04 09:20:00 UTC, <3@corp.example>
+          approved by omar@corp.example at 2027-01-05 08:00:00 UTC: "Approved."
+          dismissed by it@corp.example at 2027-01-05 09:15:00 UTC: "not needed"
+          in this state since the run at 2027-01-05 09:15:00 UTC
+
+      Waiting (0)
+
+      Turned down (0)
+
+      Finished (4)
+      - Your account statement
+          from offers@bank.example at 2027-01-04 09:30:00 UTC, <news@bank.example>
+          expired at 2027-01-11 09:30:00 UTC, with no decision from a listed manager
+          dismissed by it@corp.example at 2027-01-05 09:15:00 UTC: "not needed"
+          in this state since the run at 2027-01-20 09:00:00 UTC
+      - Mail account for Bob
+          from bob@corp.example at 2027-01-04 09:40:00 UTC, <5@corp.example>
+          expired at 2027-01-11 09:40:00 UTC, with no decision from a listed manager
+          dismissed by it@corp.example at 2027-01-05 09:15:00 UTC: "not needed"
+          in this state since the run at 2027-01-20 09:00:00 UTC
+      - VPN account for Ann
+          from ann@corp.example at 2027-01-04 09:00:00 UTC, <1@corp.example>
+          approved by maria@corp.example at 2027-01-04 10:00:00 UTC: "Approved."
+          ignored a reply from maria@corp.example at 2027-01-19 09:00:00 UTC: "Denied, Ann has left."
+            because the request had already been decided
+          set up by it@corp.example at 2027-01-04 13:00:00 UTC: "login ann"
+          dismissed by it@corp.example at 2027-01-20 11:00:00 UTC: "account closed"
+          in this state since the run at 2027-01-04 12:00:00 UTC
+      - Wiki account for Bob
+          from bob@corp.example at 2027-01-04 09:10:00 UTC, <2@corp.example>
+          approved by maria@corp.example at 2027-01-04 10:10:00 UTC: "Approved."
+          ignored a reply from maria@corp.example at 2027-01-04 10:20:00 UTC: "Wait, hold off."
+            because the request had already been decided
+          ignored a reply from maria@corp.example at 2027-01-19 09:20:00 UTC: "Approved."
+            because the request had already been decided
+          ignored a reply from maria@corp.example at 2027-01-19 09:30:00 UTC: "Away until Monday."
+            because the request had already been decided
+          dismissed by it@corp.example at 2027-01-05 09:15:00 UTC: "not needed"
+          set up by it@corp.example at 2027-01-20 09:00:00 UTC
+          in this state since the run at 2027-01-04 12:00:00 UTC
+
+      Messages not about accounts: 0
+
+      """
+  })
+}
