@@ -6,7 +6,7 @@ import server/scenarios {
   CommandResult, check_all_or_nothing, check_concurrent, read_file, read_file_bytes, run_command,
   write_file,
 }
-import ./request { State }
+import ./request { ActionKind, Entry, State }
 import ./verification { Submission }
 
 const staff = "employee,manager\nann@corp.example,maria@corp.example\n"
@@ -423,10 +423,11 @@ table Wording | body: Str {
 }
 
 type Day = Int where 0 <= it <= 9
-type Letters = List<(Writer, Wording, Employee, Day)> where it.size <= 12
+type Letter = (Writer, Wording, Employee, Day)
+type Letters = List<Letter> where it.size <= 12
 
 // The mail that the server received on these days, with the requests last.
-fn mail_between(first: Int, last: Int, letters: Letters) -> Text {
+fn mail_between(first: Int, last: Int, letters: [Letter]) -> Text {
   var inbox = ""
   for n, (writer, wording, employee, day) in letters {
     headers = "Subject: Re: Account\nMessage-ID: <{n}@x>\nReferences: <{employee.name}@x> <other@x>"
@@ -1109,5 +1110,119 @@ test "two weeks of work on a record that an older version saved" with scenarios 
       Messages not about accounts: 0
 
       """
+  })
+}
+
+// What happens before and in one run. The mail may be from any day, and so may the clock.
+data Visit {
+  answers: Answers,
+  other_letter: Letter?,
+  action: (ActionKind, Employee)?,
+  is_by_bob: Bool,
+  today: Day,
+}
+
+type Answers = List<(Wording, Employee, Day)> where it.size <= 2
+type Visits = List<Visit> where it.size <= 8
+
+// One request, as the ticket has it.
+data Standing {
+  is_known: Bool = false,
+  decision: (Wording, Int)? = none,
+  is_overdue: Bool = false,
+  follow_ups: Int = 0,
+  is_finished: Bool = false,
+  actions: List<ActionKind> = [],
+}
+
+fn Standing.can_take(self, kind: ActionKind) -> Bool {
+  match kind {
+    :set_up => @decision is some((:approval, _)) and not @actions.has(:set_up)
+    :dismissed => @is_known and not @is_finished
+  }
+}
+
+fn Standing.read_mail(edit self, employee: Employee, letters: [Letter], today: Day) {
+  @is_known = true
+  if today > employee.day + 7 { @is_overdue = true }
+  for day in employee.day..=employee.day + 7 {
+    for wording in [Wording.denial, Wording.approval] {
+      if @decision is none and letters.has((employee.manager, wording, employee, day)) {
+        @decision = (wording, day)
+        if wording is :approval { @is_finished = false }
+      }
+    }
+  }
+
+  some((:approval, approved_on)) = @decision else return
+  follow_ups = letters.count(((writer, wording, about, day)) => {
+    (writer, about) == (employee.manager, employee) and wording != :approval and day >= approved_on
+  })
+
+  if follow_ups > @follow_ups { @is_finished = false }
+  @follow_ups = follow_ups
+}
+
+fn Standing.text(self) -> Text {
+  (section, state) = match @decision {
+    some((:approval, _)) =>
+      (if @follow_ups > 0 { "To check" } else { "Ready to set up" }, "approved")
+    some(_) => ("Turned down", "denied")
+    none => if @is_overdue { ("Turned down", "expired") } else { ("Waiting", "awaiting") }
+  }
+
+  "{if @is_finished { "Finished" } else { section }}: {state}"
+}
+
+// The saved histories, without their actions.
+fn histories_in(file: Str) -> List<List<Entry>> {
+  saved = read_file(file) else panic("nothing was saved")
+  Record.decode(saved).requests.values().map(request => {
+    request.history.filter(entry => entry.event is not :finished(_))
+  })
+}
+
+test "actions match a simple model, and change nothing else in the record" (visits: Visits)
+    with scenarios {
+  with_tool(() => {
+    write_file("staff.csv", "{staff}bob@corp.example,cho@corp.example\n")
+    var letters = List<Letter>(), standings = [Standing {}, Standing {}]
+    for visit in visits {
+      for (wording, about, day) in visit.answers {
+        letters.push((about.manager, wording, about, day))
+      }
+
+      if visit.other_letter is some(letter) { letters.push(letter) }
+      write_file("inbox", mail_between(0, 9, letters))
+      now = "--now {asked_at + visit.today * 24h}"
+
+      var options = ""
+      if visit.action is some((kind, employee)) {
+        option = if kind is :set_up { "--set-up" } else { "--dismiss" }
+        operator = if visit.is_by_bob { "bob" } else { "it" }
+        options = "{option} {employee.name}@x --by {operator}@corp.example --note why"
+        edit standing = standings[Int(employee)]
+        if operator == employee.name or not standing.can_take(kind) {
+          saved = read_file("record.json")
+          outcome = run_command("{now} {options} {command}")
+          expect outcome.exit_code == 1 and outcome.stdout == ""
+          expect read_file("record.json") == saved
+          options = ""
+        } else {
+          standing.actions.push(kind)
+          standing.is_finished = true
+        }
+      }
+
+      text = run_command("{now} --all {options} {command}").stdout
+      for employee in Employee.all {
+        standings[Int(employee)].read_mail(employee, letters, visit.today)
+        expect standing_in(text, employee) == standings[Int(employee)].text()
+      }
+
+      expect text.count("UTC: \"why\"") == standings.sum(standing => standing.actions.size)
+      _ = run_command("{now} inbox staff.csv untouched.json")
+      expect histories_in("record.json") == histories_in("untouched.json")
+    }
   })
 }
