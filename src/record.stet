@@ -99,8 +99,33 @@ pub fn Record.encode(self) -> Text { "{json.pretty(json.encode(self))}\n" }
 
 // Finishes each of these requests. If it fails, others may have been finished, so don't save it.
 pub fn Record.finish_each(edit self, ids: Set<Text>, action: Action, now: Moment) {
+  claim succeeds == every id in ids {
+    (old @requests).get(id) is some(before) and before.can_take(action)
+  }
+
+  claim if succeeds {
+    every id, after in @requests {
+      (old @requests).get(id) is some(before)
+        and if ids.has(id) { after.is_finished_from(before, action, now) } else { after == before }
+    }
+  }
+
   var refusals = List<(Text, Refusal)>()
   for id in ids {
+    invariant @follows(old self)
+    invariant every other, after in @requests {
+      (old @requests).get(other) is some(before)
+        and if ids.has(other) and not _rest.has(other) and before.can_take(action) {
+          after.is_finished_from(before, action, now)
+        } else {
+          after == before
+        }
+    }
+
+    invariant refusals.is_empty() == every other in ids {
+      _rest.has(other) or ((old @requests).get(other) is some(before) and before.can_take(action))
+    }
+
     refusal: Refusal? = if edit @requests.get(id) is some(request) {
       request.finish(action, now)
     } else {
@@ -204,7 +229,11 @@ fn Record.review_each(
       and is_review_of(after, before, replies.get(id) else [], directory, now)
   }
 
-  for id, edit request in @requests { request.review(replies.get(id) else [], directory, now) }
+  for id, edit request in @requests {
+    spec before = request
+    request.review(replies.get(id) else [], directory, now)
+    prove is_review_of(request, before, replies.get(id) else [], directory, now)
+  }
 }
 
 // What `Request.review` claims of a request before and after it.
@@ -215,6 +244,8 @@ spec fn is_review_of(
   directory: Directory,
   now: Moment,
 ) -> Bool {
+  opaque
+
   after.submission == before.submission
     and (after.state == before.state
       or is_justified(after.state, after.submission, replies, directory))

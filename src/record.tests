@@ -116,3 +116,19 @@ test "an action finishes just the named requests, and reads back as it was saved
   expect record.requests.map((_, request) => request.is_finished()) == [true, false, true]
   expect Record.decode(record.encode()) == record
 }
+
+test "a record is refused if it shows a set-up that can't have happened" {
+  var record = processed([request_mail("a"), answer(["a"]), request_mail("b")]).0
+  record.finish_each(Set.of(["a"]), action_by("desk", :dismissed, "why"), start)
+  record.finish_each(Set.of(["a"]), action_by("it", :set_up), start)
+  var waiting = processed([request_mail("b")]).0
+  waiting.finish_each(Set.of(["b"]), action_by("it", :dismissed, "why"), start)
+
+  edited = each(
+    record.encode().replace("it@corp", "ann@corp"),
+    record.encode().replace("dismissed", "set_up"),
+    waiting.encode().replace("dismissed", "set_up"),
+  )
+
+  expect Record.decode(edited) fails json.Error { .. }
+}

@@ -53,6 +53,14 @@ pub type Request {
   claim every method { @follows(old self) }
   // This is also tested when a record is read, so a state that its history contradicts is refused.
   claim @history.filter(entry => entry.event is :entered(_)).last()?.event == :entered(@state)
+  // An account is only set up once, if it was approved, and nobody finishes their own request.
+  claim @history.count(entry => entry.event is :finished(Action { kind: :set_up, .. })) <= 1
+  claim every entry in @history {
+    if entry.event is :finished(action) {
+      @submission.requester != :address(action.operator)
+        and (action.kind is :dismissed or @state is :approved(_))
+    }
+  }
 
 pub Request is Json
 
@@ -262,8 +270,37 @@ pub fn Request.has_follow_up(self) -> Bool {
   @latest_objections().any((_, ignored) => approval.is_followed_up_by(ignored.reply))
 }
 
+pub spec fn Request.can_take(self, action: Action) -> Bool {
+  opaque
+
+  if @submission.requester == :address(action.operator) { return false }
+  if action.kind is :dismissed { return not @is_finished() }
+  @state is :approved(_) and every entry in @history {
+    if entry.event is :finished(earlier) { earlier.kind is :dismissed }
+  }
+}
+
+// Whether this is the earlier request, finished, with nothing changed but the action's entry.
+pub spec fn Request.is_finished_from(self, earlier: Request, action: Action, now: Moment) -> Bool {
+  opaque
+
+  @is_finished()
+    and @submission == earlier.submission
+    and @state == earlier.state
+    and @history == earlier.history + [Entry { recorded_at: now, event: :finished(action) }]
+}
+
 // Records the action, or returns why not.
 pub fn Request.finish(edit self, action: Action, now: Moment) -> Refusal? {
+  claim (result is none) == (old self).can_take(action)
+  claim if result is none { @is_finished_from(old self, action, now) } else { self == old self }
+
+  // Finishing changes neither the state nor which replies can still decide it.
+  claim @state == old @state
+  claim every reply: Message {
+    @can_be_decided_by(reply) == (old self).can_be_decided_by(reply)
+  }
+
   if @submission.requester == :address(action.operator) { return :own_request }
   match action.kind {
     :set_up => {
