@@ -159,6 +159,21 @@ pub fn Record.process(edit self, mailbox: [Mail], directory: Directory, now: Mom
   // An unanswered request expires when its seven days are up, and no sooner.
   claim every id, after in @requests { keeps_time(after, (old @requests).get(id), directory, now) }
 
+  // A request is only finished if it already was, and has had no approval or follow-up since.
+  claim every id, after in @requests {
+    after.is_finished()
+      == ((old @requests).get(id) is some(before)
+        and before.is_finished()
+        and not after.has_news_since(before))
+  }
+
+  // No follow-up in a request's thread is missed.
+  claim every id, after in @requests {
+    every mail in mailbox {
+      if @is_in_thread(id, mail) { after.keeps_follow_up(mail.message) }
+    }
+  }
+
   // No request is missed, and a new one's sender and time are those of its first message.
   claim every mail in mailbox {
     if request_id(mail) is some(id) { @requests.has(id) }
@@ -194,6 +209,14 @@ pub fn Record.process(edit self, mailbox: [Mail], directory: Directory, now: Mom
     prove admitted.is_in_thread(id, mail)
   }
 
+  prove every id, after in @requests {
+    every mail in mailbox {
+      if @is_in_thread(id, mail) { after.keeps_follow_up(mail.message) }
+    }
+  } by {
+    prove admitted.is_in_thread(id, mail)
+  }
+
   leftovers
 }
 
@@ -213,7 +236,9 @@ spec fn Record.only_adds(self, earlier: Record, submissions: Map<Text, Submissio
   every id, after in @requests {
     match earlier.requests.get(id) {
       some(before) => after == before
-      none => after.state is :received and submissions.get(id) == after.submission
+      none => after.state is :received
+        and not after.is_finished()
+        and submissions.get(id) == after.submission
     }
   }
 }
@@ -250,6 +275,8 @@ spec fn is_review_of(
     and (after.state == before.state
       or is_justified(after.state, after.submission, replies, directory))
     and keeps_time(after, before, directory, now)
+    and after.is_finished() == (before.is_finished() and not after.has_news_since(before))
+    and (every reply in replies { after.keeps_follow_up(reply) })
     and every reply in replies {
       if counts(reply, after.submission, directory) and before.can_be_decided_by(reply) {
         after.state.stands_against(reply)

@@ -134,6 +134,48 @@ pub spec fn State.stands_against(self, reply: Message) -> Bool {
   not comes_before(reply, decision.reply)
 }
 
+// Whether the request has been approved, or has had a follow-up recorded, since it was like this.
+pub spec fn Request.has_news_since(self, earlier: Request) -> Bool {
+  :approved(approval) = @state else return false
+  earlier.state is not :approved(_) or any at, entry in @history {
+    at >= earlier.history.size
+      and entry.event is :ignored(reply, _)
+      and approval.is_followed_up_by(reply)
+  }
+}
+
+// Whether the history has this reply, if it's a follow-up.
+pub spec fn Request.keeps_follow_up(self, reply: Message) -> Bool {
+  :approved(approval) = @state else return true
+  not approval.is_followed_up_by(reply) or @has_recorded(reply.identity())
+}
+
+pub spec fn Request.has_recorded(self, identity: Message) -> Bool {
+  any entry in @history {
+    entry.event is :ignored(reply, _) and reply.identity() == identity
+  }
+}
+
+// Whether the history has gained no action, and has gained an approval just if the state has.
+spec fn Request.only_gains_mail(self, earlier: Request) -> Bool {
+  is_newly_approved = @state is :approved(_) and earlier.state is not :approved(_)
+  @follows(earlier)
+    and (every at, entry in @history {
+      if at >= earlier.history.size {
+        entry.event is not :finished(_)
+          and (entry.event is not :entered(:approved(_)) or is_newly_approved)
+      }
+    })
+    and (not is_newly_approved or any at, entry in @history {
+      at >= earlier.history.size and entry.event is :entered(:approved(_))
+    })
+}
+
+proof fn only_news_unfinishes(after: Request, before: Request) {
+  require after.only_gains_mail(before)
+  claim after.is_finished() == (before.is_finished() and not after.has_news_since(before))
+}
+
 pub fn Request.new(submission: Submission, now: Moment) -> Request {
   Request {
     submission,
@@ -177,6 +219,10 @@ pub fn Request.review(edit self, replies: [Message], directory: Directory, now: 
     not (old self).has_ignored(decision.reply)
   }
 
+  // Mail finishes nothing. An approval or a follow-up brings a request back, and nothing else does.
+  claim @is_finished() == ((old self).is_finished() and not @has_news_since(old self))
+  claim every reply in replies { @keeps_follow_up(reply) }
+
   was_open = @state.is_open()
   if was_open { @await_manager(directory, now) }
 
@@ -188,6 +234,7 @@ pub fn Request.review(edit self, replies: [Message], directory: Directory, now: 
     in_receipt_order(replies.filter(reply => was_open or not objections.has(reply.identity())))
   @follow_each(ordered, objections, directory, now)
   if @state.is_open() and now > @submission.deadline() { @enter(:expired, now) }
+  proof only_news_unfinishes(self, old self)
 }
 
 // Follows the first reply that counts, and records each objection that's new.
@@ -199,6 +246,7 @@ fn Request.follow_each(
   now: Moment,
 ) {
   proved require is_in_receipt_order(replies)
+  proved require every identity, _ in objections { @has_recorded(identity) }
   claim @state == old @state or any reply in replies {
     counts(reply, @submission, directory) and @state.is_decided_by(reply)
   }
@@ -209,8 +257,17 @@ fn Request.follow_each(
     }
   }
 
+  claim @only_gains_mail(old self)
+  claim every reply in replies { @keeps_follow_up(reply) }
+
   for at, reply in replies {
     invariant @state.is_outcome_of(replies[..at], old self, directory)
+    invariant @only_gains_mail(old self)
+    invariant every identity, _ in objections { @has_recorded(identity) }
+    invariant every earlier in replies[..at] {
+      @has_recorded(earlier.identity())
+        or (@state.decision() is some(decision) and decision.reply.identity() == earlier.identity())
+    }
 
     objection = @follow(reply, directory, now) else continue
     identity = reply.identity()
@@ -248,11 +305,7 @@ pub fn Request.latest_objections(self) -> Map<Message, Ignored> {
     if entry.event is :ignored(reply, _) { result.has(reply.identity()) }
   }
 
-  claim every identity, _ in result {
-    any entry in @history {
-      entry.event is :ignored(reply, _) and reply.identity() == identity
-    }
-  }
+  claim every identity, _ in result { @has_recorded(identity) }
 
   var objections = Map<Message, Ignored>()
   for entry in @history {
@@ -353,6 +406,8 @@ fn Request.await_manager(edit self, directory: Directory, now: Moment) {
     none => @state is :received
   }
 
+  claim @only_gains_mail(old self)
+
   match @submission.manager_in(directory) {
     some(manager) => @enter(:awaiting_approval(manager), now)
     none => @enter(:received, now)
@@ -365,6 +420,11 @@ fn Request.follow(edit self, reply: Message, directory: Directory, now: Moment) 
     @state.is_decided_by(reply)
   } else {
     @state == old @state
+  }
+
+  claim @only_gains_mail(old self)
+  claim if result is none {
+    @state.decision() is some(decision) and decision.reply.identity() == reply.identity()
   }
 
   if @state.decision() is some(decision) {

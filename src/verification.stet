@@ -153,6 +153,16 @@ pub fn open(approval: Approval<Grant>) -> Grant { reveal approval }
 // Whether the reply may hold second thoughts about this approval. A reply with no receipt time may
 // have come after it.
 pub fn Decision.is_followed_up_by(self, reply: Message) -> Bool {
+  // Only the approver can hold an account up, and no later doubt of theirs is passed over.
+  claim if result { reply.sender == :address(@manager) }
+  claim if reply.sender == :address(@manager)
+      and reply.verdict is :denies | :unclear | :unreadable
+      and reply.received_at is some(at)
+      and @reply.received_at is some(approved_at)
+      and at > approved_at {
+    result
+  }
+
   is_earlier =
     reply.received_at is some(at) and @reply.received_at is some(approved_at) and at < approved_at
   reply.sender == :address(@manager)
