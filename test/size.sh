@@ -1,6 +1,7 @@
 #!/bin/sh
 # Runs the built program on far more mail than a small team gets: 20,000 approved requests, one
-# thread of 20,000 replies, and some very long messages.
+# thread of 20,000 replies, and some very long messages. Then it sets them all up in one run, and
+# reads 30,000 follow-ups.
 set -eu
 
 awk 'BEGIN {
@@ -50,3 +51,29 @@ cmp first second
 grep -qx 'Ready to set up (20000)' first
 grep -qx 'Turned down (1)' first
 [ "$(grep -c 'ignored a reply' first)" = 20008 ]
+
+awk '
+function follow_up(id, n) {
+  print "From boss" n "@corp.example Wed Dec  2 09:00:00 2026"
+  print "Received: by mx.corp.example; Wed, 2 Dec 2026 09:00:00 +0000"
+  print "From: boss" n "@corp.example\nSubject: Wait\nMessage-ID: <" id "@corp.example>"
+  print "In-Reply-To: <request" n "@corp.example>\n\nHold off\n"
+}
+BEGIN {
+  for (n = 1; n <= 10000; n++) follow_up("doubt" n, n)
+  for (n = 1; n <= 20000; n++) follow_up("again" n, 1)
+}' > later
+
+start=$(date +%s)
+"$PROGRAM" $(seq -f '--set-up=request%g@corp.example' 20000) --by it@corp.example \
+  later directory.csv record.json > third
+"$PROGRAM" --all --dismiss request1@corp.example --by it@corp.example --note closed \
+  later directory.csv record.json > fourth
+echo "two runs with actions took $(( $(date +%s) - start )) s"
+
+grep -qx 'To check (10000)' third
+grep -qx 'Ready to set up (0)' third
+grep -qx 'Finished, not shown: 10000' third
+grep -qx 'To check (9999)' fourth
+grep -qx 'Finished (10001)' fourth
+[ "$(grep -c '^    set up by' fourth)" = 20000 ]
