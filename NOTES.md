@@ -1,10 +1,10 @@
 # Notes
 
 ## Open questions
-- Should a denial that was received before the approval count as a follow-up, if the tool only sees it in a later run? Today it doesn't, as the ticket says. So the request stays under "Ready to set up", or stays finished, and then only `--all` shows the denial.
+- Should a directory row count if its manager is the employee's own address under another label or none, as in `ann+lab@,ann@` or `ann@,ann+boss@`? The plus-address ticket says to use a listed manager as before, but Ann could then approve her own request, against rule 1. So today such a row gives no manager. That matters if different people share one plain address, as with it+ann@ and it+maria@.
 
 ## Rules that always hold
-1. Only the manager that the directory lists for me can approve or deny my request, and I can never do it myself.
+1. Only the manager that the directory lists for me can approve or deny my request, and I can never do it myself, under any label.
 2. A malformed From field never approves.
 3. An "approved" that's only quoted never approves.
 4. A reply that the server received more than seven days after the request never approves it.
@@ -16,15 +16,20 @@
 10. A reply decides my request only if it has my request's subject, apart from leading prefixes and tags.
 11. A decision that was made under other tags or another subject is never reported without that subject.
 12. Whenever a run warns that mail may not have been read, its report says so too.
-13. An account is recorded as set up only if its request was approved, only once, and never by its requester.
+13. An account is recorded as set up only if its request was approved, only once, and never by its requester, under any label.
 14. An approval or a follow-up is in every report from the run that first records it until an operator finishes its request in a later run.
 15. Finishing a request never changes whether or how it's decided.
+16. A request from a plus address goes to the same manager as one from the plain address, unless the directory gives the whole address a manager.
+17. The report and the record always show the address that a request came from.
 
 ## Other rules
 - A request is any message that starts a thread and has the word "account" or "accounts" in its subject. That takes in a bank's newsletter, and an out-of-office reply that names no earlier message. The word isn't found if a character that isn't ASCII touches it, as in "account—urgent".
 - A request is "received" while no manager is known for it, because its From field is malformed or the directory has none. It's "awaiting approval" once one is. Either expires after seven days.
-- The requester is the request's sender. Addresses are compared without regard to case, and there are no aliases.
-- Someone who is listed as their own manager counts as having none.
+- The requester is the request's sender. Addresses are compared without regard to case.
+- A plain address is an address without its label, which runs from the first `+` up to the `@`, at any domain. An address that starts with `+` has no label, even if it has a second `+`. Addresses with the same plain address are one employee's, and there are no other aliases.
+- A request's manager is the one that the directory gives for its whole address, or else for its plain address. So a row for ann+lab@ covers neither ann+lab+2@ nor ann@.
+- A row gives no manager if it lists the employee as their own, whatever label either address has. If that row is for a plus address, the plain address's manager is used.
+- A reply has to come from the manager's address just as it's listed, label included. So one from maria+it@ neither decides nor is a follow-up if the manager is maria@, nor the other way around.
 - The From field is trusted. Anyone who can get a message with the manager's address into the mailbox can approve.
 - A well-formed From is one field with one mailbox, whose address is plain ASCII. Groups, quoted local parts, bytes that aren't UTF-8, an unquoted `@` or comma in the name, and an unquoted dot at its start are malformed.
 - The receipt time is the date in the top Received field, which needs a time zone. There is none if a comment after that date holds a semicolon and another date, since the sender may have written either. The Date field and the mbox separator line are never used.
@@ -59,10 +64,11 @@
 - A blank manager in the directory means none. A bad address, or two managers for one employee, stops the run.
 - If several requests share a Message-ID, the first to be received is the request, wherever it is in the mailbox. One that's already in the record is never replaced.
 - A message is set aside if it's a request with no Message-ID, no receipt time or another request's id, or a reply about an account that fits no single request. The report lists those, and the record doesn't.
-- A follow-up is a recorded reply to an approved request from the manager who approved it, however late, and whatever its subject or today's directory says. One that's read as an approval, is marked Auto-Submitted, or was received before the approval doesn't count. Nor does a damaged copy of the approval itself, if it has the approval's Message-ID.
+- A follow-up is a recorded reply to an approved request from the manager who approved it, however late, and whatever its subject or today's directory says. One that's read as an approval, is marked Auto-Submitted, or was received before the approval doesn't count, even if it's a denial that a later run first sees. Nor does a damaged copy of the approval itself, if it has the approval's Message-ID.
 - So a reply is a follow-up if it's damaged, has no receipt time, or came in the approval's own second. One that's set aside, or whose From field is malformed, isn't.
 - A recorded reply counts as it was last recorded, even if it would be read differently today. Older versions didn't record that a damaged reply was automatic, so such a one counts.
-- `--set-up` takes an approved request that has never been set up, even a dismissed one or one that has a follow-up. `--dismiss` takes any request that isn't finished. Neither may be by the requester, but anyone can dismiss a request whose From field is malformed.
+- `--set-up` takes an approved request that has never been set up, even a dismissed one or one that has a follow-up. `--dismiss` takes any request that isn't finished. Neither may be by the requester, whatever label either address has, but anyone can dismiss a request whose From field is malformed.
+- Older versions let a requester decide or finish their own request under another label. A record that shows this still opens, and the decision or action stands.
 - Actions are judged by the record as the last run left it, so a request that's new or newly approved in this run's mail is refused. If any ID is refused, each such ID is named and nothing is recorded, not even the new mail.
 - An ID's letter case matters, and it needs both angle brackets or neither. `--by` and `--note` apply to every ID in the run, and if one is repeated, its last value is used.
 - A note is kept as it was given, and each control character in it is shown as U+FFFD. A blank one counts as none, but even a blank `--note` is a wrong argument without an action. One that looks like an option has to be joined on, as in `--note=-x`.
