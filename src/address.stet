@@ -3,7 +3,7 @@
 import smtp
 import extra/mime
 
-// An address in lower case, so that == tells whether two are the same mailbox.
+// An address in lower case, so that == tells whether two are the same, label included.
 pub type Address = distinct Text
 
 // Who a message is from. A malformed From field is kept as it was written, for the audit.
@@ -16,6 +16,20 @@ pub fn Address.parse(text: Str) -> Address? {
   // smtp accepts stray dots, which RFC 5322 doesn't.
   if text.replace("@", ".").split('.').any(part => part.is_empty()) { return none }
   Address(text.lower_ascii())
+}
+
+// The address without its label, which runs from the first + up to the @. One that starts with +
+// has no label.
+pub fn Address.plain(self) -> Address {
+  text = Text(self)
+  (local_part, some(domain)) = text.cut('@') else return self
+  (name, label) = local_part.cut('+')
+  if name.is_empty() or label is none { self } else { Address("{name}@{domain}") }
+}
+
+// Whether this is the owner of the address, whatever label either has.
+pub fn Sender.is_owner_of(self, address: Address) -> Bool {
+  self is :address(own) and own.plain() == address.plain()
 }
 
 // Takes the value of every From field of one message. There has to be exactly one.

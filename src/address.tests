@@ -177,3 +177,18 @@ test "two mailboxes are malformed, whatever is between them" (first: Mailbox, se
     expect sender_of(first.field() + between + second.field()) is :malformed(_)
   }
 }
+
+fn plain_of(text: Str) -> Text {
+  Text((Address.parse(text) else panic("not an address")).plain())
+}
+
+test "a label runs from the first + up to the @" {
+  name = each("ann", "ann+vpn", "Ann+VPN", "ann+lab+2", "ann+", "ann++", "ann+maria.diaz")
+  expect plain_of("{name}@corp.example") == "ann@corp.example"
+  expect plain_of("{name}@other.example") == "ann@other.example"
+}
+
+test "an address that starts with + has no label, and no other character starts one" {
+  name = each("+", "++", "+ann", "+ann+vpn", "ann-vpn", "ann.vpn", "ann_vpn", "ann=vpn")
+  expect plain_of("{name}@corp.example") == "{name}@corp.example"
+}

@@ -1226,3 +1226,22 @@ test "actions match a simple model, and change nothing else in the record" (visi
     }
   })
 }
+
+// Saved by the version that knew no labels. Ann approved and set up her 1, and dismissed her 2.
+const own_labels_record = embed "golden/own_labels.json"
+
+test "what a requester once did under another label stands, and can't be done again"
+    with scenarios {
+  with_tool(() => {
+    write_file("record.json", own_labels_record)
+    expect run_on("04T14:00", "--dismiss 1@corp.example --by Ann+IT@corp.example --note mine")
+      == refusal("1@corp.example", "the operator is its requester")
+    expect run_on("04T14:00", "--all").stdout.contains("""
+      - VPN account
+          from ann+vpn@corp.example at 2027-01-04 09:01:00 UTC, <1@corp.example>
+          approved by ann@corp.example at 2027-01-04 10:01:00 UTC: "Approved."
+          set up by ann@corp.example at 2027-01-04 13:00:00 UTC
+      """)
+    expect run_on("04T14:00", "").stdout.ends_with("Finished, not shown: 2\n")
+  })
+}

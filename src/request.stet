@@ -54,6 +54,7 @@ pub type Request {
   // This is also tested when a record is read, so a state that its history contradicts is refused.
   claim @history.filter(entry => entry.event is :entered(_)).last()?.event == :entered(@state)
   // An account is only set up once, if it was approved, and nobody finishes their own request.
+  // This compares whole addresses, since an older record may have an action under another label.
   claim @history.count(entry => entry.event is :finished(Action { kind: :set_up, .. })) <= 1
   claim every entry in @history {
     if entry.event is :finished(action) {
@@ -326,7 +327,10 @@ pub fn Request.has_follow_up(self) -> Bool {
 pub spec fn Request.can_take(self, action: Action) -> Bool {
   opaque
 
-  if @submission.requester == :address(action.operator) { return false }
+  if @submission.requester is :address(own) and own.plain() == action.operator.plain() {
+    return false
+  }
+
   if action.kind is :dismissed { return not @is_finished() }
   @state is :approved(_) and every entry in @history {
     if entry.event is :finished(earlier) { earlier.kind is :dismissed }
@@ -354,7 +358,7 @@ pub fn Request.finish(edit self, action: Action, now: Moment) -> Refusal? {
     @can_be_decided_by(reply) == (old self).can_be_decided_by(reply)
   }
 
-  if @submission.requester == :address(action.operator) { return :own_request }
+  if @submission.requester.is_owner_of(action.operator) { return :own_request }
   match action.kind {
     :set_up => {
       if @state is not :approved(_) { return :not_approved }

@@ -1,5 +1,5 @@
 import ./samples {
-  action_by, ann_reports_to, anns_submission, no_one_listed, reply_from, start, week,
+  action_by, ann_reports_to, anns_submission, no_one_listed, person, reply_from, start, week,
 }
 import ./verdict { Verdict }
 
@@ -211,6 +211,22 @@ test "nobody finishes their own request" {
   var request = reviewed([reply_from("maria", :approves)])
   expect request.act(each(ActionKind.all), "ann") == :own_request
   expect request.story() == "received awaiting approved"
+}
+
+test "nobody finishes their own request under another label, but anyone else may use one" {
+  requester = person(each("ann", "ann+vpn"))
+  directory = Directory.parse("""
+    employee,manager
+    ann@corp.example,maria@corp.example
+    ann+vpn@corp.example,maria@corp.example
+    """)
+  var request = Request.new(Submission { ..anns_submission(), requester }, start)
+  request.review([reply_from("maria", :approves)], directory, start + 2h)
+
+  kind = each(ActionKind.all)
+  expect request.act(kind, each("ann", "ann+", "ann+vpn", "ann+it")) == :own_request
+  expect request.story() == "received awaiting approved"
+  expect request.act(kind, each("it+ann", "+ann", "anna")) is none
 }
 
 test "a dismissed request is still decided, and only an approval brings it back" {
