@@ -42,18 +42,16 @@ pub fn Directory.parse(text: Str) -> Directory {
   Directory { managers }
 }
 
-// Whether the directory has a row with this employee and this manager.
+// Whether the directory has a row with this address and this manager, who is someone else.
 pub spec fn Directory.lists(self, employee: Address, manager: Address) -> Bool {
-  @managers.get(employee) == manager
+  @managers.get(employee) == manager and manager.plain() != employee.plain()
 }
 
 // Returns who may decide this employee's requests. Directories often list the head of a company as
-// their own manager, which counts as having none.
+// their own manager, which counts as having none, under any label.
 pub fn Directory.manager_of(self, employee: Address) -> Address? {
-  claim every manager: Address {
-    (result == manager) == (@lists(employee, manager) and manager != employee)
-  }
+  claim every manager: Address { (result == manager) == @lists(employee, manager) }
 
   manager = try @managers.get(employee)
-  if manager == employee { none } else { manager }
+  if manager.plain() == employee.plain() { none } else { manager }
 }

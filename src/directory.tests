@@ -14,6 +14,17 @@ test "someone with a blank manager, or who is their own, has none" {
   expect manager_in("employee,manager\nceo@corp.example,{manager}\n", "ceo@corp.example") is none
 }
 
+test "nobody is their own manager under another label" {
+  employee = each("ann@corp.example", "ann+vpn@corp.example")
+  manager = each("ann@corp.example", "ann+@corp.example", "ann+boss@corp.example")
+  expect manager_in("employee,manager\n{employee},{manager}\n", employee) is none
+}
+
+test "a manager's address keeps its label" {
+  manager = each("maria+it@corp.example", "ann+it@other.example", "+ann@corp.example")
+  expect manager_in("employee,manager\nann@corp.example,{manager}\n", "ann@corp.example") == manager
+}
+
 test "an employee may be listed twice, but only with the same manager" {
   text = "employee,manager\na@x.example,m@x.example\nA@x.example,"
   expect manager_in("{text}m@x.example", "a@x.example") == "m@x.example"

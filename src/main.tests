@@ -1245,3 +1245,17 @@ test "what a requester once did under another label stands, and can't be done ag
     expect run_on("04T14:00", "").stdout.ends_with("Finished, not shown: 2\n")
   })
 }
+
+test "a request that awaited its requester's other label can't be approved by it" with scenarios {
+  with_tool(() => {
+    write_file("record.json", own_labels_record)
+    write_file("staff.csv", "employee,manager\nann@corp.example,ann+boss@corp.example\n")
+    write_file("inbox", answer(12, 2, "ann+boss", 2h, "Wiki account", "Approved."))
+    expect run_on("04T14:00", "--all").stdout.contains("""
+      <2@corp.example>
+          received, but the directory lists nobody else as the requester's manager
+          ignored a reply from ann+boss@corp.example at 2027-01-04 11:00:00 UTC: "Approved."
+            because no manager was known for the requester
+      """)
+  })
+}

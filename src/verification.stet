@@ -80,7 +80,7 @@ pub fn Submission.manager_in(self, directory: Directory) -> Address? {
     (result == manager)
       == (@requester is :address(employee)
         and directory.lists(employee, manager)
-        and manager != employee)
+        and manager.plain() != employee.plain())
   }
 
   :address(employee) = @requester else return none
@@ -92,7 +92,7 @@ pub spec fn is_from_manager(reply: Message, submission: Submission, directory: D
   reply.sender is :address(sender)
     and submission.requester is :address(employee)
     and directory.lists(employee, sender)
-    and sender != employee
+    and sender.plain() != employee.plain()
 }
 
 // Whether the server received the reply in the seven days that began with the request.
