@@ -43,15 +43,30 @@ pub fn Directory.parse(text: Str) -> Directory {
 }
 
 // Whether the directory has a row with this address and this manager, who is someone else.
-pub spec fn Directory.lists(self, employee: Address, manager: Address) -> Bool {
-  @managers.get(employee) == manager and manager.plain() != employee.plain()
+pub spec fn Directory.has_row(self, address: Address, manager: Address) -> Bool {
+  @managers.get(address) == manager and manager.plain() != address.plain()
 }
 
-// Returns who may decide this employee's requests. Directories often list the head of a company as
-// their own manager, which counts as having none, under any label.
+// Whether the directory gives a manager for this very address.
+pub spec fn Directory.covers(self, address: Address) -> Bool {
+  @managers.get(address) is some(manager) and @has_row(address, manager)
+}
+
+// Whether this is the manager for the whole address or, if it has none, for the plain address.
+pub spec fn Directory.lists(self, employee: Address, manager: Address) -> Bool {
+  @has_row(if @covers(employee) { employee } else { employee.plain() }, manager)
+}
+
+// Returns who may decide the requests that come from this address.
 pub fn Directory.manager_of(self, employee: Address) -> Address? {
   claim every manager: Address { (result == manager) == @lists(employee, manager) }
 
-  manager = try @managers.get(employee)
-  if manager.plain() == employee.plain() { none } else { manager }
+  @manager_in_row(employee) else @manager_in_row(employee.plain())
+}
+
+// Directories often list the head of a company as their own manager, which counts as having none,
+// under any label.
+fn Directory.manager_in_row(self, address: Address) -> Address? {
+  manager = try @managers.get(address)
+  if manager.plain() == address.plain() { none } else { manager }
 }

@@ -25,6 +25,17 @@ test "a manager's address keeps its label" {
   expect manager_in("employee,manager\nann@corp.example,{manager}\n", "ann@corp.example") == manager
 }
 
+test "a label makes nobody their own manager" {
+  text = "employee,manager\nceo@corp.example,{each("ceo", "ceo+vpn")}@corp.example\n"
+  expect manager_in(text, "ceo+vpn@corp.example") is none
+}
+
+test "a plus address whose row gives no manager has the plain address's" {
+  manager = each("", "ann@corp.example", "ann+vpn@corp.example", "ann+boss@corp.example")
+  text = "employee,manager\nann+vpn@corp.example,{manager}\nann@corp.example,maria@corp.example\n"
+  expect manager_in(text, "ann+vpn@corp.example") == "maria@corp.example"
+}
+
 test "an employee may be listed twice, but only with the same manager" {
   text = "employee,manager\na@x.example,m@x.example\nA@x.example,"
   expect manager_in("{text}m@x.example", "a@x.example") == "m@x.example"

@@ -215,13 +215,8 @@ test "nobody finishes their own request" {
 
 test "nobody finishes their own request under another label, but anyone else may use one" {
   requester = person(each("ann", "ann+vpn"))
-  directory = Directory.parse("""
-    employee,manager
-    ann@corp.example,maria@corp.example
-    ann+vpn@corp.example,maria@corp.example
-    """)
   var request = Request.new(Submission { ..anns_submission(), requester }, start)
-  request.review([reply_from("maria", :approves)], directory, start + 2h)
+  request.review([reply_from("maria", :approves)], ann_reports_to("maria"), start + 2h)
 
   kind = each(ActionKind.all)
   expect request.act(kind, each("ann", "ann+", "ann+vpn", "ann+it")) == :own_request
