@@ -86,3 +86,30 @@ test "a bad directory is refused, with the line" {
 
   expect Directory.parse("employee,manager\na@x.example\n") fails csv.ParseError { line: 2, .. }
 }
+
+table Spelling | local_part: Str | owner: Spelling {
+  ann          | "ann"           | :ann
+  ann_lab      | "ann+lab"       | :ann
+  ann_lab_2    | "ann+lab+2"     | :ann
+  bob          | "bob"           | :bob
+  bob_ann      | "bob+ann"       | :bob
+  plus_ann     | "+ann"          | :plus_ann
+  plus_ann_lab | "+ann+lab"      | :plus_ann_lab
+}
+
+fn Spelling.address(self) -> Text { "{@local_part}@x.example" }
+
+test "each address has its own row's manager, or else its owner's" (
+  rows: Map<Spelling, Spelling?>,
+) {
+  var text = "employee,manager\n"
+  for employee, manager in rows {
+    text.add("{employee.address()},{manager?.address() else ""}\n")
+  }
+
+  for sender in Spelling.all {
+    listed = [sender, sender.owner].filter_map(employee => try rows.get(employee))
+    expected = listed.first_where(manager => manager.owner != sender.owner)
+    expect (sender, manager_in(text, sender.address())) == (sender, expected?.address())
+  }
+}

@@ -423,12 +423,20 @@ table Wording | body: Str {
   quote       | "> Approved"
 }
 
+// What an employee adds to their address.
+table Label | text: Str {
+  absent    | ""
+  empty     | "+"
+  word      | "+vpn"
+  two_words | "+maria+cho"
+}
+
 type Day = Int where 0 <= it <= 9
 type Letter = (Writer, Wording, Employee, Day)
 type Letters = List<Letter> where it.size <= 12
 
 // The mail that the server received on these days, with the requests last.
-fn mail_between(first: Int, last: Int, letters: [Letter]) -> Text {
+fn mail_between(first: Int, last: Int, letters: [Letter], label: Label) -> Text {
   var inbox = ""
   for n, (writer, wording, employee, day) in letters {
     headers = "Subject: Re: Account\nMessage-ID: <{n}@x>\nReferences: <{employee.name}@x> <other@x>"
@@ -440,9 +448,8 @@ fn mail_between(first: Int, last: Int, letters: [Letter]) -> Text {
   for employee in Employee.all {
     headers = "Subject: Account\nMessage-ID: <{employee.name}@x>"
     if first <= employee.day <= last {
-      inbox.add(
-        email_at(asked_at + employee.day * 24h, "{employee.name}@corp.example", headers, "Please.")
-      )
+      sender = "{employee.name}{label.text}@corp.example"
+      inbox.add(email_at(asked_at + employee.day * 24h, sender, headers, "Please."))
     }
   }
 
@@ -481,14 +488,17 @@ test "each run's report matches a simple model" (
   letters: Letters,
   days: (Day, Day, Day),
   is_emptied: Bool,
+  label: Label,
 ) with scenarios {
   with_tool(() => {
     write_file("staff.csv", "{staff}bob@corp.example,cho@corp.example\n")
     var first = 0
     for today in [days.0, days.1, days.2].sorted() {
-      text = report_at("{asked_at + today * 24h}", mail_between(first, today, letters))
+      text = report_at("{asked_at + today * 24h}", mail_between(first, today, letters, label))
       for employee in Employee.all {
         expect standing_in(text, employee) == expected_standing(employee, letters, today)
+        expect text.contains("\n    from {employee.name}{label.text}@corp.example at ")
+          == (today >= employee.day)
       }
 
       if is_emptied { first = today + 1 }
@@ -1120,6 +1130,7 @@ data Visit {
   other_letter: Letter?,
   action: (ActionKind, Employee)?,
   is_by_bob: Bool,
+  operator_label: Label,
   today: Day,
 }
 
@@ -1183,8 +1194,10 @@ fn histories_in(file: Str) -> List<List<Entry>> {
   })
 }
 
-test "actions match a simple model, and change nothing else in the record" (visits: Visits)
-    with scenarios {
+test "actions match a simple model, and change nothing else in the record" (
+  visits: Visits,
+  label: Label,
+) with scenarios {
   with_tool(() => {
     write_file("staff.csv", "{staff}bob@corp.example,cho@corp.example\n")
     var letters = List<Letter>(), standings = [Standing {}, Standing {}]
@@ -1194,14 +1207,15 @@ test "actions match a simple model, and change nothing else in the record" (visi
       }
 
       if visit.other_letter is some(letter) { letters.push(letter) }
-      write_file("inbox", mail_between(0, 9, letters))
+      write_file("inbox", mail_between(0, 9, letters, label))
       now = "--now {asked_at + visit.today * 24h}"
 
       var options = ""
       if visit.action is some((kind, employee)) {
         option = if kind is :set_up { "--set-up" } else { "--dismiss" }
         operator = if visit.is_by_bob { "bob" } else { "it" }
-        options = "{option} {employee.name}@x --by {operator}@corp.example --note why"
+        address = "{operator}{visit.operator_label.text}@corp.example"
+        options = "{option} {employee.name}@x --by {address} --note why"
         edit standing = standings[Int(employee)]
         if operator == employee.name or not standing.can_take(kind) {
           saved = read_file("record.json")
