@@ -21,10 +21,25 @@ pub fn Address.parse(text: Str) -> Address? {
 // The address without its label, which runs from the first + up to the @. One that starts with +
 // has no label.
 pub fn Address.plain(self) -> Address {
+  claim Text(result).bytes == without_label(Text(self).bytes)
+
   text = Text(self)
   (local_part, some(domain)) = text.cut('@') else return self
   (name, label) = local_part.cut('+')
   if name.is_empty() or label is none { self } else { Address("{name}@{domain}") }
+}
+
+spec fn without_label(address: [u8]) -> [u8] {
+  opaque
+
+  plus = address.find('+') else return address
+  at = address.find('@') else return address
+  if 0 < plus < at { address[..plus] + address[at..] } else { address }
+}
+
+// So an address and its plain address are one employee's.
+pub proof fn plain_has_no_label(address: Address) {
+  claim address.plain().plain() == address.plain()
 }
 
 // Whether this is the owner of the address, whatever label either has.

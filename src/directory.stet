@@ -54,6 +54,8 @@ pub spec fn Directory.covers(self, address: Address) -> Bool {
 
 // Whether this is the manager for the whole address or, if it has none, for the plain address.
 pub spec fn Directory.lists(self, employee: Address, manager: Address) -> Bool {
+  opaque
+
   @has_row(if @covers(employee) { employee } else { employee.plain() }, manager)
 }
 
@@ -61,7 +63,17 @@ pub spec fn Directory.lists(self, employee: Address, manager: Address) -> Bool {
 pub fn Directory.manager_of(self, employee: Address) -> Address? {
   claim every manager: Address { (result == manager) == @lists(employee, manager) }
 
+  // No label lets anyone decide their own request.
+  claim if result is some(manager) { manager.plain() != employee.plain() }
+
   @manager_in_row(employee) else @manager_in_row(employee.plain())
+}
+
+// A label doesn't change whom a request goes to, unless the directory gives it a manager.
+pub proof fn label_keeps_manager(directory: Directory, employee: Address) {
+  require not directory.covers(employee)
+
+  claim directory.manager_of(employee) == directory.manager_of(employee.plain())
 }
 
 // Directories often list the head of a company as their own manager, which counts as having none,

@@ -51,6 +51,14 @@ pub type Request {
   pub readonly history: List<Entry>,
 }
   claim every method { @follows(old self) }
+  // No new action is by the requester, under any label.
+  claim every method {
+    every at, entry in @history {
+      if at >= (old @history).size and entry.event is :finished(action) {
+        not (@submission.requester is :address(own) and own.plain() == action.operator.plain())
+      }
+    }
+  }
   // This is also tested when a record is read, so a state that its history contradicts is refused.
   claim @history.filter(entry => entry.event is :entered(_)).last()?.event == :entered(@state)
   // An account is only set up once, if it was approved, and nobody finishes their own request.

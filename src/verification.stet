@@ -121,10 +121,16 @@ pub spec fn counts(reply: Message, submission: Submission, directory: Directory)
 pub fn verify(reply: Message, submission: Submission, directory: Directory) -> Ruling {
   claim (result is not :ignore(_)) == counts(reply, submission, directory)
   claim if result is :approve(approval) {
-    reply.verdict is :approves and open(approval).decision.reply == reply
+    reply.verdict is :approves
+      and open(approval).decision.reply == reply
+      and reply.sender == :address(open(approval).decision.manager)
   }
 
-  claim if result is :deny(decision) { reply.verdict is :denies and decision.reply == reply }
+  claim if result is :deny(decision) {
+    reply.verdict is :denies
+      and decision.reply == reply
+      and reply.sender == :address(decision.manager)
+  }
 
   :address(sender) = reply.sender else return :ignore(:malformed_from)
   manager = submission.manager_in(directory) else return :ignore(:no_manager)
