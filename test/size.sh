@@ -1,7 +1,7 @@
 #!/bin/sh
 # Runs the built program on far more mail than a small team gets: 20,000 approved requests, one
 # thread of 20,000 replies, and some very long messages. Then it sets them all up in one run, and
-# reads 30,000 follow-ups.
+# reads 30,000 follow-ups. Every other request comes from a plus address with a long label.
 set -eu
 
 awk 'BEGIN {
@@ -23,7 +23,10 @@ function long_reply(id, type, start, piece) {
   print ""
 }
 BEGIN {
-  for (n = 0; n <= 20000; n++) { header("user" n, "request" n, ""); print "\nPlease" }
+  for (i = 0; i < 13; i++) label = label "+lab"
+  for (n = 0; n <= 20000; n++) {
+    header("user" n (n % 2 ? label : ""), "request" n, ""); print "\nPlease"
+  }
   for (n = 1; n <= 20000; n++) {
     header("boss" n, "answer" n, "request" n); print "\nApproved\n\n> Please"
     header("user" n, "noise" n, "request0"); print "\nApproved"
@@ -50,6 +53,7 @@ echo "two runs on 60,000 messages took $(( $(date +%s) - start )) s"
 cmp first second
 grep -qx 'Ready to set up (20000)' first
 grep -qx 'Turned down (1)' first
+[ "$(grep -c '^    from user[0-9]*+lab' first)" = 10000 ]
 [ "$(grep -c 'ignored a reply' first)" = 20008 ]
 
 awk '
