@@ -71,3 +71,76 @@ Each of these follows README.md or NOTES.md, or falls in a gap that they name. I
 7. **Should a requester be able to keep a follow-up out of the record?** If Ann sends a new request with the Message-ID of Maria's approval, a "Hold off" in reply to that approval names two requests. It's set aside without its words, and the first request stays finished.
 8. **Should a timely approval be lost to the time of a run?** If the first run to see it comes after the seven days, and the directory lacks Ann or the reply is delivered only up to "Hi Ann,", the request expires. A later run with everything in place leaves it so.
 9. **Should a request be missed over a dash?** One with the subject "account—urgent" is only counted under "Messages not about accounts".
+
+## 2027-01-07, at baa2103
+
+A second look at the same code, where the first review didn't go. Its bugs and questions aren't repeated. Ann and Maria are as above.
+
+### What I tried
+- Where a reply's sentences end, wrapped and flowed lines, HTML tables and lists, signed mail, kinds of attachment, transfer encodings and twelve charsets.
+- Forms of the mbox separator, CRLF, a mail store's own fields, and a delivery that broke off before more mail came.
+- IDs that look like options, extreme `--now` times, other JSON as the record, spreadsheet exports as the directory, pipes as inputs, a run that's killed or can't save, and another run between an operator's report and their action.
+- 80,000 messages with random bytes and encodings in their headers and text, each run twice. The report and the record came out the same. 50,000 replies to one request and a directory of 500,000 rows each took under a second, and a 10 MB table pasted below "Approved" took 6 s.
+
+No case damaged a record or changed a recorded decision.
+
+### Bugs, worst first
+
+**1. An approval that's taken back in the same reply still approves.** Maria replies with any one of these:
+
+| Her reply | It rightly decides nothing with |
+|-|-|
+| `Approved. Oh, is this for production? Not approved.` | a line break after the `?` |
+| `Approved. Sorry not approved.` | a comma after "Sorry" |
+| `Approved. Sorry but not for admin.` | a comma after "Sorry" |
+| `Approved. Thanks Ann I don't approve.` | a comma after "Ann" |
+| `Approved.`, and below it `Sorry, I mixed this up with the request that Bob sent last week. I do not approve.`, which her mail program wraps before "approve", as flowed text or not | no wrap |
+
+- Right: it decides nothing. NOTES.md says so of "an approval that's followed by a denial, or by a sentence that starts with a word such as "but", even after "sorry", or a greeting or thanks and a name". Each of these uses a listed phrase or word.
+- Seen: "Ready to set up", for good, though the report does quote her words. Sent after the account is set up, the first two should be follow-ups, but the report says only "Finished, not shown: 1".
+- "Denied." or "But not admin." is also missed after a sentence on its line that ends with `.)`, `."` or `…`, or with a full stop and a tab.
+
+**2. Mail that follows a broken delivery is lost, with no warning.** Bob's message about a printer was cut off in mid-line, as by a crash, and the next delivery was added straight after it:
+
+    The printer is jammedFrom maria@corp.example Mon Jan  4 11:00:00 2027
+    Received: by mx.corp.example; 4 Jan 2027 11:00:00 +0000
+    From: Maria <maria@corp.example>
+    ...
+
+- Right: the second message is read, or the run warns. README.md says "If some mail may not have been read", the report begins with a `Warning:` line.
+- Seen: no warning, and the message is nowhere in the report or the record. If it's Maria's "Wait, hold off.", the request stays "Ready to set up". If it's her "Denied", her later "Approved" decides. If it's a request, it's missed.
+- If the message that was cut is Maria's "Approved. Sorry, denied.", ending at "Sorr", it approves once more mail follows. NOTES.md says that one that's "cut off in mid-line" decides nothing, and it doesn't while it's the last.
+
+**3. One 620 KB mail from a stranger makes every run take 3.8 GB.** Its subject is "Hello", its header has 100 KB of padding in a folded field, and its body is these five lines, 20,000 times:
+
+    begin 644 a
+    #86)C
+    `
+    end
+    x
+
+- Right: it's counted as not about accounts, at little cost. With "begun" for "begin", the run takes 23 MB.
+- Seen: 3,846 MB. Doubling both parts takes four times the memory: 249 MB for a 155 KB mail, and 971 MB for 310 KB. I went no higher. Under `ulimit -d 2000000`, the run ends with "The program ran out of memory", exit code 102 and no report, and doesn't say which message to remove. The mail has to be crafted, but anyone who can mail the help desk can send it.
+
+**4. A clear answer decides nothing.** Maria's whole reply is "Approved" in bold, so the HTML version has `<b>Approved</b>` and the plain one `*Approved*`.
+- Right: approved. README.md says that "Approved" or "Denied" as the whole reply "always works", and rule 7 that a clear answer decides.
+- Seen: "its unquoted text is no plain approval or denial". The report lists the reply, but nothing tells Maria.
+- The same happens with a bold "Denied", and with "Approved" if it's signed with inline PGP, is in HTML beside an empty plain version, or has the direction mark U+061C before it, although NOTES.md says that those are removed.
+- Against rule 9, it also happens when a greeting makes flowed text wrap inside the phrase: "Good afternoon Christopher Montgomery, thank you. Yes, this request is approved.", wrapped before its last word. Without the greeting or the wrap, that approves.
+
+**5. An attachment approves.** Maria's reply has no text. Its one part is a multipart/alternative with `Content-Disposition: attachment; filename=x`, whose text is "Approved". That's a rare form.
+- Right: it decides nothing, as NOTES.md says of attachments, and as an attached text file or message does.
+- Seen: "Ready to set up", for good.
+
+**6. The mailbox's first message vanishes if it has an X-IMAP field.** Ann's request, or Maria's "Denied" in a mailbox that was just emptied, is ordinary mail apart from the field `X-IMAP: 1 2`. That's rare too.
+- Right: it's read, as it would be in second place, or the run warns.
+- Seen: it's not listed, counted or warned of.
+
+### For the owner to decide
+Each of these follows README.md or NOTES.md, or falls in a gap that they name. I saw each.
+
+1. **Should an action finish news that its operator hasn't seen?** An operator reads "Ready to set up". A colleague's run, or a scheduled one, then records Maria's "Wait, hold off." The first operator's `--set-up` succeeds, and their report says only "Finished, not shown: 1". In the same way, `--dismiss` hides a waiting request that another run has just approved.
+2. **Should a Content-Length that runs past the end of the mailbox get a warning?** In a mailbox like Dovecot's, Ann's body holds a forged "Approved" from Maria, with its own separator line. Whole, that gets the warning and approves nothing. If the file is cut short later in her body, as when a run overlaps its delivery, the forgery approves for good, with no warning. So does a whole file with one more blank line at its end.
+3. **Should a refusal in a second text part count?** A multipart/mixed reply has "Approved" and then "Sorry, denied.", as two text parts with no picture between them. It approves, and she's quoted as just "Approved".
+4. **Should a denial that's corrected in the same reply be final?** "Rejected. That was the last one. Approved this time." denies for good, as does "Denied: no" above "Approved: yes".
+5. **Should the report say that the record is new?** With a mistyped record name, an account that's been set up is "Ready to set up" again. Only standard error says that a new record was started, so someone who reads a saved report can't tell.
