@@ -1,7 +1,7 @@
 # Notes
 
 ## Open questions
-- Should a directory row count if its manager is the employee's own address under another label or none, as in `ann+lab@,ann@` or `ann@,ann+boss@`? The plus-address ticket says to use a listed manager as before, but Ann could then approve her own request, against rule 1. So today such a row gives no manager. That matters if different people share one plain address, as with it+ann@ and it+maria@.
+None.
 
 ## Rules that always hold
 1. Only the manager that the directory lists for me can approve or deny my request, and I can never do it myself, under any label.
@@ -26,7 +26,7 @@
 - A request is any message that starts a thread and has the word "account" or "accounts" in its subject. That takes in a bank's newsletter, and an out-of-office reply that names no earlier message. The word isn't found if a character that isn't ASCII touches it, as in "account—urgent".
 - A request is "received" while no manager is known for it, because its From field is malformed or the directory has none. It's "awaiting approval" once one is. Either expires after seven days.
 - The requester is the request's sender. Addresses are compared without regard to case.
-- A plain address is an address without its label, which runs from the first `+` up to the `@`, at any domain. An address that starts with `+` has no label, even if it has a second `+`. Addresses with the same plain address are one employee's, and there are no other aliases.
+- A plain address is an address without its label, which runs from the first `+` up to the `@`, at any domain. An address that starts with `+` has no label, even if it has a second `+`. Addresses with the same plain address are one employee's, even if different people share it, as with it+ann@ and it+maria@. There are no other aliases.
 - A request's manager is the one that the directory gives for its whole address, or else for its plain address. So a row for ann+lab@ covers neither ann+lab+2@ nor ann@.
 - A row gives no manager if it lists the employee as their own, whatever label either address has. If that row is for a plus address, the plain address's manager is used.
 - A reply has to come from the manager's address just as it's listed, label included. So one from maria+it@ neither decides nor is a follow-up if the manager is maria@, nor the other way around.
