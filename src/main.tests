@@ -1503,3 +1503,67 @@ test "an older record's open request gets its manager, and its expired one stays
       """
   })
 }
+
+const vpn = "VPN account for Ann"
+
+// Ann's request, and Maria's reply to it.
+fn answered(body: Str) -> Text {
+  asking(1, "ann@corp.example", vpn) + answering(1, "maria", vpn, body)
+}
+
+// The report on those two, if the reply decides nothing and is quoted with these words.
+fn left_waiting(words: Str) -> Text {
+  """
+    Ready to set up (0)
+
+    Waiting (1)
+    - VPN account for Ann
+        from ann@corp.example at 2027-01-07 09:01:00 UTC, <1@corp.example>
+        awaiting approval by maria@corp.example until 2027-01-14 09:01:00 UTC
+        ignored a reply from maria@corp.example at 2027-01-07 10:01:00 UTC: "{words}"
+          because its unquoted text is no plain approval or denial
+        in this state since the run at 2027-01-07 12:00:00 UTC
+
+    Turned down (0)
+
+    Messages not about accounts: 0
+
+    """
+}
+
+// Sets Ann's approved account up, in the run that first sees this later reply from Maria.
+fn report_after_set_up(later_reply: Str) -> Text {
+  _ = report_at(thursday, answered("Approved."))
+  write_file("inbox", later_reply)
+  run_on("07T14:00", "--set-up 1@corp.example --by it@corp.example").stdout
+}
+
+fn second_answer(body: Str) -> Text { answer(31, 1, "maria", 76h, vpn, body) }
+
+test "a denial just above the quote's heading takes an approval back, and is shown" with scenarios {
+  (own, words) = each(
+    ("Approved.\nOn 2nd thought, denied.", "Approved. On 2nd thought, denied."),
+    (
+      "Approved.\n\nOn the S3 admin rights, not approved.",
+      "Approved. On the S3 admin rights, not approved.",
+    ),
+  )
+
+  body = "{own}\nOn 7 Jan 2027, Ann Lee wrote:\n> Please set this up."
+  with_tool(() => {
+    expect report_at(thursday, answered(body)) == left_waiting(words)
+    write_file("record.json", Record.new().encode())
+    text = report_after_set_up(second_answer(body))
+    expect text.starts_with("To check (1)\n") and text.contains("UTC: \"{words}\"\n")
+  })
+}
+
+test "a heading that's wrapped isn't the manager's words" with scenarios {
+  body = "Approved.\nOn Thu, 7 Jan 2027 at 09:01, Ann Lee\n<ann@corp.example> wrote:\n> Please."
+  with_tool(() => {
+    text = report_at(thursday, answered(body))
+    expect text.contains(
+      "approved by maria@corp.example at 2027-01-07 10:01:00 UTC: \"Approved.\"\n"
+    )
+  })
+}
