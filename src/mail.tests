@@ -394,6 +394,47 @@ test "a decision counts above an On heading, however that's wrapped" (breaks: Li
   }
 }
 
+// The parts of a line that the manager writes last. Some look like the start of a heading.
+table LineStart | text: Str {
+  ordinary      | "Thinking it over"
+  on            | "On reflection"
+  on_number     | "On the S3 admin rights"
+  on_date       | "On 4 Jan 2027 at 09:00 I said yes"
+}
+
+table LineEnd | text: Str            | takes_back: Bool {
+  remark      | ", for a week."      | false
+  unfinished  | ", Ann"              | false
+  denial      | ", not approved."    | true
+  bare_denial | " - denied"          | true
+  reversal    | ". But wait for HR." | true
+}
+
+type LastLines = List<(LineStart, LineEnd)> where it.size <= 3
+
+test "a quote below the manager's words changes neither what they decide nor what's shown" (
+  lines: LastLines,
+  breaks: List<Bool>,
+) {
+  gap = each("", "\n")
+  own = "\nApproved.\n{gap}{lines.map(((start, end)) => "{start.text}{end.text}\n").join("")}"
+  alone = message_of(own)
+  expect (alone.verdict is :approves) == not lines.any(((_, end)) => end.takes_back)
+
+  on_heading = wrapped("On 4 Jan 2027, Ann Lee <ann@corp.example> wrote:", breaks)
+  for heading in [on_heading, "On Monday, Ann wrote:", "> Hello\nBob wrote:", "\nAnn wrote:"] {
+    text = "{own}{heading}\n> May I?\n"
+    message = message_of(text)
+    expect (text, message.verdict) == (text, alone.verdict)
+    expect (text, message.excerpt.starts_with(alone.excerpt)) == (text, true)
+  }
+
+  // Her last line may be the start of this heading, but not if it takes her approval back.
+  if lines.last() is some((_, end)) and end.takes_back {
+    expect message_of("{own}Ann Lee wrote:\n> May I?\n") == alone
+  }
+}
+
 type Effect = nothing | keeps | voids
 
 // What may come below a decision. The first that has an effect settles whether an approval counts.
