@@ -48,7 +48,8 @@ None.
 - A word that decides, negates, sets a condition, asks or reports someone's words is never a name. src/verdict.stet lists them, and any other word can be one. So "Hi Cho said," isn't a greeting. Nor is one with a question mark, a quotation mark or a word that starts with `>` or `|`, or that ends its line with a colon. After an approval, or alone on the first line, each word of a name also has to start with a letter, `&` or `@`.
 - Quoted text is a line that starts with `>` or `|` or is indented by anything but a single space, the rest of its paragraph, and all that follows a signature mark, a rule of dashes or underscores, a `From:` line, or a "wrote:" with no marked quote.
 - Only English headings end the manager's text. Below "Von:" with no quote marks, a requester's "Not urgent." takes back the manager's "Approved".
-- Two kinds of quoted line can still take an approval back: one that ends with "wrote:", and an indented one that goes on from the manager's own with no blank line between. No other can, since it may be someone else's. So "Approved" approves although "But not admin" follows in an indented paragraph, on the line just below a `>` quote, below a rule of dashes, after an inline picture, or below a quote in a reply that's read from its HTML.
+- The line just above a "wrote:" is the first half of a wrapped heading, and so isn't shown, if it starts with "On" and has a number, or two if it ends as a sentence does. It's still the manager's own if it would take an approval back, or if the "wrote:" line starts with "On" itself.
+- Two kinds of quoted line can still take an approval back: either half of a heading that ends with "wrote:", and an indented one that goes on from the manager's own with no blank line between. No other can, since it may be someone else's. So "Approved" approves although "But not admin" follows in an indented paragraph, on the line just below a `>` quote, below a rule of dashes, after an inline picture, or below a quote in a reply that's read from its HTML.
 - An approval decides nothing if its line, or a later unquoted line of its paragraph, ends with `:` or `：`. It may be a quote's heading, with a name that the requester chose. In flowed text, its line includes those that it wraps into. A denial isn't affected.
 - That counts a line that ends with "wrote:", unless it ends a heading that starts a line below the approval with the word "On". Such a heading may be wrapped over any number of lines, but a colon at the end of an earlier one still counts.
 - A reply's plain version is read. Its HTML is read, down to the first quote, if there's no plain version, or that has no quote marks although the HTML has a `<blockquote>`. Otherwise, if the HTML has a quote, the plain version only decides if the HTML starts with the same decision outside its quotes. Only a `<blockquote>` is taken to end, so an answer below any other quote element decides nothing.

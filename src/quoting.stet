@@ -2,9 +2,11 @@
 // quoted.
 
 import unicode
+import ./verdict
 
 // Returns the sender's own lines, trimmed. Blank lines are kept, since they end paragraphs.
-// `with_doubtful` adds those that end with "wrote:", or go on from the sender's with an indent.
+// `with_doubtful` adds those of a heading that ends with "wrote:", and those that go on from the
+// sender's with an indent.
 pub fn own_lines(text: Str, with_doubtful: Bool = false) -> List<Str> {
   claim every line in result { not line.starts_with(">") and not line.starts_with("|") }
 
@@ -29,7 +31,10 @@ fn numbered_own_lines(text: Str, with_doubtful: Bool) -> List<OwnLine> {
     } else if ends_own_text(line) {
       break
     } else if line.ends_with("wrote:") {
-      if own.last() is some(previous) and starts_attribution(previous.text) { _ = own.pop() }
+      is_second_half = own.last() is some(previous)
+        and previous.at == at - 1
+        and is_wrapped_heading(previous.text, line)
+      if is_second_half and not with_doubtful { _ = own.pop() }
       if with_doubtful and not is_in_quote { own.push(OwnLine { at, text: line }) }
 
       // If the quote has no marks, nothing shows where it ends.
@@ -90,9 +95,17 @@ fn starts_with_quote_mark(lines: [Str]) -> Bool {
   lines.first_where(line => not line.is_blank()) is some(first) and has_quote_mark(first.trim())
 }
 
-// Whether this could be the first half of "On 4 Jan 2027, Ann Lee <ann@corp.example> wrote:".
-fn starts_attribution(line: Str) -> Bool {
-  line.starts_with("On ") and line.bytes.any(byte => byte.is_digit())
+const sentence_ends = ascii_set(".!?")
+const non_digits = ascii_set_where(byte => not byte.is_digit())
+
+// Whether these are the two halves of "On 4 Jan 2027, Ann Lee <ann@corp.example> wrote:".
+fn is_wrapped_heading(first: Str, second: Str) -> Bool {
+  if not first.starts_with("On ") or starts_with_on(second) { return false }
+
+  // "On 2nd thought, hold off." is a sentence, but "On 4 Jan 2027, Ann B." may go on.
+  numbers = first.split_in(non_digits).filter(digits => digits != "").size
+  has_date = numbers > 1 or (numbers == 1 and first.trim_chars(sentence_ends) == first)
+  has_date and not verdict.takes_approval_back(["Approved", first])
 }
 
 const earlier_message_starts: List<Text> = ["---", "___", "from:", "*from:", "begin forwarded"]

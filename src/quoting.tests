@@ -47,3 +47,15 @@ test "any indent but a single space marks a quote" {
   is_stray_space = indent == " " or indent == "\u{a0}"
   expect own_text("{indent}Approved") == if is_stray_space { "Approved" } else { "" }
 }
+
+test "the line above a wrote: is left out just if it looks like the heading's first half" {
+  (above, is_own) = each(
+    ("On 4 Jan, Bob", false),
+    ("On 4 Jan 2027, Bob B.", false),
+    ("On 1/4/27 at 9:00 a.m.", false),
+    ("On 2nd thought, hold off.", true),
+    ("On 4 Jan 2027, not approved", true),
+  )
+
+  expect own_text("{above}\nRay wrote:\n> May I?") == if is_own { above } else { "" }
+}
