@@ -1567,3 +1567,79 @@ test "a heading that's wrapped isn't the manager's words" with scenarios {
     )
   })
 }
+
+// A message whose delivery broke off after these words.
+fn cut_after(message: Str, words: Str) -> Text { "{message.cut_text(words).0}{words}" }
+
+fn cut_off(number: Int) -> Text {
+  "message {number} may be cut off, and may hide another message"
+}
+
+fn printer_note() -> Text {
+  headers = "Subject: Printer\nMessage-ID: <x1@corp.example>"
+  email_at(monday + 74h, "bob@corp.example", headers, "The printer is jammed.")
+}
+
+test "mail that follows a broken delivery isn't read, and gets a warning" with scenarios {
+  broken = cut_after(printer_note(), "jammed") + second_answer("Wait, hold off.")
+  with_tool(() => {
+    write_file("inbox", answered("Approved.") + broken)
+    outcome = run_with("")
+    expect outcome.exit_code == 0 and outcome.stderr.starts_with("approver: inbox: {cut_off(3)}\n")
+    expect outcome.stdout == """
+      Warning: message 3 may be cut off, and may hide another message
+
+      Ready to set up (1)
+      - VPN account for Ann
+          from ann@corp.example at 2027-01-07 09:01:00 UTC, <1@corp.example>
+          approved by maria@corp.example at 2027-01-07 10:01:00 UTC: "Approved."
+          in this state since the run at 2027-01-07 12:00:00 UTC
+
+      Waiting (0)
+
+      Turned down (0)
+
+      Messages not about accounts: 1
+
+      """
+  })
+}
+
+test "a message that's cut off decides nothing, but can be a request" with scenarios {
+  escaped = "Here is my last one:\n\n>{answering(3, "omar", "VPN account for Cho", "Approved.")}"
+  inbox = cut_after(answered("Approved. Sorry, denied."), "Sorr")
+    + printer_note()
+    + cut_after(asking(2, "bob@corp.example", "VPN account for Bob"), "up.")
+    + answering(2, "maria", "VPN account for Bob", "Approved.")
+    + asking(3, "cho@corp.example", "VPN account for Cho").replace("Please set this up.", escaped)
+  with_tool(() => {
+    write_file("staff.csv", three_staff)
+    expect report_at(thursday, inbox) == """
+      Warning: message 2 may be cut off, and may hide another message
+      Warning: message 3 may be cut off, and may hide another message
+
+      Ready to set up (0)
+
+      Waiting (3)
+      - VPN account for Ann
+          from ann@corp.example at 2027-01-07 09:01:00 UTC, <1@corp.example>
+          awaiting approval by maria@corp.example until 2027-01-14 09:01:00 UTC
+          ignored a reply from maria@corp.example at 2027-01-07 10:01:00 UTC
+            because it's damaged, or has no text
+          in this state since the run at 2027-01-07 12:00:00 UTC
+      - VPN account for Bob
+          from bob@corp.example at 2027-01-07 09:02:00 UTC, <2@corp.example>
+          awaiting approval by maria@corp.example until 2027-01-14 09:02:00 UTC
+          in this state since the run at 2027-01-07 12:00:00 UTC
+      - VPN account for Cho
+          from cho@corp.example at 2027-01-07 09:03:00 UTC, <3@corp.example>
+          awaiting approval by omar@corp.example until 2027-01-14 09:03:00 UTC
+          in this state since the run at 2027-01-07 12:00:00 UTC
+
+      Turned down (0)
+
+      Messages not about accounts: 0
+
+      """
+  })
+}
