@@ -1643,3 +1643,70 @@ test "a message that's cut off decides nothing, but can be a request" with scena
       """
   })
 }
+
+// How mail servers begin a message.
+const message_starts: List<Text> = [
+  "From maria@corp.example Thu Jan  7 13:00:00 2027\n",
+  "From - Thu Jan 07 13:00:00 +0000 2027\nX-Mozilla-Status: 0000\n",
+  "From maria@corp.example\nReturn-Path: <maria@corp.example>\n",
+  "From \n",
+]
+
+test "wherever a delivery breaks off, the next message is read or the operator is told"
+    with scenarios {
+  ending = each("\n", "\r\n")
+  start = each(message_starts)
+  request = asking(1, "ann@corp.example", vpn).replace("\n", ending)
+  broken =
+    answering(1, "maria", vpn, "Approved. From today, denied.\n> Please").replace("\n", ending)
+  next = (start + (second_answer("Wait.").cut('\n').1 else "")).replace("\n", ending)
+  with_tool(() => {
+    for size in 0..=broken.size {
+      kept = broken[..size]
+
+      // Here the next separator can't be told from an escaped line, as README.md says.
+      if kept.ends_with("\n>") { continue }
+
+      write_file("record.json", Record.new().encode())
+      text = report_at(thursday, request + kept + next)
+      is_read = text.contains("UTC: \"Wait.\"\n")
+      is_told = [1, 2].any(number => text.starts_with("Warning: {cut_off(number)}\n\n"))
+      expect (kept, is_read or is_told) == (kept, true)
+      expect (kept, text.contains("Ready to set up (0)\n\nWaiting (1)\n")) == (kept, true)
+
+      // Past the broken message's own separator, it's always that message which is named.
+      if kept.contains("\n") {
+        is_mid_line = not kept.ends_with("\n")
+        expect (kept, text.starts_with("Warning: {cut_off(2)}\n")) == (kept, is_mid_line)
+        expect (kept, text.contains("13:00:00")) == (kept, not is_mid_line)
+      }
+    }
+  })
+}
+
+test "a cut in a request's From field doesn't change whose request it is" with scenarios {
+  request = request_with_late_from.replace("ann@corp.example", "ann@corp.example.org")
+  with_tool(() => {
+    text = report_at(thursday, cut_after(request, "ann@corp.example") + printer_note())
+    expect text.starts_with("Warning: {cut_off(1)}\n") and text.contains("from a malformed sender")
+  })
+}
+
+test "whole mail that only mentions a From gets no warning" with scenarios {
+  (field, line) = each(
+    ("X: y", ">From bob@corp.example Thu Jan  7 10:03:00 2027\nReceived: by mx"),
+    ("X: y", ">>From bob@corp.example Thu Jan  7 10:03:00 2027\nReceived: by mx"),
+    ("X: y", "> From bob@corp.example Thu Jan  7 10:03:00 2027\n> Received: by mx"),
+    ("X: y", "Thanks. From 9:00 on 11 Jan 2027 she's with us.\nPS: sales"),
+    ("X: y", "See the mail From bob@corp.example"),
+    ("Thread-Topic: Account From 9:00 on 11 Jan 2027", ""),
+    ("Thread-Topic: New Message From bob@corp.example", ""),
+    ("Received: From a by b; 7 Jan 2027 10:00:00 +0000\nReceived: by a", ""),
+  )
+
+  approval = with_field(answering(1, "maria", vpn, "Approved.\n\n{line}"), field)
+  with_tool(() => {
+    text = report_at(thursday, asking(1, "ann@corp.example", vpn) + approval)
+    expect text.starts_with("Ready to set up (1)\n")
+  })
+}
