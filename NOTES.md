@@ -21,6 +21,7 @@ None.
 15. Finishing a request never changes whether or how it's decided.
 16. A request from a plus address goes to the same manager as one from the plain address, unless the directory gives the whole address a manager.
 17. The report and the record always show the address that a request came from.
+18. Mail that follows a broken delivery is never lost without a warning, within the limit that README.md gives.
 
 ## Other rules
 - A request is any message that starts a thread and has the word "account" or "accounts" in its subject. That takes in a bank's newsletter, and an out-of-office reply that names no earlier message. The word isn't found if a character that isn't ASCII touches it, as in "account—urgent".
@@ -58,7 +59,10 @@ None.
 - The mailbox needn't end with a blank line. So a last reply that's been delivered just up to the end of a line is taken as whole, and "Approved" approves although "if HR agrees" was to follow.
 - If the mailbox ends inside a message's header, that message isn't read, and the run warns of it.
 - Content-Length is trusted, because without it a body in a mailbox from Dovecot or mutt could hold a forged reply. If it covers what look like other messages, those aren't read, even if one is a denial. The run goes on, and its warning gives the message's place in the mailbox.
-- Both warnings go to standard error. They also begin the report, one to a line in mailbox order, above one blank line. They don't change the exit code, and the record doesn't keep them.
+- A message is cut off where a separator line starts in mid-line, after anything but `>` marks alone. A separator with a date in the usual form needs a header field, or the message's end, on the next line. Any other that the mbox reader accepts needs Received, Return-Path or Delivered-To there, and no semicolon of its own.
+- Such a message gets one warning, and is read just up to its first cut. If that's in its header, it has only the fields before the cut, and a From field that's cut is malformed. If it's in its separator line, nothing is left, and it counts as not about accounts.
+- A cut inside a separator's first word, "From ", is blamed on the message before it. At the very start of the mailbox, it makes the file invalid.
+- All warnings go to standard error. They also begin the report, one to a line in mailbox order, above one blank line. They don't change the exit code, and the record doesn't keep them.
 - Each run judges an open request's replies afresh, by that run's directory and today's rules of wording, so an earlier reply can come to count if it's still in the mailbox. The report then stops listing it as ignored, and the history keeps the old entry. Once the request is recorded as expired, replies that were already ignored stay ignored.
 - Expiry isn't final. A reply that the server received in time still counts if the tool first sees it after the request expired, as when an earlier run had a stale copy of the mailbox.
 - A reply is known by its Message-ID, sender, receipt time and subject, and if it has no Message-ID, by the text that the record keeps. It's listed once, even if its words are now read differently.

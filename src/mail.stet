@@ -58,7 +58,7 @@ pub fn Mail.parse(bytes: [u8]) -> Mail {
   (root, problems) = mime.parse(bytes, mime.Limits {})
   headers = root.headers
 
-  // A message that's still being delivered may stop right after "Approved".
+  // A message that's cut off, or still being delivered, may stop right after "Approved".
   is_whole = problems.is_empty() and bytes.ends_with("\n")
   text = if is_whole { body_text(root) } else { none }
   own_lines = quoting.own_lines(text else "")
@@ -101,10 +101,11 @@ fn is_flowed(root: mime.Part) -> Bool {
     and format.equals_no_case_ascii("flowed")
 }
 
-// `get_all` would convert the values from a charset that the sender chose.
+// `get_all` would convert the values from a charset that the sender chose. A field that's cut off
+// gives no value, since the start of an address may be someone else's.
 fn raw_values(headers: mime.Headers, name: Str) -> List<List<u8>> {
   named = headers.fields().filter(field => field.name.equals_no_case_ascii(name))
-  named.map(field => field.unfolded_value())
+  named.map(field => if field.raw.ends_with("\n") { field.unfolded_value() } else { [] })
 }
 
 fn message_ids(headers: mime.Headers, name: Str) -> List<Text> {

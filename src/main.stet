@@ -11,6 +11,7 @@ import json
 import system
 import extra/mbox
 import ./address { Address }
+import ./delivery
 import ./directory { Directory, DirectoryError }
 import ./mail { Mail }
 import ./record { Record, Refused }
@@ -102,9 +103,15 @@ fn read_mailbox(file: cli.File) -> (List<Mail>, List<LogLine>) {
         warn(file, edit warnings, "message {number} may hide other messages in its Content-Length")
       }
 
+      // A sender could have typed what follows a cut, so that's never read.
+      cut = delivery.cut_in(message)
+      if cut is not none {
+        warn(file, edit warnings, "message {number} may be cut off, and may hide another message")
+      }
+
       if number == 1 and message.is_folder_data() { continue }
       is_all_header = not has_blank_line(message.bytes)
-      mailbox.push(Mail.parse(message.bytes))
+      mailbox.push(Mail.parse(message.bytes[..cut else message.bytes.size]))
     }
   } catch e {
     fail Failure {
