@@ -1710,3 +1710,42 @@ test "whole mail that only mentions a From gets no warning" with scenarios {
     expect text.starts_with("Ready to set up (1)\n")
   })
 }
+
+test "an approval that's taken back decides nothing, and is a follow-up" with scenarios {
+  (body, format) = each(
+    ("Approved. Oh, is this for production? Not approved.", "fixed"),
+    ("Approved. Sorry not approved.", "fixed"),
+    ("Approved. Sorry but not for admin.", "fixed"),
+    ("Approved. Thanks Ann I don't approve.", "fixed"),
+    ("Approved. (See the ticket.) Denied.", "fixed"),
+    (`Approved. HR said "no budget." Denied.`, "fixed"),
+    ("Approved. Let me see… Denied.", "fixed"),
+    ("Approved. I misread it.\tDenied.", "fixed"),
+    ("Approved.\nSorry, I mixed this up with Bob's request. I do not\napprove.", "fixed"),
+    ("Approved.\nSorry, I mixed this up with Bob's request. I do not \napprove.", "flowed"),
+    ("Approved \nrequests need a cost centre.", "flowed"),
+  )
+
+  field = "Content-Type: text/plain; charset=utf-8; format={format}"
+  words = body.words().list().join(" ")
+  with_tool(() => {
+    expect report_at(thursday, with_field(answered(body), field)) == left_waiting(words)
+    write_file("record.json", Record.new().encode())
+    text = report_after_set_up(with_field(second_answer(body), field))
+    expect text.starts_with("To check (1)\n") and text.contains("UTC: \"{words}\"\n")
+  })
+}
+
+test "an approval that only mentions a listed word approves, and is no follow-up" with scenarios {
+  body = each(
+    "Approved. He keeps getting access denied errors.",
+    "Approved. Sorry for the delay. He keeps getting access denied errors.",
+    "Approved. Thanks Cho",
+  )
+
+  with_tool(() => {
+    expect report_at(thursday, answered(body)).starts_with("Ready to set up (1)\n")
+    write_file("record.json", Record.new().encode())
+    expect report_after_set_up(second_answer(body)).ends_with("Finished, not shown: 1\n")
+  })
+}
