@@ -435,6 +435,48 @@ test "a quote below the manager's words changes neither what they decide nor wha
   }
 }
 
+test "flowed text decides nothing that it wouldn't on one line, wherever it wraps" {
+  line = each(
+    "Approved requests need a cost centre.",
+    "Denied requests are listed in the wiki.",
+    "Hi Ann, I approve of the idea.",
+    "Not approved yet",
+    "Approved. I heard from: HR. Denied.",
+    "Approved. It's for > 5 users. Denied.",
+    "Approved. She starts on Monday.",
+    "Denied. There's no budget.",
+  )
+
+  expected = message_of("\n{line}\n").verdict
+  for at, byte in line.bytes {
+    // With DelSp, the space at the end of a line isn't part of the text, so any word can be split.
+    rest = if line[at + 1..].starts_with(">") { " {line[at + 1..]}" } else { copy line[at + 1..] }
+    var bodies: List<Text> = []
+    if byte == ' ' { bodies.push("\n\n{line[..=at]}\n{rest}") }
+    if line[..at].has(' ') { bodies.push("; DelSp=Yes\n\n{line[..=at]} \n{rest}") }
+    for body in bodies {
+      text = "Content-Type: text/plain; format=flowed{body}\n"
+      expect (text, message_of(text).verdict) == (text, expected)
+    }
+  }
+}
+
+test "a space at the end of a line only joins it to unquoted flowed text" {
+  flowed = "Content-Type: text/plain; format=flowed\n\n"
+  page = "Content-Type: text/html\n\nApproved <br>Maria<blockquote>May I?</blockquote>"
+  text = each(
+    "\nApproved \nMaria\n",
+    "{flowed}Approved \n\nMaria\n",
+    "{flowed}Approved \n> May I?\n",
+    "{flowed}Approved \n-- \nMaria\n",
+    "{flowed}Approved\n-- \nMaria. Not in on Fridays.\n",
+    "{flowed}> May I? \n\nApproved\n",
+    multipart("alternative", ["{flowed}Approved\nMaria\n\nMay I?", page]),
+  )
+
+  expect message_of(text).verdict == :approves
+}
+
 type Effect = nothing | keeps | voids
 
 // What may come below a decision. The first that has an effect settles whether an approval counts.

@@ -112,6 +112,101 @@ test "whatever takes an approval back does so however it's punctuated" {
   }
 }
 
+// What a manager may put between an approval and her second thoughts.
+table Aside | text: Str {
+  nothing   | ""
+  sentence  | "I misread it. "
+  question  | "Is this for production? "
+  bracketed | "(See the ticket.) "
+  quoted    | `HR said "no budget." `
+  curly     | "HR said “really?!” "
+  ellipsis  | "Let me see… "
+  dots      | "Let me see..."
+  tab       | "I misread it.\t"
+  wide      | "I misread it.\u{2003}"
+  semicolon | "I misread it;"
+  line      | "I misread it\n"
+}
+
+table Preface | text: Str {
+  sorry       | "Sorry"
+  courtesy    | "OK"
+  thanks      | "Many thanks"
+  name        | "Thanks Ann"
+  long_name   | "Hi Jean-Luc O’Neil"
+  titled      | "Dear Dr. Lee"
+  team        | "Thank you IT help desk"
+}
+
+table Joint | text: Str {
+  space     | " "
+  comma     | ", "
+  dash      | " -- "
+  colon     | ":"
+  bracket   | " ("
+  emoji     | " 🙈 "
+}
+
+type Prefaces = List<(Preface, Joint)> where it.size <= 2
+
+// The text with a line break in place of each one of its spaces, and with none.
+fn wrappings(text: Str) -> List<Text> {
+  var all: List<Text> = [text]
+  for at, byte in text.bytes {
+    if byte == ' ' { all.push("{text[..at]}\n{text[at + 1..]}") }
+  }
+
+  all
+}
+
+test "the listed words take an approval back, however they're led up to, punctuated or wrapped" (
+  aside: Aside,
+  prefaces: Prefaces,
+  ornament: Ornament,
+) {
+  start = aside.text + prefaces.map(((preface, joint)) => "{preface.text}{joint.text}").join("")
+  for words in denials + (reversals + conditions).map(word => "{word} HR agrees") {
+    for text in wrappings("Approved. {start}{ornament.around(words)}\nMaria") {
+      expect (text, verdict_of(text)) == (text, :unclear)
+    }
+  }
+}
+
+test "a denial takes an approval back wherever punctuation sets it off" (
+  before: Joint,
+  after: Joint,
+  inside: Joint,
+) {
+  if before is :space or after is :space { return }
+  for denial in denials {
+    phrase = denial.replace(" ", inside.text)
+    text = "Approved.\n\nWrong thread{before.text}{phrase}{after.text}my mistake"
+    for version in wrappings(text) + [text.replace(" ", "\n")] {
+      expect (version, verdict_of(version)) == (version, :unclear)
+    }
+  }
+}
+
+test "listed words in the middle of a sentence leave an approval alone" {
+  rest = each(
+    "He keeps getting access\ndenied errors.",
+    `The portal says "denied".`,
+    "Her last request (denied) was another matter.",
+    "See https://corp.example/denied or mail it@corp.no today.",
+    "Version 1.2 only.",
+    "Fine, but not admin",
+    "Sorry, I meant denied.",
+    "Do not set it up yet.",
+    "Thanks, let me know if it fails.",
+    "Thanks, I'm not in tomorrow.",
+    "Thanks don't wait for me.",
+    "Thanks\nLet me know when it's done.",
+    "Thanks\nMaria\nDo not print this.",
+  )
+
+  expect verdict_of("Approved. {rest}") == :approves
+}
+
 test "a denial in any later clause takes an approval back" {
   text = "Approved.\n\n{each("Oops,", "Correction:", "I misread it -")} {each(denials)}."
   expect verdict_of(text) == :unclear
