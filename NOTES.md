@@ -22,6 +22,7 @@ None.
 16. A request from a plus address goes to the same manager as one from the plain address, unless the directory gives the whole address a manager.
 17. The report and the record always show the address that a request came from.
 18. Mail that follows a broken delivery is never lost without a warning, within the limit that README.md gives.
+19. An approval that my manager takes back in the same reply, in the listed words, never approves, however she punctuates or wraps it.
 
 ## Other rules
 - A request is any message that starts a thread and has the word "account" or "accounts" in its subject. That takes in a bank's newsletter, and an out-of-office reply that names no earlier message. The word isn't found if a character that isn't ASCII touches it, as in "account—urgent".
@@ -45,6 +46,9 @@ None.
 - Courtesies may stand before or after a decision's phrase, and never inside it, so "Not sure approved" and "I sure approve" decide nothing. A denial with one inside it still takes an earlier approval in the same reply back.
 - The full stop after a title or an initial in a greeting or thanks, as in "Dear Dr. Lee", doesn't end the sentence unless a decision follows it.
 - "Yes", "Approved?", "Denied because of what?" and "Approved if HR agrees" decide nothing. Nor does an approval that's followed by a denial, or by a sentence that starts with a word such as "but", even after "sorry", or a greeting or thanks and a name. Brackets, bullets and other punctuation around those words make no difference. The manager can reply again.
+- A later denial has to fill a clause, apart from such words before or after it and any "because". Any line break or mark sets a clause off, except quotation marks, `*`, `_`, `&`, `@`, a `-` or `/` that joins two words, and a closing bracket after the denial. The denial may itself be split by any of them. So "Wrong thread (not approved)" takes an approval back, and "access denied errors" and "Sorry, I meant denied" don't.
+- A later sentence starts on each line, and after `.`, `!`, `?`, `;` or `…`, whatever marks or spaces follow. The full stops in "1.5" and "it@corp.no" start none. The word after the approval's own phrase counts as a start too.
+- Before a word such as "but", a name may go on past one comma or line break if the rest of it is in capitalized words other than "I". Past a line break, it may also go on in a word that doesn't start as a sentence does. So "Thanks, Ann, but not admin" takes an approval back, and "Let me know if it fails" below "Thanks" doesn't. Nor does "Sales team but not admin" there, which has the same form.
 - A later sentence only sets a condition if it starts with a listed word, in the approval's own paragraph, and the owner wants no more words listed. So "Approved. Please proceed once HR agrees." approves, as does "Approved" above "as long as HR agrees", or above a blank line and "If HR agrees".
 - A word that decides, negates, sets a condition, asks or reports someone's words is never a name. src/verdict.stet lists them, and any other word can be one. So "Hi Cho said," isn't a greeting. Nor is one with a question mark, a quotation mark or a word that starts with `>` or `|`, or that ends its line with a colon. After an approval, or alone on the first line, each word of a name also has to start with a letter, `&` or `@`.
 - Quoted text is a line that starts with `>` or `|` or is indented by anything but a single space, the rest of its paragraph, and all that follows a signature mark, a rule of dashes or underscores, a `From:` line, or a "wrote:" with no marked quote.

@@ -4,6 +4,8 @@
 // for "approved" would also find it in "not approved", in "has Bob approved this?", and in a quote
 // whose form we don't know.
 
+part second_thoughts
+
 import unicode
 
 pub type Verdict =
@@ -83,40 +85,36 @@ type Clause {
 }
 
 // A sentence's clauses, from the first that isn't a greeting. There's always at least one.
-type Sentence { clauses: List<Clause>, paragraph: Int }
+type Sentence { clauses: List<Clause> }
 
 // Takes the sender's own lines, where a blank one ends a paragraph.
 pub fn read_verdict(lines: [Str]) -> Verdict {
-  sentences = sentences_of(after_name_line(lines))
-  first = sentences.first() else return :unclear
-  if first.is_denial() { return :denies }
-  if first.is_approval() and not sentences[1..].any(later => later.undermines(first)) {
-    return :approves
-  }
-
-  :unclear
+  verdict = opening_verdict(lines)
+  if verdict is :approves and takes_approval_back(lines) { :unclear } else { verdict }
 }
 
-// Whether the lines have an approval, wherever it is, and then a sentence that takes it back.
+// Whether the lines have an approval, wherever it is, and then words that take it back.
 pub fn takes_approval_back(lines: [Str]) -> Bool {
-  sentences = sentences_of(lines)
-  at = sentences.find_where(sentence => sentence.is_approval()) else return false
-  sentences[at + 1..].any(later => later.undermines(sentences[at]))
+  lines.find_where(line => has_approval(line)) is some(at) and has_second_thought(lines[at..])
+}
+
+fn has_approval(line: Str) -> Bool {
+  split_sentences(line).any(text => Sentence.parse(text) is some(found) and found.is_approval())
 }
 
 // The position of the line that has the first sentence.
 pub fn opening_line(lines: [Str]) -> Int? {
   rest = after_name_line(lines)
-  at = try rest.find_where(line => not sentences_of([line]).is_empty())
+  at = try rest.find_where(line => first_sentence(line) is not none)
   lines.size - rest.size + at
 }
 
 // What the first sentence says, whether or not a later one takes it back.
 pub fn opening_verdict(lines: [Str]) -> Verdict {
   at = opening_line(lines) else return :unclear
-  sentences = sentences_of([lines[at]])
-  if sentences[0].is_denial() { return :denies }
-  if sentences[0].is_approval() { :approves } else { :unclear }
+  sentence = first_sentence(lines[at]) else panic("the opening line has a sentence")
+  if sentence.is_denial() { return :denies }
+  if sentence.is_approval() { :approves } else { :unclear }
 }
 
 fn Sentence.is_approval(self) -> Bool {
@@ -142,26 +140,6 @@ fn before_reason(words: Str) -> Text { "{words} ".cut_text(" because ").0.trim()
 // Whether no courtesy stands inside the phrase, as "sure" does in "not sure approved".
 fn Clause.is_unbroken(self) -> Bool { before_reason(@words).contains(before_reason(@text)) }
 
-// A denial with a courtesy inside it decides nothing, but is enough to cast doubt.
-fn Sentence.undermines(self, approval: Sentence) -> Bool {
-  gists = @clauses.map(clause => clause.bare_gist())
-  opening = first_word(gists.first_where(gist => gist is not ("" | "sorry")) else "")
-  @clauses.any(clause => is_denial_phrase(clause.text))
-    or gists.any(gist => is_denial_phrase(gist))
-    or reversals.has(opening)
-    or (@paragraph == approval.paragraph and conditions.has(opening))
-}
-
-// The gist with no punctuation. That's too loose to decide by, but finds the "but" in "(but".
-fn Clause.bare_gist(self) -> Text {
-  // A greeting that follows punctuation hasn't been found yet.
-  gist = if is_spelled_out(first_word(@words)) { @gist } else { @words }
-  words = letter_runs(gist).join(" ").replace("don t ", "don't ")
-  after_address(words, greetings) else without_courtesies(words)
-}
-
-fn first_word(clause: Str) -> Text { clause.cut(' ').0 }
-
 // Skips a first line such as "Ann,".
 fn after_name_line(lines: [Str]) -> [Str] {
   at = lines.find_where(line => not line.is_empty()) else return lines
@@ -173,20 +151,19 @@ fn after_name_line(lines: [Str]) -> [Str] {
 
 fn normalized(line: Str) -> Text { unicode.lower(line).replace("\u{a0}", " ").replace("’", "'") }
 
-// Returns the sentences that say something, so not a greeting or a "Thanks!".
-fn sentences_of(lines: [Str]) -> List<Sentence> {
-  var sentences = List<Sentence>(), paragraph = 0
-  for line in lines {
-    if line.is_empty() { paragraph += 1 }
-    for sentence in split_sentences(line) {
-      var clauses = clauses_of(sentence)
-      start = clauses.find_where(clause => clause.gist != "") else continue
-      clauses.remove_range(0, start)
-      sentences.push(Sentence { clauses, paragraph })
-    }
+fn first_sentence(line: Str) -> Sentence? {
+  for text in split_sentences(line) {
+    if Sentence.parse(text) is some(sentence) { return sentence }
   }
 
-  sentences
+  none
+}
+
+// Returns none if the text says nothing, as a greeting or a "Thanks!" doesn't.
+fn Sentence.parse(text: Str) -> Sentence? {
+  var clauses = clauses_of(text)
+  clauses.remove_range(0, try clauses.find_where(clause => clause.gist != ""))
+  Sentence { clauses }
 }
 
 const sentence_ends = ascii_set(".!; ")
@@ -214,10 +191,12 @@ const word_ends = ascii_set(" .")
 fn is_split_in_name(before: Str, after: Str) -> Bool {
   clause = before.cut_last(',').1 else before
   word = clause.split_in(word_ends).last() else return false
-  (titles.has(word) or word.char_count() == 1)
+  is_title_or_initial(word)
     and Clause.new(clause, follows_comma: false).gist == ""
     and read_verdict([after]) is :unclear
 }
+
+fn is_title_or_initial(word: Str) -> Bool { titles.has(word) or word.char_count() == 1 }
 
 fn clauses_of(sentence: Str) -> List<Clause> {
   marked = sentence.replace(": ", "\n").replace(" - ", "\n").replace("–", "\n").replace("—", "\n")

@@ -1,0 +1,188 @@
+// Finds where an approval is taken back.
+//
+// A decision is read strictly, a line at a time. This reads loosely, a word at a time, since a line
+// break or a mark may end a sentence, or may just as well be in the middle of one.
+
+part of verdict
+
+// A run of letters, and all that's between it and the one before.
+type Word { gap: Str, text: Str }
+
+// What a word may be the start of, if any apology, courtesy or greeting before it is left out.
+type Start = nothing | clause | sentence
+
+const approval_words = approvals.map(phrase => letter_runs(phrase))
+const denial_words = denials.map(phrase => letter_runs(phrase))
+const courtesy_words = courtesies.map(phrase => letter_runs(phrase))
+const greeting_words = greetings.map(phrase => letter_runs(phrase))
+const preface_words = courtesy_words + greeting_words + [letter_runs("sorry")]
+
+// Takes the lines from an approval's on.
+fn has_second_thought(lines: [Str]) -> Bool {
+  text = lines.join("\n")
+  words = words_of(text)
+  var starts = List.filled(words.size + 1, Start.nothing), is_own_paragraph = true
+  starts[approval_end(words)] = :sentence
+  for at, word in words {
+    if word.gap.contains("\n\n") { is_own_paragraph = false }
+    raise(edit starts[at], word.start())
+    start = starts[at]
+    if start is :nothing { continue }
+
+    rest = words[at..]
+    is_reversal = word.is_one_of(reversals) or (is_own_paragraph and word.is_one_of(conditions))
+    if (start is :sentence and is_reversal) or starts_with_denial(rest) { return true }
+
+    if phrase_size(rest, preface_words) is some(size) { raise(edit starts[at + size], start) }
+    if phrase_size(rest, greeting_words) is some(size) {
+      // Nothing shows where a name ends, so any of its words may be the last.
+      name = name_at(rest[size..])
+      for name_size in 1..=name.size {
+        is_sure = not may_be_other_words(name[..name_size])
+        raise(edit starts[at + size + name_size], if is_sure { start } else { :clause })
+      }
+    }
+  }
+
+  false
+}
+
+fn raise(edit start: Start, other: Start) {
+  if Int(other) > Int(start) { start = other }
+}
+
+fn words_of(text: Str) -> List<Word> {
+  var words = List<Word>(), rest = text
+  loop {
+    (gap, from_word) = unicode.split_prefix_where(rest, char => not unicode.is_letter(char))
+    if from_word.is_empty() { return words }
+    (letters, after) = unicode.split_prefix_where(from_word, char => unicode.is_letter(char))
+    words.push(Word { gap, text: letters })
+    rest = after
+  }
+}
+
+// Where the first approval's phrase ends. "I approve" goes on in "this", but not in "This".
+fn approval_end(words: [Word]) -> Int {
+  for at in 0..words.size {
+    size = phrase_size(words[at..], approval_words) else continue
+    next_sentence = words[at + 1..at + size].find_where(word => {
+      word.follows_stop() or (word.gap.has('\n') and word.is_capitalized())
+    })
+
+    return at + 1 + (next_sentence else size - 1)
+  }
+
+  panic("the first line has an approval")
+}
+
+// The size of the longest of these phrases that the words start with.
+fn phrase_size(words: [Word], phrases: [List<Text>]) -> Int? {
+  var longest: Int? = none
+  for phrase in phrases {
+    if phrase.size > words.size or phrase.size <= (longest else 0) { continue }
+    var size = 0
+    while size < phrase.size and words[size].spells(phrase[size]) { size += 1 }
+    if size == phrase.size { longest = size }
+  }
+
+  longest
+}
+
+// A denial has to fill its clause, so "denied errors" isn't one.
+fn starts_with_denial(words: [Word]) -> Bool {
+  denial_words.any(phrase => {
+    rest = after_denial(words, phrase) else return false
+    next = rest.first() else return true
+    next.follows_break(ignoring: ")]}")
+      or next.spells("because")
+      or phrase_size(rest, preface_words) is not none
+  })
+}
+
+// A denial with a courtesy inside it decides nothing, but is enough to cast doubt.
+fn after_denial(words: [Word], phrase: [Text]) -> [Word]? {
+  var rest = words
+  for at, expected in phrase {
+    while at > 0 and phrase_size(rest, courtesy_words) is some(size) { rest = rest[size..] }
+    if not (try rest.first()).spells(expected) { return none }
+    rest = rest[1..]
+  }
+
+  rest
+}
+
+// A word of a name may have several runs of letters, as "Jean-Luc" does.
+const max_name_runs = 4 * max_name_words
+
+const name_stops: List<Text> = [". ", "! ", "; ", ".\n", "!\n", ";\n"]
+
+// The longest name that the words may start with.
+fn name_at(words: [Word]) -> [Word] {
+  runs = words.first_items(max_name_runs)
+  var count = 0
+  for at, word in runs {
+    if at == 0 or word.gap.chars.any(char => char.is_space()) { count += 1 }
+    follows_title = at > 0 and is_title_or_initial(unicode.lower(runs[at - 1].text))
+    is_in_name = count <= max_name_words
+      and is_name_word(normalized(word.text))
+      and normalized("{word.gap}{word.text}") != "'t"
+      and not (at > 0 and word.spells("said"))
+      and (follows_title or not name_stops.any(stop => word.gap.contains(stop)))
+    if not is_in_name { return runs[..at] }
+  }
+
+  runs
+}
+
+// Whether what follows a comma or a line break in this name looks like something else, as in
+// "Thanks, let me know", in "Let me know" below "Thanks", or in a signature's second line.
+fn may_be_other_words(name: [Word]) -> Bool {
+  at = name.find_where(word => word.is_set_off()) else return false
+  first = name[at]
+  if first.text == "I" or name[at + 1..].any(word => word.is_set_off()) { return true }
+
+  starts_as_sentence = first.is_capitalized() and first.text != unicode.upper(first.text)
+  is_wrapped = first.gap.is_blank() and not starts_as_sentence
+  not is_wrapped and not name[at..].all(word => word.is_capitalized())
+}
+
+fn Word.spells(self, lower: Str) -> Bool { @text.equals_no_case_ascii(lower) }
+
+fn Word.is_one_of(self, list: [Text]) -> Bool { list.any(lower => @spells(lower)) }
+
+fn Word.is_capitalized(self) -> Bool {
+  @text.chars.first() is some(char) and unicode.is_upper(char)
+}
+
+fn Word.start(self) -> Start {
+  if @gap.has('\n') or @follows_stop() { return :sentence }
+  if @follows_break() { :clause } else { :nothing }
+}
+
+// The full stops in "1.5" and in "it@corp.no" end no sentence.
+fn Word.follows_stop(self) -> Bool {
+  if @gap.chars.any(char => char is '!' | '?' | ';' | '…' | '！' | '？' | '；' | '。') {
+    return true
+  }
+
+  after_first = @gap.cut('.').1 else return false
+  after_first.split('.').any(after => {
+    is_in_number = after.get(0) is some(byte) and byte.is_digit()
+    not is_in_number and (@gap != "." or @is_capitalized())
+  })
+}
+
+// Whether a line break or a mark comes before the word, unless that just joins or dresses words.
+fn Word.follows_break(self, ignoring: Str = "") -> Bool {
+  @gap.has('\n')
+    or (@gap is not ("-" | "/") and @gap.chars.any(char => {
+      not (char.is_space() or char.is_digit() or dressings.has(char) or ignoring.chars.has(char))
+    }))
+}
+
+const dressings = "\"'`‘’“”„«»*_&@".char_list()
+
+const name_breaks: List<Text> = ["\n", ",", ": ", " - ", "–", "—"]
+
+fn Word.is_set_off(self) -> Bool { name_breaks.any(mark => @gap.contains(mark)) }
