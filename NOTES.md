@@ -58,6 +58,7 @@ None.
 - An approval decides nothing if its line, or a later unquoted line of its paragraph, ends with `:` or `：`. It may be a quote's heading, with a name that the requester chose. In flowed text, its line includes those that it wraps into. A denial isn't affected.
 - That counts a line that ends with "wrote:", unless it ends a heading that starts a line below the approval with the word "On". Such a heading may be wrapped over any number of lines, but a colon at the end of an earlier one still counts.
 - A reply's plain version is read. Its HTML is read, down to the first quote, if there's no plain version, or that has no quote marks although the HTML has a `<blockquote>`. Otherwise, if the HTML has a quote, the plain version only decides if the HTML starts with the same decision outside its quotes. Only a `<blockquote>` is taken to end, so an answer below any other quote element decides nothing.
+- Flowed text only decides if it gives the same decision line by line and with its wrapped lines joined. So "Approved requests need a cost centre." and "Denied requests are listed here." decide nothing wherever they wrap, and nor does a decision that wraps inside its phrase. In other text a line break ends the first sentence, so the same words decide if they're wrapped after "Approved" or "Denied".
 - Zero-width spaces and direction marks are removed from a reply's text before it's read.
 - Attachments, messages that are damaged or cut off in mid-line, and replies marked Auto-Submitted decide nothing.
 - The mailbox needn't end with a blank line. So a last reply that's been delivered just up to the end of a line is taken as whole, and "Approved" approves although "if HR agrees" was to follow.

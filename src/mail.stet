@@ -60,19 +60,16 @@ pub fn Mail.parse(bytes: [u8]) -> Mail {
 
   // A message that's cut off, or still being delivered, may stop right after "Approved".
   is_whole = problems.is_empty() and bytes.ends_with("\n")
-  text = if is_whole { body_text(root) } else { none }
-  own_lines = quoting.own_lines(text else "")
+  body = if is_whole { body_of(root) } else { none }
+  own_lines = quoting.own_lines(body?.text else "")
   message = Message {
     id: message_ids(headers, "message-id").first(),
     sender: Sender.parse(raw_values(headers, "from")),
     received_at: receipt_time(headers),
     subject: on_one_line(headers.get_text("subject") else ""),
-    verdict: if text is none {
-      if is_automatic(headers) { :automatic_and_unreadable } else { :unreadable }
-    } else if is_automatic(headers) {
-      :automatic
-    } else {
-      verdict_of(text else "", own_lines, root)
+    verdict: match body {
+      none => if is_automatic(headers) { :automatic_and_unreadable } else { :unreadable }
+      some(found) => if is_automatic(headers) { :automatic } else { found.verdict(own_lines) }
     },
     excerpt: excerpt_of(own_lines),
   }
@@ -83,22 +80,26 @@ pub fn Mail.parse(bytes: [u8]) -> Mail {
   }
 }
 
+// A message's text, and if that's flowed, the same with its lines as the sender typed them.
+type Body { text: Text, unwrapped: Text? = none }
+
+// Flowed text only decides if it says the same both ways.
+fn Body.verdict(self, own_lines: [Str]) -> Verdict {
+  verdict = verdict_of(@text, own_lines, is_flowed: @unwrapped is not none)
+  typed = @unwrapped else return verdict
+  is_agreed = verdict_of(typed, quoting.own_lines(typed), is_flowed: false) == verdict
+  if is_agreed { verdict } else { :unclear }
+}
+
 // A line that may or may not be the sender's own can't approve, but can take an approval back.
-fn verdict_of(text: Str, own_lines: [Str], root: mime.Part) -> Verdict {
+fn verdict_of(text: Str, own_lines: [Str], is_flowed: Bool) -> Verdict {
   verdict = read_verdict(own_lines)
   if verdict is not :approves { return verdict }
 
   position = opening_line(own_lines) else panic("an approval is on some line")
-  is_doubtful = quoting.may_be_heading(text, position, is_flowed(root))
+  is_doubtful = quoting.may_be_heading(text, position, is_flowed)
     or takes_approval_back(quoting.own_lines(text, with_doubtful: true))
   if is_doubtful { :unclear } else { :approves }
-}
-
-// See RFC 3676.
-fn is_flowed(root: mime.Part) -> Bool {
-  root.body_parts("text/plain").first() is some(part)
-    and part.headers.param_lossy("content-type", "format") is some(format)
-    and format.equals_no_case_ascii("flowed")
 }
 
 // `get_all` would convert the values from a charset that the sender chose. A field that's cut off
@@ -142,16 +143,16 @@ fn is_automatic(headers: mime.Headers) -> Bool {
 }
 
 // Some mail programs drop a quote's marks when they make the plain version from the HTML one.
-fn body_text(root: mime.Part) -> Text? {
-  plain = try first_part_text(root, "text/plain")
+fn body_of(root: mime.Part) -> Body? {
+  plain = try first_part_body(root, "text/plain")
   parts = root.body_parts("text/html")
   page = parts.filter(part => is_html(part)).map(part => part.text_lossy()).join("")
-  if page.lower_ascii().contains("<blockquote") and not quoting.has_marked_quote(plain) {
-    return first_part_text(root, "text/html")
+  if page.lower_ascii().contains("<blockquote") and not quoting.has_marked_quote(plain.text) {
+    return first_part_body(root, "text/html")
   }
 
   has_html_version = parts.first() is some(first) and is_html(first)
-  if has_html_version and decides_by_quote(plain, page) { "" } else { plain }
+  if has_html_version and decides_by_quote(plain.text, page) { Body { text: "" } } else { plain }
 }
 
 // Whether the plain version starts with a decision that the HTML version doesn't have outside its
@@ -164,15 +165,45 @@ fn decides_by_quote(plain: Str, page: Str) -> Bool {
 }
 
 // Only the first part is read. A later one may go on with a quote that the first one began.
-fn first_part_text(root: mime.Part, preferred_type: Str) -> Text? {
+fn first_part_body(root: mime.Part, preferred_type: Str) -> Body? {
   parts = root.body_parts(preferred_type)
   part = try parts.first()
   if part.headers.file_name() is not none { return none }
 
   // A wrong charset only garbles a few letters, but a damaged encoding may lose whole words.
   _ = part.decoded_body_strict() catch _ { return none }
-  text = part.text_lossy()
-  visible(if is_html(part) { html_text.text_above_quote(text) } else { text })
+  if is_html(part) {
+    return Body { text: visible(html_text.text_above_quote(part.text_lossy())) }
+  }
+
+  text = visible(part.text_lossy())
+  if not has_type_param(part, "format", "flowed") { return Body { text } }
+  Body { unwrapped: unwrap_flowed(text, deletes_space: has_type_param(part, "delsp", "yes")), text }
+}
+
+fn has_type_param(part: mime.Part, name: Str, value: Str) -> Bool {
+  part.headers.param_lossy("content-type", name) is some(found)
+    and found.equals_no_case_ascii(value)
+}
+
+// Joins each unquoted line that ends with a space to the next. See RFC 3676.
+fn unwrap_flowed(text: Str, deletes_space: Bool) -> Text {
+  var joined = "", is_open = false
+  for line in text.lines() {
+    can_flow = not (line.is_blank() or line.starts_with(">") or line == "-- ")
+    if is_open and can_flow {
+      _ = joined.pop()
+      if deletes_space { _ = joined.pop() }
+      joined.add(line.trim_prefix(" "))
+    } else {
+      joined.add(line)
+    }
+
+    joined.push('\n')
+    is_open = can_flow and line.ends_with(" ")
+  }
+
+  joined
 }
 
 // Editors leave these zero-width spaces and direction marks in what's typed.
