@@ -1749,3 +1749,15 @@ test "an approval that only mentions a listed word approves, and is no follow-up
     expect report_after_set_up(second_answer(body)).ends_with("Finished, not shown: 1\n")
   })
 }
+
+test "a decision that's quoted with a colon or a semicolon is ignored, and shown" with scenarios {
+  (body, words) = each(
+    (": Approved\n\nWho wrote this? I don't agree.", ": Approved Who wrote this? I don't agree."),
+    ("; Approved\n\nWho wrote this?", "; Approved Who wrote this?"),
+    (": Denied\n\nWho wrote this?", ": Denied Who wrote this?"),
+  )
+
+  with_tool(() => {
+    expect report_at(thursday, answered(body)) == left_waiting(words)
+  })
+}
