@@ -1,4 +1,5 @@
 import time
+import unicode
 import zone
 import ./address { Address }
 import ./drafts { Answer, Draft }
@@ -540,6 +541,28 @@ test "what goes on from the manager's words can take an approval back, but can't
   expect message_of("\n{above}Approved.\n{indent}See you{ending}\n").verdict
     == if has_unquoted_colon { :unclear } else { :approves }
   expect message_of("\n{above}\t{indent}Approved{ending}\n").verdict == :unclear
+}
+
+test "no mark at the start of a line lets its decision count, or hides the reply's words" {
+  decision = each("Approved", "Denied.", "Hi Ann, I approve")
+  for code in 0..0x3100 {
+    mark = Char.of(u32(code)) else continue
+    if not unicode.is_punctuation_or_symbol(mark) or mark is '>' | '|' { continue }
+    for above in ["", "Hi,\n "] {
+      for line in ["{mark} {decision}", "{mark}{decision}", "{mark}{mark} {decision}"] {
+        body = "{above}{line}\n\nWho wrote this?"
+        message = message_of("Content-Type: text/plain; charset=utf-8\n\n{body}\n")
+        expect (message.verdict, message.excerpt) == (:unclear, on_one_line(body))
+      }
+    }
+  }
+}
+
+test "a marked decision's words are shown although the HTML version quotes it" {
+  body = "{each(":", "#")} Approved\n\nWho?"
+  page = "Content-Type: text/html\n\n<div class=gmail_quote>Approved</div>Who?"
+  message = message_of(multipart("alternative", ["\n{body}", page]))
+  expect (message.verdict, message.excerpt) == (:unclear, on_one_line(body))
 }
 
 test "a zero-width space doesn't hide a decision" {
