@@ -52,6 +52,7 @@ None.
 - A later sentence only sets a condition if it starts with a listed word, in the approval's own paragraph, and the owner wants no more words listed. So "Approved. Please proceed once HR agrees." approves, as does "Approved" above "as long as HR agrees", or above a blank line and "If HR agrees".
 - A word that decides, negates, sets a condition, asks or reports someone's words is never a name. src/verdict.stet lists them, and any other word can be one. So "Hi Cho said," isn't a greeting. Nor is one with a question mark, a quotation mark or a word that starts with `>` or `|`, or that ends its line with a colon. After an approval, or alone on the first line, each word of a name also has to start with a letter, `&` or `@`.
 - Quoted text is a line that starts with `>` or `|` or is indented by anything but a single space, the rest of its paragraph, and all that follows a signature mark, a rule of dashes or underscores, a `From:` line, or a "wrote:" with no marked quote.
+- A decision's line has to start with a letter, since any punctuation may mark a quote. So ": Approved" and "…Denied" decide nothing. The line is still shown as the manager's words, and it can still take an approval back.
 - Only English headings end the manager's text. Below "Von:" with no quote marks, a requester's "Not urgent." takes back the manager's "Approved".
 - The line just above a "wrote:" is the first half of a wrapped heading, and so isn't shown, if it starts with "On" and has a number, or two if it ends as a sentence does. It's still the manager's own if it would take an approval back, or if the "wrote:" line starts with "On" itself.
 - Two kinds of quoted line can still take an approval back: either half of a heading that ends with "wrote:", and an indented one that goes on from the manager's own with no blank line between. No other can, since it may be someone else's. So "Approved" approves although "But not admin" follows in an indented paragraph, on the line just below a `>` quote, below a rule of dashes, after an inline picture, or below a quote in a reply that's read from its HTML.

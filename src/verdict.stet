@@ -112,6 +112,11 @@ pub fn opening_line(lines: [Str]) -> Int? {
 // What the first sentence says, whether or not a later one takes it back.
 pub fn opening_verdict(lines: [Str]) -> Verdict {
   at = opening_line(lines) else return :unclear
+  line = unicode.trim(lines[at])
+
+  // Any punctuation may be some mail program's mark for a quote.
+  if not (line.chars.first() is some(char) and unicode.is_letter(char)) { return :unclear }
+
   sentence = first_sentence(lines[at]) else panic("the opening line has a sentence")
   if sentence.is_denial() { return :denies }
   if sentence.is_approval() { :approves } else { :unclear }
