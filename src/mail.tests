@@ -1,3 +1,4 @@
+import tasks
 import time
 import unicode
 import zone
@@ -605,3 +606,20 @@ test "a long excerpt is cut between characters" {
 }
 
 test "any bytes can be read" (bytes: List<u8>) { _ = Mail.parse(bytes) }
+
+const uuencoded_file = "begin 644 a\n#86)C\n`\nend\n"
+
+// A field of about this many bytes, folded as a mail server would.
+fn long_field(start: Str, size: Int) -> Text {
+  "{start}{"\n {"a".repeat(48)}".repeat(size / 50)}\n"
+}
+
+// Fails the test if that takes more than this many bytes of memory for each of the message's.
+fn read_within(factor: Int, text: Str) -> Mail {
+  tasks.isolated(limits: tasks.Limits { memory: factor * text.size }, () => Mail.parse(text))
+}
+
+test "many uuencoded files below a long header take little memory" {
+  text = "{long_field("X-Pad: a", 50_000)}\n{"{uuencoded_file}x\n".repeat(10_000)}"
+  expect read_within(30, text).message.verdict == :unclear
+}
