@@ -623,3 +623,67 @@ test "many uuencoded files below a long header take little memory" {
   text = "{long_field("X-Pad: a", 50_000)}\n{"{uuencoded_file}x\n".repeat(10_000)}"
   expect read_within(30, text).message.verdict == :unclear
 }
+
+// What a sender can make long in a header.
+table Padding | start: Str {
+  other       | "X-Pad: a"
+  subject     | "Subject: a"
+  parameter   | "Content-Type: text/plain; format=flowed; x=a"
+  charset     | "Content-Type: text/plain; charset=a"
+  page        | "Content-Type: text/html; x=a"
+  parts       | "Content-Type: multipart/mixed; boundary=p; x=a"
+  encoding    | "Content-Transfer-Encoding: 8bit"
+  disposition | "Content-Disposition: inline; x=a"
+}
+
+// What a sender can repeat in a body.
+table Filler   | text: Str {
+  file         | "begin 644 a\n#86)C\n`\nend\n"
+  file_and_gap | "begin 644 a\n#86)C\n`\nend\nx\n"
+  damaged_file | "begin 644 a\n#86)C\nx\n"
+  part         | "--p\n\nx\n"
+  blank        | "\n"
+  flowed       | "a \n"
+  sentence     | "Approved. "
+  greeting     | "Hi a, "
+  heading      | "On 1 a\nb wrote:\n> c\n\n"
+  quote        | "<blockquote>a</blockquote>"
+}
+
+// What a sender can put around both.
+type Wrapper = mixed | alternative | related | message
+type Wrappers = List<Wrapper> where it.size <= 3
+
+test "no message takes memory out of proportion to its size" (
+  padding: Padding,
+  wrappers: Wrappers,
+) {
+  for filler in Filler.all {
+    body = filler.text.repeat(20_000 / filler.text.size)
+    var text = "{long_field(padding.start, 20_000)}\n{body}\n--p--\n"
+    for at, wrapper in wrappers {
+      text = if wrapper is :message {
+        "Content-Type: message/rfc822\n\n{text}"
+      } else {
+        "Content-Type: multipart/{wrapper.name}; boundary=w{at}\n\n--w{at}\n{text}\n--w{at}--\n"
+      }
+    }
+
+    _ = read_within(100, text)
+  }
+}
+
+test "the text that's read is the first beside any uuencoded files" {
+  (body, verdict, words) = each<(Text, Verdict, Text)>(
+    ("Approved\n{uuencoded_file}Denied\n{uuencoded_file}", :approves, "Approved"),
+    ("\n{uuencoded_file}{uuencoded_file}Denied\n", :denies, "Denied"),
+    ("Approved\nbegin 644 a\nDenied\n", :unclear, "Approved begin 644 a Denied"),
+    ("{uuencoded_file}{uuencoded_file}", :unreadable, ""),
+  )
+
+  part = "Content-Type: text/plain\n\n{body}"
+  for text in [part, multipart("mixed", [part]), multipart("alternative", [part])] {
+    message = message_of(text)
+    expect (message.verdict, message.excerpt) == (verdict, words)
+  }
+}
