@@ -23,6 +23,7 @@ None.
 17. The report and the record always show the address that a request came from.
 18. Mail that follows a broken delivery is never lost without a warning, within the limit that README.md gives.
 19. An approval that my manager takes back in the same reply, in the listed words, never approves, however she punctuates or wraps it.
+20. No mail makes a run take memory out of proportion to its size.
 
 ## Other rules
 - A request is any message that starts a thread and has the word "account" or "accounts" in its subject. That takes in a bank's newsletter, and an out-of-office reply that names no earlier message. The word isn't found if a character that isn't ASCII touches it, as in "account—urgent".

@@ -60,7 +60,7 @@ pub fn Mail.parse(bytes: [u8]) -> Mail {
 
   // A message that's cut off, or still being delivered, may stop right after "Approved".
   is_whole = problems.is_empty() and bytes.ends_with("\n")
-  body = if is_whole { body_of(root) } else { none }
+  body = if is_whole { body_of(without_uuencoded_files(root)) } else { none }
   own_lines = quoting.own_lines(body?.text else "")
   message = Message {
     id: message_ids(headers, "message-id").first(),
@@ -141,6 +141,30 @@ fn date_in(stamp: Str) -> zone.ParsedTime? {
 fn is_automatic(headers: mime.Headers) -> Bool {
   headers.get_all("auto-submitted").any(value => not value.equals_no_case_ascii("no"))
 }
+
+// `body_parts` copies a part's whole header for each uuencoded file in it, and for each piece of
+// text between them. Only the first piece is ever read, so this finds it under a short header.
+fn without_uuencoded_files(take part: mime.Part) -> mime.Part {
+  if part.is_multipart {
+    var children = List<mime.Part>()
+    for child in take part.parts { children.push(without_uuencoded_files(child)) }
+    part.parts = children
+    return part
+  }
+
+  headers = part.headers
+  if headers.content_type() != "text/plain" or headers.transfer_encoding() is not :identity {
+    return part
+  }
+
+  pieces = mime.Part { ..part, headers: header_for("text/plain") }.body_parts("text/plain")
+  first = pieces.first()
+    else return mime.Part { ..part, headers: header_for("application/octet-stream") }
+  start = first.body_start - part.body_start
+  mime.Part { ..part, body: part.body[start..start + first.body.size] }
+}
+
+fn header_for(kind: Str) -> mime.Headers { mime.Headers.parse("Content-Type: {kind}\n\n") }
 
 // Some mail programs drop a quote's marks when they make the plain version from the HTML one.
 fn body_of(root: mime.Part) -> Body? {
