@@ -117,7 +117,7 @@ const max_name_runs = 4 * max_name_words
 
 const name_stops: List<Text> = [". ", "! ", "; ", ".\n", "!\n", ";\n"]
 
-// The longest name that the words may start with.
+// The longest name that the words may start with. Another greeting has a name of its own.
 fn name_at(words: [Word]) -> [Word] {
   runs = words.first_items(max_name_runs)
   var count = 0
@@ -125,6 +125,7 @@ fn name_at(words: [Word]) -> [Word] {
     if at == 0 or word.gap.chars.any(char => char.is_space()) { count += 1 }
     follows_title = at > 0 and is_title_or_initial(unicode.lower(runs[at - 1].text))
     is_in_name = count <= max_name_words
+      and phrase_size(words[at..], greeting_words) is none
       and is_name_word(normalized(word.text))
       and normalized("{word.gap}{word.text}") != "'t"
       and not (at > 0 and word.spells("said"))
