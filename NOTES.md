@@ -46,7 +46,7 @@ None.
 - Anything after a denial and a comma is taken for a reason, so "Denied, why?" and "Not approved, yet" deny, for good.
 - Courtesies may stand before or after a decision's phrase, and never inside it, so "Not sure approved" and "I sure approve" decide nothing. A denial with one inside it still takes an earlier approval in the same reply back.
 - The full stop after a title or an initial in a greeting or thanks, as in "Dear Dr. Lee", doesn't end the sentence unless a decision follows it.
-- "Yes", "Approved?", "Denied because of what?" and "Approved if HR agrees" decide nothing. Nor does an approval that's followed by a denial, or by a sentence that starts with a word such as "but", even after "sorry", or a greeting or thanks and a name. Brackets, bullets and other punctuation around those words make no difference. The manager can reply again.
+- "Yes", "Approved?", "Denied because of what?" and "Approved if HR agrees" decide nothing. Nor does an approval that's followed by a denial, or by a sentence that starts with a word such as "but", even after "sorry", a greeting or thanks, and a name, with or without commas. A name after "sorry" has to be in capitalized words other than "I". Brackets, bullets and other punctuation around those words make no difference. The manager can reply again.
 - A later denial has to fill a clause, apart from such words before or after it and any "because". Any line break or mark sets a clause off, except quotation marks, `*`, `_`, `&`, `@`, a `-` or `/` that joins two words, and a closing bracket after the denial. The denial may itself be split by any of them. So "Wrong thread (not approved)" takes an approval back, and "access denied errors" and "Sorry, I meant denied" don't.
 - A later sentence starts on each line, and after `.`, `!`, `?`, `;` or `…`, whatever marks or spaces follow. The full stops in "1.5" and "it@corp.no" start none. The word after the approval's own phrase counts as a start too.
 - Before a word such as "but", a name may go on past one comma or line break if the rest of it is in capitalized words other than "I". Past a line break, it may also go on in a word that doesn't start as a sentence does. So "Thanks, Ann, but not admin" takes an approval back, and "Let me know if it fails" below "Thanks" doesn't. Nor does "Sales team but not admin" there, which has the same form.

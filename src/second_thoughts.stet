@@ -34,9 +34,8 @@ fn has_second_thought(lines: [Str]) -> Bool {
     if (start is :sentence and is_reversal) or starts_with_denial(rest) { return true }
 
     if phrase_size(rest, preface_words) is some(size) { raise(edit starts[at + size], start) }
-    if phrase_size(rest, greeting_words) is some(size) {
+    if name_after_preface(rest) is some((size, name)) {
       // Nothing shows where a name ends, so any of its words may be the last.
-      name = name_at(rest[size..])
       for name_size in 1..=name.size {
         is_sure = not may_be_other_words(name[..name_size])
         raise(edit starts[at + size + name_size], if is_sure { start } else { :clause })
@@ -110,6 +109,16 @@ fn after_denial(words: [Word], phrase: [Text]) -> [Word]? {
   }
 
   rest
+}
+
+// If the words start with a greeting or "sorry", returns its size and the name that may follow.
+fn name_after_preface(words: [Word]) -> (Int, [Word])? {
+  if phrase_size(words, greeting_words) is some(size) { return (size, name_at(words[size..])) }
+  if not words[0].spells("sorry") { return none }
+
+  // Most words that follow "sorry" aren't a name, as in "Sorry, I meant denied".
+  name = name_at(words[1..])
+  (1, name[..name.find_where(word => not word.is_capitalized() or word.text == "I") else name.size])
 }
 
 // A word of a name may have several runs of letters, as "Jean-Luc" does.

@@ -130,6 +130,7 @@ table Aside | text: Str {
 
 table Preface | text: Str {
   sorry       | "Sorry"
+  sorry_name  | "Sorry Ann"
   courtesy    | "OK"
   thanks      | "Many thanks"
   name        | "Thanks Ann"
@@ -196,6 +197,8 @@ test "listed words in the middle of a sentence leave an approval alone" {
     "Version 1.2 only.",
     "Fine, but not admin",
     "Sorry, I meant denied.",
+    "Sorry it's not sooner.",
+    "Sorry I only saw this now.",
     "Do not set it up yet.",
     "Thanks, let me know if it fails.",
     "Thanks, I'm not in tomorrow.",
