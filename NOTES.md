@@ -1,7 +1,8 @@
 # Notes
 
 ## Open questions
-None.
+- Should an escaped `>From ` line with a header below it get the warning after all? A delivery that breaks off just after a line's leading `>` gives the same bytes, so the next message is lost unnoticed, against rule 18. Today it gets none, as the ticket says.
+- Should "Sales team but not admin", on the line below "Thanks", take an approval back? It may be a wrapped name (rule 19), but it has the form of "Let me know if it fails", which mustn't (rule 7). Today both approve, and the report shows the words.
 
 ## Rules that always hold
 1. Only the manager that the directory lists for me can approve or deny my request, and I can never do it myself, under any label.
