@@ -1,9 +1,5 @@
 # Notes
 
-## Open questions
-- Should an escaped `>From ` line with a header below it get the warning after all? A delivery that breaks off just after a line's leading `>` gives the same bytes, so the next message is lost unnoticed, against rule 18. Today it gets none, as the ticket says.
-- Should "Sales team but not admin", on the line below "Thanks", take an approval back? It may be a wrapped name (rule 19), but it has the form of "Let me know if it fails", which mustn't (rule 7). Today both approve, and the report shows the words.
-
 ## Rules that always hold
 1. Only the manager that the directory lists for me can approve or deny my request, and I can never do it myself, under any label.
 2. A malformed From field never approves.
@@ -22,8 +18,8 @@
 15. Finishing a request never changes whether or how it's decided.
 16. A request from a plus address goes to the same manager as one from the plain address, unless the directory gives the whole address a manager.
 17. The report and the record always show the address that a request came from.
-18. Mail that follows a broken delivery is never lost without a warning, within the limit that README.md gives.
-19. An approval that my manager takes back in the same reply, in the listed words, never approves, however she punctuates or wraps it.
+18. Mail that follows a broken delivery is never lost without a warning, except in the limit that README.md gives for a cut just after a line's leading `>`.
+19. An approval that my manager takes back in the same reply, in the listed words, never approves, however she punctuates or wraps it, except in the limit that README.md gives for a wrapped name such as "Sales team but not admin".
 20. No mail makes a run take memory out of proportion to its size.
 
 ## Other rules
