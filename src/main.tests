@@ -10,8 +10,55 @@ import ./request { ActionKind, Entry, State }
 import ./samples { person }
 import ./verification { Submission }
 
-const staff = "employee,manager\nann@corp.example,maria@corp.example\n"
-const command = "inbox staff.csv record.json"
+pub const staff = "employee,manager\nann@corp.example,maria@corp.example\n"
+pub const files = "inbox staff.csv record.json"
+
+// A time of day, such as "09:30", in January 2027.
+pub fn january(day: Int, time_of_day: Str) -> Moment {
+  time.parse("2027-01-{day.zero_pad(2)}T{time_of_day}:00Z") else panic("not a time")
+}
+
+pub const noon = january(7, "12:00")
+
+// The scene starts with an empty mailbox, the directory `staff`, and no record.
+pub fn with_tool(scene: fn()) {
+  disk: [(Str, [u8])] = [("staff.csv", staff), ("inbox", "")]
+  scenarios.run(main, autostart: false, files: disk, scene)
+}
+
+// Runs the program on `files`. If `now` is none, the run goes by the simulated clock.
+pub fn run_tool(options: Str = "", now: Moment? = noon) -> CommandResult {
+  now_option = if now is some(moment) { "--now {moment}" } else { "" }
+  run_command("{now_option} {options} {files}")
+}
+
+// Replaces the mailbox, and returns the report of a run that has to succeed.
+pub fn report_on(inbox: Str, options: Str = "", now: Moment? = noon) -> Text {
+  write_file("inbox", inbox)
+  outcome = run_tool(options, now)
+  expect outcome.exit_code == 0
+  outcome.stdout
+}
+
+pub fn failure(message: Str) -> CommandResult {
+  CommandResult { exit_code: 1, stderr: "approver: {message}\n" }
+}
+
+pub fn refusal(id: Str, reason: Str) -> CommandResult {
+  failure("<{id}>: {reason}\napprover: nothing was recorded")
+}
+
+pub fn start_new_record() { write_file("record.json", Record.new().encode()) }
+
+pub fn saved_record(file: Str = "record.json") -> Text {
+  read_file(file) else panic("nothing was saved")
+}
+
+pub fn saved_requests() -> List<(Submission, State)> {
+  Record.decode(saved_record()).requests
+    .values()
+    .map(request => (request.submission, request.state))
+}
 
 // One message of an mbox file, which the server received `age` ago.
 fn email(sender: Str, age: Duration, headers: Str, body: Str) -> Text {
@@ -43,21 +90,9 @@ fn reply(sender: Str, age: Duration, body: Str, id: Str = "1") -> Text {
 
 const maria = "Maria <maria@corp.example>"
 
-fn with_tool(scene: fn()) {
-  files: [(Str, [u8])] = [("staff.csv", staff), ("inbox", "")]
-  scenarios.run(main, autostart: false, files: files, scene)
-}
-
-fn report_on(inbox: Str) -> Text {
-  write_file("inbox", inbox)
-  outcome = run_command(command)
-  expect outcome.exit_code == 0
-  outcome.stdout
-}
-
 test "the manager's reply approves, even on the last second" with scenarios {
   with_tool(() => {
-    text = report_on(ann_asks(200h) + reply(maria, 32h, "Approved\n\n> May I have one?"))
+    text = report_on(ann_asks(200h) + reply(maria, 32h, "Approved\n\n> May I have one?"), now: none)
     expect text.starts_with("Ready to set up (1)\n- VPN account\n    from ann@corp.example")
   })
 }
@@ -71,7 +106,7 @@ test "no other reply approves" with scenarios {
   )
 
   with_tool(() => {
-    text = report_on(ann_asks(200h) + reply(sender, age, body))
+    text = report_on(ann_asks(200h) + reply(sender, age, body), now: none)
     expect text.starts_with("Ready to set up (0)\n\nWaiting (0)\n\nTurned down (1)\n")
     expect text.contains(why)
   })
@@ -79,13 +114,9 @@ test "no other reply approves" with scenarios {
 
 test "an empty mailbox has no requests" with scenarios {
   with_tool(() => {
-    expect report_on("")
+    expect report_on("", now: none)
       == "Ready to set up (0)\n\nWaiting (0)\n\nTurned down (0)\n\nMessages not about accounts: 0\n"
   })
-}
-
-fn failure(message: Str) -> CommandResult {
-  CommandResult { exit_code: 1, stderr: "approver: {message}\n" }
 }
 
 test "bad input is refused" with scenarios {
@@ -109,42 +140,42 @@ test "bad input is refused" with scenarios {
 test "a decision outlasts its mail and the directory" with scenarios {
   body = each("Approved", "Denied")
   with_tool(() => {
-    first = report_on(ann_asks(2h) + reply(maria, 1h, body))
+    first = report_on(ann_asks(2h) + reply(maria, 1h, body), now: none)
     saved = read_file("record.json")
     _ = tasks.sleep(1000h)
     write_file("staff.csv", "employee,manager\n")
-    expect report_on("") == first
+    expect report_on("", now: none) == first
     expect read_file("record.json") == saved
   })
 }
 
 test "a reply finds a request that's only in the record" with scenarios {
   with_tool(() => {
-    expect report_on(ann_asks(2h)).contains("Waiting (1)")
-    expect report_on(reply(maria, 1h, "Approved")).starts_with("Ready to set up (1)")
-    text = report_on(reply(maria, 0h, "Denied"))
+    expect report_on(ann_asks(2h), now: none).contains("Waiting (1)")
+    expect report_on(reply(maria, 1h, "Approved"), now: none).starts_with("Ready to set up (1)")
+    text = report_on(reply(maria, 0h, "Denied"), now: none)
     expect text.starts_with("To check (1)") and text.contains("approved by maria")
   })
 }
 
 test "the operator is told when a record is started" with scenarios {
   with_tool(() => {
-    expect run_command(command).stderr == "approver: started a new record in record.json\n"
-    expect run_command(command).stderr == ""
+    expect run_tool(now: none).stderr == "approver: started a new record in record.json\n"
+    expect run_tool(now: none).stderr == ""
   })
 }
 
 test "a damaged record is refused, and left as it is" with scenarios {
   choice = each(0..4)
   with_tool(() => {
-    _ = report_on(ann_asks(200h))
-    saved = read_file("record.json") else panic("nothing was saved")
+    _ = report_on(ann_asks(200h), now: none)
+    saved = saved_record()
     reopened = saved.replace(`"state": "expired"`, `"state": "received"`)
     versions: List<Text> = ["", "\{}", saved[..saved.size / 2], reopened]
     damaged = versions[choice]
     write_file("record.json", damaged)
 
-    outcome = run_command(command)
+    outcome = run_tool(now: none)
     expect outcome.exit_code == 1 and outcome.stdout == ""
     expect outcome.stderr.starts_with("approver: record.json: this isn't a valid record")
     expect read_file("record.json") == damaged
@@ -153,9 +184,9 @@ test "a damaged record is refused, and left as it is" with scenarios {
 
 test "whatever fails, the record is the old one or the new one" with scenarios {
   with_tool(() => {
-    _ = report_on(ann_asks(2h))
+    _ = report_on(ann_asks(2h), now: none)
     write_file("inbox", reply(maria, 1h, "Approved"))
-    check_all_or_nothing(command)
+    check_all_or_nothing(files)
   })
 }
 
@@ -167,7 +198,7 @@ test "two runs at once act as if one ran after the other" with scenarios {
   })
 }
 
-const asked_at = time.parse("2027-01-05T09:00:00Z") else panic("not a time")
+const asked_at = january(5, "09:00")
 
 // Ann's request and Maria's replies, a minute apart from 10:00 on, whatever the clock says.
 fn dated_thread(bodies: [Str]) -> Text {
@@ -185,17 +216,11 @@ fn dated_thread(bodies: [Str]) -> Text {
   inbox
 }
 
-fn report_at(now: Str, inbox: Str) -> Text {
-  write_file("inbox", inbox)
-  outcome = run_command("--now {now} {command}")
-  expect outcome.exit_code == 0
-  outcome.stdout
-}
-
 test "--now stands in for the clock, in the report and in the record" with scenarios {
   with_tool(() => {
-    expect report_at("2027-01-12T10:00:00+01:00", dated_thread([])).contains("Waiting (1)")
-    expect report_at("2027-01-12T09:00:01Z", dated_thread([])) == """
+    expect report_on(dated_thread([]), "--now 2027-01-12T10:00:00+01:00", now: none)
+      .contains("Waiting (1)")
+    expect report_on(dated_thread([]), "--now 2027-01-12T09:00:01Z", now: none) == """
       Ready to set up (0)
 
       Waiting (0)
@@ -210,7 +235,7 @@ test "--now stands in for the clock, in the report and in the record" with scena
 
       """
 
-    saved = read_file("record.json") else panic("nothing was saved")
+    saved = saved_record()
     times = saved.split_text(`"recorded_at": "`).map(rest => copy rest.first_bytes(19))
     expect times[1..] == ["2027-01-12T09:00:00", "2027-01-12T09:00:00", "2027-01-12T09:00:01"]
   })
@@ -219,16 +244,16 @@ test "--now stands in for the clock, in the report and in the record" with scena
 test "--now has no effect on receipt times" with scenarios {
   now = each("0000-01-01T00:00:00Z", "2027-01-05T09:30:00Z", "9999-12-31T23:59:59Z")
   with_tool(() => {
-    text = report_at(now, dated_thread(["Approved"]))
+    text = report_on(dated_thread(["Approved"]), "--now {now}", now: none)
     expect text.contains("approved by maria@corp.example at 2027-01-05 10:00:00 UTC")
-    expect report_on("") == text
+    expect report_on("", now: none) == text
   })
 }
 
 test "a --now that isn't a time is a wrong argument" with scenarios {
   now = each("soon", "''", "2027-01-07", "2027-01-07T12:00:00", "2027-02-30T12:00:00Z")
   with_tool(() => {
-    outcome = run_command("--now {now} {command}")
+    outcome = run_tool("--now {now}", now: none)
     expect outcome.exit_code == 2 and outcome.stdout == "" and outcome.stderr.contains("--now")
     expect read_file("record.json") is none
   })
@@ -236,7 +261,7 @@ test "a --now that isn't a time is a wrong argument" with scenarios {
 
 test "an everyday approval is ready to set up" with scenarios {
   with_tool(() => {
-    expect report_at("2027-01-07T12:00:00Z", dated_thread(["Ann,\n\nApproved."])) == """
+    expect report_on(dated_thread(["Ann,\n\nApproved."])) == """
       Ready to set up (1)
       - VPN account for Ann
           from ann@corp.example at 2027-01-05 09:00:00 UTC, <1@corp.example>
@@ -256,7 +281,7 @@ test "an everyday approval is ready to set up" with scenarios {
 test "an everyday denial stands against a later approval" with scenarios {
   inbox = dated_thread(["Good afternoon all,\n\nDenied because there is no budget.", "Approved"])
   with_tool(() => {
-    expect report_at("2027-01-07T12:00:00Z", inbox).contains("""
+    expect report_on(inbox).contains("""
       Turned down (1)
       - VPN account for Ann
           from ann@corp.example at 2027-01-05 09:00:00 UTC, <1@corp.example>
@@ -278,7 +303,7 @@ test "replies that only look like everyday approvals leave the request waiting" 
   ])
 
   with_tool(() => {
-    text = report_at("2027-01-07T12:00:00Z", inbox)
+    text = report_on(inbox)
     expect text.starts_with("Ready to set up (0)\n\nWaiting (1)\n")
     expect text.count("because its unquoted text is no plain approval or denial") == 6
   })
@@ -297,15 +322,10 @@ const request_with_late_from = """
 test "a request that a run saw half delivered can still be approved" with scenarios {
   with_tool(() => {
     write_file("inbox", request_with_late_from.cut_text("From: ").0)
-    expect run_command(command).stderr.starts_with("approver: inbox: the last message is cut off")
-    text = report_at("2027-01-07T12:00:00Z", dated_thread(["Approved"]))
+    expect run_tool(now: none).stderr.starts_with("approver: inbox: the last message is cut off")
+    text = report_on(dated_thread(["Approved"]))
     expect text.starts_with("Ready to set up (1)")
   })
-}
-
-fn saved_requests() -> List<(Submission, State)> {
-  saved = read_file("record.json") else panic("nothing was saved")
-  Record.decode(saved).requests.values().map(request => (request.submission, request.state))
 }
 
 test "wherever one run's mailbox is cut off, the next run gets the requests right" with scenarios {
@@ -314,14 +334,14 @@ test "wherever one run's mailbox is cut off, the next run gets the requests righ
   thread = request_with_late_from + email_at(asked_at + 1h, maria, headers, "Approved")
   inbox = thread.replace("\n", each("\n", "\r\n"))
   with_tool(() => {
-    write_file("record.json", Record.new().encode())
-    expect report_at("2027-01-07T12:00:00Z", inbox).starts_with("Ready to set up (1)")
+    start_new_record()
+    expect report_on(inbox).starts_with("Ready to set up (1)")
     expected = saved_requests()
     for size in 0..inbox.size {
-      write_file("record.json", Record.new().encode())
+      start_new_record()
       write_file("inbox", inbox[..size])
-      _ = run_command("--now 2027-01-07T12:00:00Z {command}")
-      _ = report_at("2027-01-07T12:00:00Z", inbox)
+      _ = run_tool()
+      _ = report_on(inbox)
       expect (size, saved_requests()) == (size, expected)
     }
   })
@@ -329,9 +349,7 @@ test "wherever one run's mailbox is cut off, the next run gets the requests righ
 
 test "a request needs no body, even at the end of the mailbox" with scenarios {
   inbox = request_with_late_from.replace("\n", each("\n", "\r\n"))
-  with_tool(() => {
-    expect report_at("2027-01-07T12:00:00Z", inbox).contains("Waiting (1)")
-  })
+  with_tool(() => { expect report_on(inbox).contains("Waiting (1)") })
 }
 
 fn with_field(message: Str, field: Str) -> Text { message.replace("Subject:", "{field}\nSubject:") }
@@ -344,14 +362,14 @@ test "a request whose Content-Length takes in the manager's denial is pointed ou
     size = "May I have one?\n".size + denial.size
     request = with_field(ann_asks(3h), "Content-Length: {size}")
     write_file("inbox", request + denial + reply(maria, 1h, "Approved"))
-    expect run_command(command).stderr.starts_with(hidden_mail_warning)
+    expect run_tool(now: none).stderr.starts_with(hidden_mail_warning)
   })
 }
 
 test "a reply isn't taken for the folder's own data" with scenarios {
   with_tool(() => {
     denial = with_field(reply(maria, 1h, "Denied"), "X-IMAP: 1 2")
-    expect report_on(ann_asks(2h) + denial).contains("Turned down (1)")
+    expect report_on(ann_asks(2h) + denial, now: none).contains("Turned down (1)")
   })
 }
 
@@ -359,12 +377,12 @@ test "whatever size a message claims, the next one is read or the operator is to
   other_field = each("", "X-IMAP: 1 2\n")
   with_tool(() => {
     denial = reply(maria, 1h, "Denied")
-    _ = report_on(ann_asks(2h))
-    waiting = read_file("record.json") else panic("nothing was saved")
+    _ = report_on(ann_asks(2h), now: none)
+    waiting = saved_record()
     for size in 0..denial.size + 30 {
       write_file("record.json", waiting)
       write_file("inbox", with_field(ann_asks(2h), "{other_field}Content-Length: {size}") + denial)
-      outcome = run_command(command)
+      outcome = run_tool(now: none)
       is_read = outcome.stdout.contains("denied by maria")
       expect (size, outcome.stderr.starts_with(hidden_mail_warning)) == (size, not is_read)
       expect (size, outcome.stdout.starts_with("Warning: message 1 ")) == (size, not is_read)
@@ -379,7 +397,7 @@ test "no damage above a Content-Length keeps the operator from being told" (junk
     denial = reply(maria, 1h, "Denied")
     field = "{damage}\ncontent-length:{"May I have one?\n".size + denial.size}"
     write_file("inbox", with_field(ann_asks(2h), field) + denial)
-    outcome = run_command(command)
+    outcome = run_tool(now: none)
     is_read = outcome.stdout.contains("from maria") or outcome.stdout.contains("by maria")
 
     // The damage may hold a separator line, so the request needn't be the first message.
@@ -391,7 +409,8 @@ test "a body that's stored with its size and no quoting can't forge a reply" wit
   with_tool(() => {
     body = "Please.\n\n{reply(maria, 1h, "Approved")}Thanks"
     headers = "Subject: VPN account\nMessage-ID: <1@corp.example>\nContent-Length: {body.size + 1}"
-    expect report_on(email("ann@corp.example", 2h, headers, body)).contains("Waiting (1)")
+    expect report_on(email("ann@corp.example", 2h, headers, body), now: none)
+      .contains("Waiting (1)")
   })
 }
 
@@ -399,7 +418,7 @@ test "only the first message can be the folder's own data" with scenarios {
   with_tool(() => {
     data = email("MAILER-DAEMON", 1h, "Subject: DON'T DELETE THIS MESSAGE\nX-IMAP: 1 2", "Data")
     copies = each(1..4)
-    expect report_on(data.repeat(copies)).ends_with("not about accounts: {copies - 1}\n")
+    expect report_on(data.repeat(copies), now: none).ends_with("not about accounts: {copies - 1}\n")
   })
 }
 
@@ -494,7 +513,7 @@ test "each run's report matches a simple model" (
     write_file("staff.csv", "{staff}bob@corp.example,cho@corp.example\n")
     var first = 0
     for today in [days.0, days.1, days.2].sorted() {
-      text = report_at("{asked_at + today * 24h}", mail_between(first, today, letters, label))
+      text = report_on(mail_between(first, today, letters, label), now: asked_at + today * 24h)
       for employee in Employee.all {
         expect standing_in(text, employee) == expected_standing(employee, letters, today)
         expect text.contains("\n    from {employee.name}{label.text}@corp.example at ")
@@ -514,11 +533,11 @@ test "a reply that an older version ignored decides a request that's still open"
   now = each("2027-01-07T12:00:00Z", "2027-02-01T12:00:00Z")
   with_tool(() => {
     write_file("record.json", open_record)
-    text = report_at(now, dated_thread(["Ann,\n\nApproved."]))
+    text = report_on(dated_thread(["Ann,\n\nApproved."]), "--now {now}", now: none)
     expect text.starts_with("Ready to set up (1)") and not text.contains("ignored")
 
     before = Record.decode(open_record).requests.values()[0].history
-    saved = read_file("record.json") else panic("nothing was saved")
+    saved = saved_record()
     after = Record.decode(saved).requests.values()[0].history
     expect after.size == before.size + 1 and after[..before.size] == before
   })
@@ -527,14 +546,14 @@ test "a reply that an older version ignored decides a request that's still open"
 test "it stays ignored, and is listed once, if the request has expired" with scenarios {
   with_tool(() => {
     write_file("record.json", expired_record)
-    text = report_at("2027-02-01T12:00:00Z", dated_thread(["Ann,\n\nApproved."]))
+    text = report_on(dated_thread(["Ann,\n\nApproved."]), now: january(31, "12:00") + 24h)
     expect text.starts_with("Ready to set up (0)\n\nWaiting (0)\n\nTurned down (1)\n")
     expect text.count("ignored a reply") == 1
     expect read_file_bytes("record.json") == copy expired_record
   })
 }
 
-const monday = time.parse("2027-01-04T09:00:00Z") else panic("not a time")
+const monday = january(4, "09:00")
 
 // Ann's request `n` minutes after 09:00, and Maria's reply to it an hour later.
 fn exchange(n: Int, asked: Str, answered: Str, body: Str) -> Text {
@@ -548,14 +567,12 @@ fn exchange(n: Int, asked: Str, answered: Str, body: Str) -> Text {
     + email_at(monday + 1h + n * 1m, maria, answering, body)
 }
 
-const thursday = "2027-01-07T12:00:00Z"
-
 test "a reply only decides under the request's subject, apart from prefixes" with scenarios {
   inbox = exchange(1, "Admin account", "Re: Close the Admin account", "Approved")
     + exchange(2, "Payroll account", "Re: Payroll account closure", "Denied")
     + exchange(3, "Fwd: VPN account", "aw: RE: WG: VPN account", "Approved")
   with_tool(() => {
-    expect report_at(thursday, inbox) == """
+    expect report_on(inbox) == """
       Ready to set up (1)
       - Fwd: VPN account
           from ann@corp.example at 2027-01-04 09:03:00 UTC, <q3@corp.example>
@@ -589,7 +606,7 @@ test "a decision under other tags is shown with its subject" with scenarios {
     + exchange(2, "[help] VPN account", "[help] Re: VPN account", "Approved")
     + exchange(3, "Payroll account", "Re: [EXTERNAL] Payroll account", "Denied")
   with_tool(() => {
-    expect report_at(thursday, inbox) == """
+    expect report_on(inbox) == """
       Ready to set up (2)
       - [Admin] Wiki account
           from ann@corp.example at 2027-01-04 09:01:00 UTC, <q1@corp.example>
@@ -623,7 +640,7 @@ test "a recorded decision under another subject stands, and is shown with it" wi
   inbox = exchange(1, "Admin account", "Re: Close the Admin account", "Approved")
   with_tool(() => {
     write_file("record.json", other_subject_record)
-    expect report_at(thursday, inbox) == """
+    expect report_on(inbox) == """
       Ready to set up (1)
       - Admin account
           from ann@corp.example at 2027-01-04 09:01:00 UTC, <q1@corp.example>
@@ -653,7 +670,7 @@ test "Ann's name doesn't approve from a wrapped heading, or above an unmarked qu
   )
 
   with_tool(() => {
-    text = report_at(thursday, exchange(1, "VPN account", "Re: VPN account", body))
+    text = report_on(exchange(1, "VPN account", "Re: VPN account", body))
     expect text.starts_with("Ready to set up (0)\n\nWaiting (1)\n")
     expect text.contains(
       "UTC: \"{words}\"\n      because its unquoted text is no plain approval or denial\n"
@@ -678,7 +695,7 @@ test "an On heading, a colon in a later paragraph or after a denial changes noth
   )
 
   with_tool(() => {
-    text = report_at(thursday, exchange(1, "VPN account", "Re: VPN account", body))
+    text = report_on(exchange(1, "VPN account", "Re: VPN account", body))
     expect text.contains(
       "{decision} by maria@corp.example at 2027-01-04 10:01:00 UTC: \"{words}\"\n"
     )
@@ -703,7 +720,7 @@ test "the report begins with the warnings about mail that wasn't read" with scen
   hiding = with_field(lunch, "Content-Length: {"Noon?\n".size + denial.size}")
   with_tool(() => {
     write_file("inbox", request + hiding + denial + next.cut_text("Message-ID").0)
-    outcome = run_command("--now {thursday} {command}")
+    outcome = run_tool()
     expect outcome.exit_code == 0
     expect outcome.stderr == """
       approver: inbox: message 2 may hide other messages in its Content-Length
@@ -734,7 +751,7 @@ test "the report begins with the warnings about mail that wasn't read" with scen
 test "a report on a mailbox that was all read has no warning" with scenarios {
   (request, lunch, denial, next) = four_messages()
   with_tool(() => {
-    text = report_at(thursday, request + lunch + denial + next)
+    text = report_on(request + lunch + denial + next)
     expect text.starts_with("Ready to set up (0)\n\nWaiting (1)\n- Wiki account\n")
     expect text.contains("Turned down (1)\n- VPN account\n") and not text.contains("Warning")
   })
@@ -763,9 +780,9 @@ test "whatever a run warns of the mailbox, its report begins with, in mailbox or
 
   top = warnings.map(warning => "Warning: {warning}\n").join("")
   with_tool(() => {
-    write_file("record.json", Record.new().encode())
+    start_new_record()
     write_file("inbox", inbox)
-    outcome = run_command(command)
+    outcome = run_tool(now: none)
     expect outcome.exit_code == 0
     expect outcome.stderr == warnings.map(warning => "approver: inbox: {warning}\n").join("")
     expect outcome.stdout.cut_text("Ready to set up").0 == if top == "" { "" } else { "{top}\n" }
@@ -776,8 +793,8 @@ test "a first message that passes for the folder's data can't hide mail unnotice
   (request, lunch, denial, _) = four_messages()
   hiding = with_field(lunch, "X-IMAP: 1 2\nContent-Length: {"Noon?\n".size + denial.size}")
   with_tool(() => {
-    expect report_at(thursday, request).contains("Waiting (1)")
-    expect report_at(thursday, hiding + denial).starts_with("Warning: message 1 may hide other")
+    expect report_on(request).contains("Waiting (1)")
+    expect report_on(hiding + denial).starts_with("Warning: message 1 may hide other")
   })
 }
 
@@ -786,7 +803,7 @@ test "a courtesy beside a decision leaves it alone, and one inside it voids it" 
     + exchange(2, "Wiki account", "Re: Wiki account", "Sure approved thanks")
     + exchange(3, "Admin account", "Re: Admin account", "OK not approved")
   with_tool(() => {
-    text = report_at(thursday, inbox)
+    text = report_on(inbox)
     expect text.starts_with("Ready to set up (1)\n- Wiki account\n")
     expect text.contains("Waiting (1)\n- VPN account\n")
     expect text.contains("Turned down (1)\n- Admin account\n")
@@ -801,12 +818,11 @@ test "a reply with no text is a follow-up, unless it's automatic" with scenarios
   with_tool(() => {
     fields = "Auto-Submitted: {field}\nContent-Type: image/png"
     picture = with_field(reply(maria, 1h, "Away"), fields)
-    expect report_on(ann_asks(3h) + picture).contains("because it's damaged, or has no text")
-    expect report_on(reply(maria, 2h, "Approved")).starts_with(section)
+    expect report_on(ann_asks(3h) + picture, now: none)
+      .contains("because it's damaged, or has no text")
+    expect report_on(reply(maria, 2h, "Approved"), now: none).starts_with(section)
   })
 }
-
-fn run_with(options: Str) -> CommandResult { run_command("--now {thursday} {options} {command}") }
 
 // The record has Ann's q1 as approved and her q2 as waiting. New mail approves q2 and a q3.
 fn with_requests(scene: fn()) {
@@ -814,10 +830,7 @@ fn with_requests(scene: fn()) {
   new_mail = exchange(2, "Wiki account", "Re: Wiki account", "Approved")
     + exchange(3, "CRM account", "Re: CRM account", "Approved")
   with_tool(() => {
-    _ = report_at(
-      thursday,
-      exchange(1, "VPN account", "Re: VPN account", "Approved") + second_request,
-    )
+    _ = report_on(exchange(1, "VPN account", "Re: VPN account", "Approved") + second_request)
     write_file("inbox", new_mail)
     scene()
   })
@@ -831,7 +844,7 @@ test "an id may have angle brackets or be repeated, and a blank note is none" wi
   )
   note = each("", "--note ''", "--note ' \t\u{a0}'")
   with_requests(() => {
-    text = run_with("--all --set-up {ids} --by ' IT@Corp.example' {note}").stdout
+    text = run_tool("--all --set-up {ids} --by ' IT@Corp.example' {note}").stdout
     expect text.contains("Finished (1)\n- VPN account\n") and text.count("set up by") == 1
     expect text.contains("\n    set up by it@corp.example at 2027-01-07 12:00:00 UTC\n")
   })
@@ -839,8 +852,8 @@ test "an id may have angle brackets or be repeated, and a blank note is none" wi
 
 test "an id may start with a dash" with scenarios {
   with_tool(() => {
-    _ = report_on(ann_asks(1h, "-x"))
-    outcome = run_with("--dismiss -x@corp.example --by it@corp.example --note spam")
+    _ = report_on(ann_asks(1h, "-x"), now: none)
+    outcome = run_tool("--dismiss -x@corp.example --by it@corp.example --note spam")
     expect outcome.stdout.ends_with("Finished, not shown: 1\n")
   })
 }
@@ -856,15 +869,15 @@ test "one refused id leaves the record as it was, and gets no report" with scena
 
   with_requests(() => {
     saved = read_file("record.json")
-    expect run_with("--set-up q1@corp.example --set-up '{id}' --by it@corp.example")
-      == failure("<{id}>: {reason}\napprover: nothing was recorded")
+    expect run_tool("--set-up q1@corp.example --set-up '{id}' --by it@corp.example")
+      == refusal(id, reason)
     expect read_file("record.json") == saved
   })
 }
 
 test "a refusal starts no record, and its ids can't add a line" with scenarios {
   with_tool(() => {
-    outcome = run_with("--set-up a --set-up 'b\nc' --by it@corp.example")
+    outcome = run_tool("--set-up a --set-up 'b\nc' --by it@corp.example")
     expect outcome.exit_code == 1 and outcome.stdout == "" and outcome.stderr.lines().size == 3
     expect read_file("record.json") is none
   })
@@ -890,21 +903,19 @@ test "an action with the wrong options is a wrong argument" with scenarios {
 
   with_requests(() => {
     saved = read_file("record.json")
-    outcome = run_with(options)
+    outcome = run_tool(options)
     expect outcome.exit_code == 2 and outcome.stdout == "" and outcome.stderr.contains(named)
     expect read_file("record.json") == saved
   })
 }
 
 test "whatever fails, an action and its run's mail are both recorded or neither is" with scenarios {
-  with_requests(
-    () => check_all_or_nothing("--set-up q1@corp.example --by it@corp.example {command}")
-  )
+  with_requests(() => check_all_or_nothing("--set-up q1@corp.example --by it@corp.example {files}"))
 }
 
 test "two operators at once can't both set an account up" with scenarios {
   with_requests(() => {
-    setting_up = "--now {thursday} --set-up q1@corp.example {command} --by"
+    setting_up = "--now {noon} --set-up q1@corp.example {files} --by"
     check_concurrent("{setting_up} it@corp.example", "{setting_up} desk@corp.example")
   })
 }
@@ -919,14 +930,6 @@ fn answer(id: Int, parent: Int, name: Str, delay: Duration, subject: Str, body: 
     In-Reply-To: <{parent}@corp.example>
     """
   email_at(monday + delay, "{name}@corp.example", headers, body)
-}
-
-fn run_on(day_and_time: Str, options: Str) -> CommandResult {
-  run_command("--now 2027-01-{day_and_time}:00Z {options} {command}")
-}
-
-fn refusal(id: Str, reason: Str) -> CommandResult {
-  failure("<{id}>: {reason}\napprover: nothing was recorded")
 }
 
 test "two weeks of work on a record that an older version saved" with scenarios {
@@ -944,55 +947,58 @@ test "two weeks of work on a record that an older version saved" with scenarios 
     write_file("record.json", six_requests)
     write_file("staff.csv", staff + others)
     twice = "--set-up '<1@corp.example>' --set-up 1@corp.example"
-    expect run_on("04T13:00", "{twice} --by IT@corp.example --note 'login ann'").stdout == """
-      To check (1)
-      - Wiki account for Bob
-          from bob@corp.example at 2027-01-04 09:10:00 UTC, <2@corp.example>
-          approved by maria@corp.example at 2027-01-04 10:10:00 UTC: "Approved."
-          ignored a reply from maria@corp.example at 2027-01-04 10:20:00 UTC: "Wait, hold off."
-            because the request had already been decided
-          in this state since the run at 2027-01-04 12:00:00 UTC
+    expect run_tool("{twice} --by IT@corp.example --note 'login ann'", january(4, "13:00")).stdout
+      == """
+        To check (1)
+        - Wiki account for Bob
+            from bob@corp.example at 2027-01-04 09:10:00 UTC, <2@corp.example>
+            approved by maria@corp.example at 2027-01-04 10:10:00 UTC: "Approved."
+            ignored a reply from maria@corp.example at 2027-01-04 10:20:00 UTC: "Wait, hold off."
+              because the request had already been decided
+            in this state since the run at 2027-01-04 12:00:00 UTC
 
-      Ready to set up (1)
-      - Payroll account for Cho
-          from cho@corp.example at 2027-01-04 09:50:00 UTC, <6@corp.example>
-          approved by omar@corp.example at 2027-01-04 10:30:00 UTC: "Approved."
-          ignored a reply from omar@corp.example at 2027-01-04 10:05:00 UTC: "Why?"
-            because its unquoted text is no plain approval or denial
-          ignored a reply from cho@corp.example at 2027-01-04 10:40:00 UTC: "Thank you."
-            because the request had already been decided
-          in this state since the run at 2027-01-04 12:00:00 UTC
+        Ready to set up (1)
+        - Payroll account for Cho
+            from cho@corp.example at 2027-01-04 09:50:00 UTC, <6@corp.example>
+            approved by omar@corp.example at 2027-01-04 10:30:00 UTC: "Approved."
+            ignored a reply from omar@corp.example at 2027-01-04 10:05:00 UTC: "Why?"
+              because its unquoted text is no plain approval or denial
+            ignored a reply from cho@corp.example at 2027-01-04 10:40:00 UTC: "Thank you."
+              because the request had already been decided
+            in this state since the run at 2027-01-04 12:00:00 UTC
 
-      Waiting (3)
-      - CRM account for Cho
-          from cho@corp.example at 2027-01-04 09:20:00 UTC, <3@corp.example>
-          awaiting approval by omar@corp.example until 2027-01-11 09:20:00 UTC
-          in this state since the run at 2027-01-04 12:00:00 UTC
-      - Your account statement
-          from offers@bank.example at 2027-01-04 09:30:00 UTC, <news@bank.example>
-          received, but the directory lists nobody else as the requester's manager
-          in this state since the run at 2027-01-04 12:00:00 UTC
-      - Mail account for Bob
-          from bob@corp.example at 2027-01-04 09:40:00 UTC, <5@corp.example>
-          awaiting approval by maria@corp.example until 2027-01-11 09:40:00 UTC
-          in this state since the run at 2027-01-04 12:00:00 UTC
+        Waiting (3)
+        - CRM account for Cho
+            from cho@corp.example at 2027-01-04 09:20:00 UTC, <3@corp.example>
+            awaiting approval by omar@corp.example until 2027-01-11 09:20:00 UTC
+            in this state since the run at 2027-01-04 12:00:00 UTC
+        - Your account statement
+            from offers@bank.example at 2027-01-04 09:30:00 UTC, <news@bank.example>
+            received, but the directory lists nobody else as the requester's manager
+            in this state since the run at 2027-01-04 12:00:00 UTC
+        - Mail account for Bob
+            from bob@corp.example at 2027-01-04 09:40:00 UTC, <5@corp.example>
+            awaiting approval by maria@corp.example until 2027-01-11 09:40:00 UTC
+            in this state since the run at 2027-01-04 12:00:00 UTC
 
-      Turned down (0)
+        Turned down (0)
 
-      Messages not about accounts: 0
-      Finished, not shown: 1
+        Messages not about accounts: 0
+        Finished, not shown: 1
 
-      """
+        """
 
     // The operator hasn't seen the approval of 3, so it can't be set up or stay dismissed.
     write_file("inbox", early_mail)
-    expect run_on("05T09:00", "--set-up 6@corp.example --set-up 3@corp.example {by_it}")
+    expect run_tool("--set-up 6@corp.example --set-up 3@corp.example {by_it}", january(5, "09:00"))
       == refusal("3@corp.example", "the record doesn't show it as approved")
-    expect run_on("05T09:05", "--dismiss 2@corp.example --by Bob@corp.example --note 'no matter'")
-      == refusal("2@corp.example", "the operator is its requester")
-    expect run_on("05T09:10", "--dismiss news@bank.example {by_it}").exit_code == 2
+    expect run_tool(
+      "--dismiss 2@corp.example --by Bob@corp.example --note 'no matter'",
+      january(5, "09:05"),
+    ) == refusal("2@corp.example", "the operator is its requester")
+    expect run_tool("--dismiss news@bank.example {by_it}", january(5, "09:10")).exit_code == 2
     ids = ["news@bank", "3@corp", "5@corp", "2@corp"].map(id => "--dismiss {id}.example").join(" ")
-    expect run_on("05T09:15", "{ids} {by_it} --note 'not needed'").stdout == """
+    expect run_tool("{ids} {by_it} --note 'not needed'", january(5, "09:15")).stdout == """
       Ready to set up (2)
       - CRM account for Cho
           from cho@corp.example at 2027-01-04 09:20:00 UTC, <3@corp.example>
@@ -1021,7 +1027,7 @@ test "two weeks of work on a record that an older version saved" with scenarios 
     write_file("inbox", early_mail + late_mail)
     write_file("staff.csv", "employee,manager\n{others}")
     ready = "--set-up 6@corp.example --set-up 2@corp.example"
-    expect run_on("20T09:00", "{ready} {by_it}").stdout == """
+    expect run_tool("{ready} {by_it}", january(20, "09:00")).stdout == """
       To check (2)
       - VPN account for Ann
           from ann@corp.example at 2027-01-04 09:00:00 UTC, <1@corp.example>
@@ -1058,10 +1064,10 @@ test "two weeks of work on a record that an older version saved" with scenarios 
 
       """
 
-    expect run_on("20T10:00", "--set-up 1@corp.example {by_it}")
+    expect run_tool("--set-up 1@corp.example {by_it}", january(20, "10:00"))
       == refusal("1@corp.example", "it has already been set up")
     closing = "--all --dismiss 1@corp.example {by_it} --note 'account closed'"
-    expect run_on("20T11:00", closing).stdout == """
+    expect run_tool(closing, january(20, "11:00")).stdout == """
       To check (1)
       - Payroll account for Cho
           from cho@corp.example at 2027-01-04 09:50:00 UTC, <6@corp.example>
@@ -1188,8 +1194,7 @@ fn Standing.text(self) -> Text {
 
 // The saved histories, without their actions.
 fn histories_in(file: Str) -> List<List<Entry>> {
-  saved = read_file(file) else panic("nothing was saved")
-  Record.decode(saved).requests.values().map(request => {
+  Record.decode(saved_record(file)).requests.values().map(request => {
     request.history.filter(entry => entry.event is not :finished(_))
   })
 }
@@ -1208,7 +1213,7 @@ test "actions match a simple model, and change nothing else in the record" (
 
       if visit.other_letter is some(letter) { letters.push(letter) }
       write_file("inbox", mail_between(0, 9, letters, label))
-      now = "--now {asked_at + visit.today * 24h}"
+      now = asked_at + visit.today * 24h
 
       var options = ""
       if visit.action is some((kind, employee)) {
@@ -1219,7 +1224,7 @@ test "actions match a simple model, and change nothing else in the record" (
         edit standing = standings[Int(employee)]
         if operator == employee.name or not standing.can_take(kind) {
           saved = read_file("record.json")
-          outcome = run_command("{now} {options} {command}")
+          outcome = run_tool(options, now)
           expect outcome.exit_code == 1 and outcome.stdout == ""
           expect read_file("record.json") == saved
           options = ""
@@ -1229,14 +1234,14 @@ test "actions match a simple model, and change nothing else in the record" (
         }
       }
 
-      text = run_command("{now} --all {options} {command}").stdout
+      text = run_tool("--all {options}", now).stdout
       for employee in Employee.all {
         standings[Int(employee)].read_mail(employee, letters, visit.today)
         expect standing_in(text, employee) == standings[Int(employee)].text()
       }
 
       expect text.count("UTC: \"why\"") == standings.sum(standing => standing.actions.size)
-      _ = run_command("{now} inbox staff.csv untouched.json")
+      _ = run_command("--now {now} inbox staff.csv untouched.json")
       expect histories_in("record.json") == histories_in("untouched.json")
     }
   })
@@ -1249,15 +1254,17 @@ test "what a requester once did under another label stands, and can't be done ag
     with scenarios {
   with_tool(() => {
     write_file("record.json", own_labels_record)
-    expect run_on("04T14:00", "--dismiss 1@corp.example --by Ann+IT@corp.example --note mine")
-      == refusal("1@corp.example", "the operator is its requester")
-    expect run_on("04T14:00", "--all").stdout.contains("""
+    expect run_tool(
+      "--dismiss 1@corp.example --by Ann+IT@corp.example --note mine",
+      january(4, "14:00"),
+    ) == refusal("1@corp.example", "the operator is its requester")
+    expect run_tool("--all", january(4, "14:00")).stdout.contains("""
       - VPN account
           from ann+vpn@corp.example at 2027-01-04 09:01:00 UTC, <1@corp.example>
           approved by ann@corp.example at 2027-01-04 10:01:00 UTC: "Approved."
           set up by ann@corp.example at 2027-01-04 13:00:00 UTC
       """)
-    expect run_on("04T14:00", "").stdout.ends_with("Finished, not shown: 2\n")
+    expect run_tool("", january(4, "14:00")).stdout.ends_with("Finished, not shown: 2\n")
   })
 }
 
@@ -1266,7 +1273,7 @@ test "a request that awaited its requester's other label can't be approved by it
     write_file("record.json", own_labels_record)
     write_file("staff.csv", "employee,manager\nann@corp.example,ann+boss@corp.example\n")
     write_file("inbox", answer(12, 2, "ann+boss", 2h, "Wiki account", "Approved."))
-    expect run_on("04T14:00", "--all").stdout.contains("""
+    expect run_tool("--all", january(4, "14:00")).stdout.contains("""
       <2@corp.example>
           received, but the directory lists nobody else as the requester's manager
           ignored a reply from ann+boss@corp.example at 2027-01-04 11:00:00 UTC: "Approved."
@@ -1297,7 +1304,7 @@ test "a request from a plus address goes to the employee's manager" with scenari
     + answering(3, "omar", "Lab account for Cho", "Denied.")
   with_tool(() => {
     write_file("staff.csv", three_staff)
-    expect report_at(thursday, inbox) == """
+    expect report_on(inbox) == """
       Ready to set up (1)
       - VPN account for Ann
           from ann+vpn@corp.example at 2027-01-07 09:01:00 UTC, <1@corp.example>
@@ -1333,7 +1340,7 @@ test "a manager for the whole address comes first, unless it's blank" with scena
     + answering(2, "maria", "Second lab account for Ann", "Approved.")
   with_tool(() => {
     write_file("staff.csv", three_staff + rows)
-    expect report_at(thursday, inbox) == """
+    expect report_on(inbox) == """
       Ready to set up (1)
       - Second lab account for Ann
           from ann+lab+2@corp.example at 2027-01-07 09:02:00 UTC, <2@corp.example>
@@ -1369,7 +1376,7 @@ test "an address that only looks like an employee's has no manager" with scenari
     + answering(5, "maria", "Mail account", "Approved.")
   with_tool(() => {
     write_file("staff.csv", three_staff)
-    expect report_at(thursday, inbox) == """
+    expect report_on(inbox) == """
       Ready to set up (0)
 
       Waiting (5)
@@ -1411,7 +1418,7 @@ test "a manager's plus address decides nothing, and an operator's is kept" with 
   approval = answer(12, 1, "maria", 76h + 1m, subject, "Approved.")
   with_tool(() => {
     write_file("staff.csv", three_staff)
-    expect report_at(thursday, inbox) == """
+    expect report_on(inbox) == """
       Ready to set up (0)
 
       Waiting (1)
@@ -1427,7 +1434,7 @@ test "a manager's plus address decides nothing, and an operator's is kept" with 
       Messages not about accounts: 0
 
       """
-    expect report_at("2027-01-07T15:00:00Z", inbox + approval) == """
+    expect report_on(inbox + approval, now: january(7, "15:00")) == """
       Ready to set up (1)
       - VPN account for Ann
           from ann+vpn@corp.example at 2027-01-07 09:01:00 UTC, <1@corp.example>
@@ -1443,28 +1450,30 @@ test "a manager's plus address decides nothing, and an operator's is kept" with 
       Messages not about accounts: 0
 
       """
-    expect run_on("07T15:30", "--set-up 1@corp.example --by ann@corp.example")
+    expect run_tool("--set-up 1@corp.example --by ann@corp.example", january(7, "15:30"))
       == refusal("1@corp.example", "the operator is its requester")
-    expect run_on("07T16:00", "--all --set-up 1@corp.example --by it+desk@corp.example").stdout
-      == """
-        Ready to set up (0)
+    expect run_tool(
+      "--all --set-up 1@corp.example --by it+desk@corp.example",
+      january(7, "16:00"),
+    ).stdout == """
+      Ready to set up (0)
 
-        Waiting (0)
+      Waiting (0)
 
-        Turned down (0)
+      Turned down (0)
 
-        Finished (1)
-        - VPN account for Ann
-            from ann+vpn@corp.example at 2027-01-07 09:01:00 UTC, <1@corp.example>
-            approved by maria@corp.example at 2027-01-07 13:01:00 UTC: "Approved."
-            ignored a reply from maria+it@corp.example at 2027-01-07 10:01:00 UTC: "Approved."
-              because it isn't from the requester's manager
-            set up by it+desk@corp.example at 2027-01-07 16:00:00 UTC
-            in this state since the run at 2027-01-07 15:00:00 UTC
+      Finished (1)
+      - VPN account for Ann
+          from ann+vpn@corp.example at 2027-01-07 09:01:00 UTC, <1@corp.example>
+          approved by maria@corp.example at 2027-01-07 13:01:00 UTC: "Approved."
+          ignored a reply from maria+it@corp.example at 2027-01-07 10:01:00 UTC: "Approved."
+            because it isn't from the requester's manager
+          set up by it+desk@corp.example at 2027-01-07 16:00:00 UTC
+          in this state since the run at 2027-01-07 15:00:00 UTC
 
-        Messages not about accounts: 0
+      Messages not about accounts: 0
 
-        """
+      """
   })
 }
 
@@ -1481,7 +1490,7 @@ test "an older record's open request gets its manager, and its expired one stays
   with_tool(() => {
     write_file("record.json", plus_requests)
     write_file("staff.csv", three_staff)
-    expect report_at("2027-01-08T12:00:00Z", inbox) == """
+    expect report_on(inbox, now: january(8, "12:00")) == """
       Ready to set up (1)
       - VPN account for Ann
           from ann+vpn@corp.example at 2027-01-07 09:02:00 UTC, <2@corp.example>
@@ -1533,9 +1542,9 @@ fn left_waiting(words: Str) -> Text {
 
 // Sets Ann's approved account up, in the run that first sees this later reply from Maria.
 fn report_after_set_up(later_reply: Str) -> Text {
-  _ = report_at(thursday, answered("Approved."))
+  _ = report_on(answered("Approved."))
   write_file("inbox", later_reply)
-  run_on("07T14:00", "--set-up 1@corp.example --by it@corp.example").stdout
+  run_tool("--set-up 1@corp.example --by it@corp.example", january(7, "14:00")).stdout
 }
 
 fn second_answer(body: Str) -> Text { answer(31, 1, "maria", 76h, vpn, body) }
@@ -1551,8 +1560,8 @@ test "a denial just above the quote's heading takes an approval back, and is sho
 
   body = "{own}\nOn 7 Jan 2027, Ann Lee wrote:\n> Please set this up."
   with_tool(() => {
-    expect report_at(thursday, answered(body)) == left_waiting(words)
-    write_file("record.json", Record.new().encode())
+    expect report_on(answered(body)) == left_waiting(words)
+    start_new_record()
     text = report_after_set_up(second_answer(body))
     expect text.starts_with("To check (1)\n") and text.contains("UTC: \"{words}\"\n")
   })
@@ -1561,7 +1570,7 @@ test "a denial just above the quote's heading takes an approval back, and is sho
 test "a heading that's wrapped isn't the manager's words" with scenarios {
   body = "Approved.\nOn Thu, 7 Jan 2027 at 09:01, Ann Lee\n<ann@corp.example> wrote:\n> Please."
   with_tool(() => {
-    text = report_at(thursday, answered(body))
+    text = report_on(answered(body))
     expect text.contains(
       "approved by maria@corp.example at 2027-01-07 10:01:00 UTC: \"Approved.\"\n"
     )
@@ -1584,7 +1593,7 @@ test "mail that follows a broken delivery isn't read, and gets a warning" with s
   broken = cut_after(printer_note(), "jammed") + second_answer("Wait, hold off.")
   with_tool(() => {
     write_file("inbox", answered("Approved.") + broken)
-    outcome = run_with("")
+    outcome = run_tool()
     expect outcome.exit_code == 0 and outcome.stderr.starts_with("approver: inbox: {cut_off(3)}\n")
     expect outcome.stdout == """
       Warning: message 3 may be cut off, and may hide another message
@@ -1614,7 +1623,7 @@ test "a message that's cut off decides nothing, but can be a request" with scena
     + asking(3, "cho@corp.example", "VPN account for Cho").replace("Please set this up.", escaped)
   with_tool(() => {
     write_file("staff.csv", three_staff)
-    expect report_at(thursday, inbox) == """
+    expect report_on(inbox) == """
       Warning: message 2 may be cut off, and may hide another message
       Warning: message 3 may be cut off, and may hide another message
 
@@ -1667,8 +1676,8 @@ test "wherever a delivery breaks off, the next message is read or the operator i
       // Here the next separator can't be told from an escaped line, as README.md says.
       if kept.ends_with("\n>") { continue }
 
-      write_file("record.json", Record.new().encode())
-      text = report_at(thursday, request + kept + next)
+      start_new_record()
+      text = report_on(request + kept + next)
       is_read = text.contains("UTC: \"Wait.\"\n")
       is_told = [1, 2].any(number => text.starts_with("Warning: {cut_off(number)}\n\n"))
       expect (kept, is_read or is_told) == (kept, true)
@@ -1687,7 +1696,7 @@ test "wherever a delivery breaks off, the next message is read or the operator i
 test "a cut in a request's From field doesn't change whose request it is" with scenarios {
   request = request_with_late_from.replace("ann@corp.example", "ann@corp.example.org")
   with_tool(() => {
-    text = report_at(thursday, cut_after(request, "ann@corp.example") + printer_note())
+    text = report_on(cut_after(request, "ann@corp.example") + printer_note())
     expect text.starts_with("Warning: {cut_off(1)}\n") and text.contains("from a malformed sender")
   })
 }
@@ -1706,7 +1715,7 @@ test "whole mail that only mentions a From gets no warning" with scenarios {
 
   approval = with_field(answering(1, "maria", vpn, "Approved.\n\n{line}"), field)
   with_tool(() => {
-    text = report_at(thursday, asking(1, "ann@corp.example", vpn) + approval)
+    text = report_on(asking(1, "ann@corp.example", vpn) + approval)
     expect text.starts_with("Ready to set up (1)\n")
   })
 }
@@ -1729,8 +1738,8 @@ test "an approval that's taken back decides nothing, and is a follow-up" with sc
   field = "Content-Type: text/plain; charset=utf-8; format={format}"
   words = body.words().list().join(" ")
   with_tool(() => {
-    expect report_at(thursday, with_field(answered(body), field)) == left_waiting(words)
-    write_file("record.json", Record.new().encode())
+    expect report_on(with_field(answered(body), field)) == left_waiting(words)
+    start_new_record()
     text = report_after_set_up(with_field(second_answer(body), field))
     expect text.starts_with("To check (1)\n") and text.contains("UTC: \"{words}\"\n")
   })
@@ -1744,8 +1753,8 @@ test "an approval that only mentions a listed word approves, and is no follow-up
   )
 
   with_tool(() => {
-    expect report_at(thursday, answered(body)).starts_with("Ready to set up (1)\n")
-    write_file("record.json", Record.new().encode())
+    expect report_on(answered(body)).starts_with("Ready to set up (1)\n")
+    start_new_record()
     expect report_after_set_up(second_answer(body)).ends_with("Finished, not shown: 1\n")
   })
 }
@@ -1757,7 +1766,5 @@ test "a decision that's quoted with a colon or a semicolon is ignored, and shown
     (": Denied\n\nWho wrote this?", ": Denied Who wrote this?"),
   )
 
-  with_tool(() => {
-    expect report_at(thursday, answered(body)) == left_waiting(words)
-  })
+  with_tool(() => { expect report_on(answered(body)) == left_waiting(words) })
 }
