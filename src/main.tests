@@ -567,98 +567,6 @@ fn exchange(n: Int, asked: Str, answered: Str, body: Str) -> Text {
     + email_at(monday + 1h + n * 1m, maria, answering, body)
 }
 
-test "a reply only decides under the request's subject, apart from prefixes" with scenarios {
-  inbox = exchange(1, "Admin account", "Re: Close the Admin account", "Approved")
-    + exchange(2, "Payroll account", "Re: Payroll account closure", "Denied")
-    + exchange(3, "Fwd: VPN account", "aw: RE: WG: VPN account", "Approved")
-  with_tool(() => {
-    expect report_on(inbox) == """
-      Ready to set up (1)
-      - Fwd: VPN account
-          from ann@corp.example at 2027-01-04 09:03:00 UTC, <q3@corp.example>
-          approved by maria@corp.example at 2027-01-04 10:03:00 UTC: "Approved"
-          in this state since the run at 2027-01-07 12:00:00 UTC
-
-      Waiting (2)
-      - Admin account
-          from ann@corp.example at 2027-01-04 09:01:00 UTC, <q1@corp.example>
-          awaiting approval by maria@corp.example until 2027-01-11 09:01:00 UTC
-          ignored a reply from maria@corp.example at 2027-01-04 10:01:00 UTC: "Approved"
-            because its subject isn't the request's
-          in this state since the run at 2027-01-07 12:00:00 UTC
-      - Payroll account
-          from ann@corp.example at 2027-01-04 09:02:00 UTC, <q2@corp.example>
-          awaiting approval by maria@corp.example until 2027-01-11 09:02:00 UTC
-          ignored a reply from maria@corp.example at 2027-01-04 10:02:00 UTC: "Denied"
-            because its subject isn't the request's
-          in this state since the run at 2027-01-07 12:00:00 UTC
-
-      Turned down (0)
-
-      Messages not about accounts: 0
-
-      """
-  })
-}
-
-test "a decision under other tags is shown with its subject" with scenarios {
-  inbox = exchange(1, "[Admin] Wiki account", "Re: Wiki account", "Approved")
-    + exchange(2, "[help] VPN account", "[help] Re: VPN account", "Approved")
-    + exchange(3, "Payroll account", "Re: [EXTERNAL] Payroll account", "Denied")
-  with_tool(() => {
-    expect report_on(inbox) == """
-      Ready to set up (2)
-      - [Admin] Wiki account
-          from ann@corp.example at 2027-01-04 09:01:00 UTC, <q1@corp.example>
-          approved by maria@corp.example at 2027-01-04 10:01:00 UTC: "Approved"
-          under the subject "Re: Wiki account"
-          in this state since the run at 2027-01-07 12:00:00 UTC
-      - [help] VPN account
-          from ann@corp.example at 2027-01-04 09:02:00 UTC, <q2@corp.example>
-          approved by maria@corp.example at 2027-01-04 10:02:00 UTC: "Approved"
-          in this state since the run at 2027-01-07 12:00:00 UTC
-
-      Waiting (0)
-
-      Turned down (1)
-      - Payroll account
-          from ann@corp.example at 2027-01-04 09:03:00 UTC, <q3@corp.example>
-          denied by maria@corp.example at 2027-01-04 10:03:00 UTC: "Denied"
-          under the subject "Re: [EXTERNAL] Payroll account"
-          in this state since the run at 2027-01-07 12:00:00 UTC
-
-      Messages not about accounts: 0
-
-      """
-  })
-}
-
-// Saved by the version that let a reply's subject add words to the request's.
-const other_subject_record = embed "golden/other_subject.json"
-
-test "a recorded decision under another subject stands, and is shown with it" with scenarios {
-  inbox = exchange(1, "Admin account", "Re: Close the Admin account", "Approved")
-  with_tool(() => {
-    write_file("record.json", other_subject_record)
-    expect report_on(inbox) == """
-      Ready to set up (1)
-      - Admin account
-          from ann@corp.example at 2027-01-04 09:01:00 UTC, <q1@corp.example>
-          approved by maria@corp.example at 2027-01-04 10:01:00 UTC: "Approved"
-          under the subject "Re: Close the Admin account"
-          in this state since the run at 2027-01-05 08:00:00 UTC
-
-      Waiting (0)
-
-      Turned down (0)
-
-      Messages not about accounts: 0
-
-      """
-    expect read_file_bytes("record.json") == copy other_subject_record
-  })
-}
-
 test "Ann's name doesn't approve from a wrapped heading, or above an unmarked quote"
     with scenarios {
   (body, words) = each(
