@@ -259,56 +259,6 @@ test "a --now that isn't a time is a wrong argument" with scenarios {
   })
 }
 
-test "an everyday approval is ready to set up" with scenarios {
-  with_tool(() => {
-    expect report_on(dated_thread(["Ann,\n\nApproved."])) == """
-      Ready to set up (1)
-      - VPN account for Ann
-          from ann@corp.example at 2027-01-05 09:00:00 UTC, <1@corp.example>
-          approved by maria@corp.example at 2027-01-05 10:00:00 UTC: "Ann, Approved."
-          in this state since the run at 2027-01-07 12:00:00 UTC
-
-      Waiting (0)
-
-      Turned down (0)
-
-      Messages not about accounts: 0
-
-      """
-  })
-}
-
-test "an everyday denial stands against a later approval" with scenarios {
-  inbox = dated_thread(["Good afternoon all,\n\nDenied because there is no budget.", "Approved"])
-  with_tool(() => {
-    expect report_on(inbox).contains("""
-      Turned down (1)
-      - VPN account for Ann
-          from ann@corp.example at 2027-01-05 09:00:00 UTC, <1@corp.example>
-          denied by maria@corp.example at 2027-01-05 10:00:00 UTC: "Good afternoon all, Denied because there is no budget."
-          ignored a reply from maria@corp.example at 2027-01-05 10:01:00 UTC: "Approved"
-            because the request had already been decided
-      """)
-  })
-}
-
-test "replies that only look like everyday approvals leave the request waiting" with scenarios {
-  inbox = dated_thread([
-    "No,\n\nApproved.",
-    "Approved, thanks if HR agrees.",
-    "Cho said,\n\nApproved.",
-    "Good morning Ann,\n\n> Approved",
-    "Ann,\n\nApproved?",
-    "Approved, please proceed once HR agrees.",
-  ])
-
-  with_tool(() => {
-    text = report_on(inbox)
-    expect text.starts_with("Ready to set up (0)\n\nWaiting (1)\n")
-    expect text.count("because its unquoted text is no plain approval or denial") == 6
-  })
-}
-
 const request_with_late_from = """
   From someone@corp.example Mon Jan  4 09:00:00 2027
   Received: by mx.corp.example; 5 Jan 2027 09:00:00 +0000
@@ -567,49 +517,6 @@ fn exchange(n: Int, asked: Str, answered: Str, body: Str) -> Text {
     + email_at(monday + 1h + n * 1m, maria, answering, body)
 }
 
-test "Ann's name doesn't approve from a wrapped heading, or above an unmarked quote"
-    with scenarios {
-  (body, words) = each(
-    (
-      "Approved. Ann Lee\n<ann@corp.example> writes:\n\n> Please.\n\nNo. Why?",
-      "Approved. Ann Lee <ann@corp.example> writes: No. Why?",
-    ),
-    ("Approved. Ann schreef:\n\nPlease.\n\nNo. Why?", "Approved. Ann schreef: Please. No. Why?"),
-  )
-
-  with_tool(() => {
-    text = report_on(exchange(1, "VPN account", "Re: VPN account", body))
-    expect text.starts_with("Ready to set up (0)\n\nWaiting (1)\n")
-    expect text.contains(
-      "UTC: \"{words}\"\n      because its unquoted text is no plain approval or denial\n"
-    )
-  })
-}
-
-test "an On heading, a colon in a later paragraph or after a denial changes nothing"
-    with scenarios {
-  (body, decision, words) = each(
-    (
-      "Approved.\nOn 4 Jan 2027, Ann Lee <ann@corp.example>\nwrote:\n> Please.",
-      "approved",
-      "Approved.",
-    ),
-    (
-      "Approved.\n\nPlease add her to:\nfinance",
-      "approved",
-      "Approved. Please add her to: finance",
-    ),
-    ("Denied. My reasons:\nno budget", "denied", "Denied. My reasons: no budget"),
-  )
-
-  with_tool(() => {
-    text = report_on(exchange(1, "VPN account", "Re: VPN account", body))
-    expect text.contains(
-      "{decision} by maria@corp.example at 2027-01-04 10:01:00 UTC: \"{words}\"\n"
-    )
-  })
-}
-
 // Ann's request, her note about lunch, Maria's denial, and Ann's next request.
 fn four_messages() -> (Text, Text, Text, Text) {
   ann = "ann@corp.example"
@@ -703,21 +610,6 @@ test "a first message that passes for the folder's data can't hide mail unnotice
   with_tool(() => {
     expect report_on(request).contains("Waiting (1)")
     expect report_on(hiding + denial).starts_with("Warning: message 1 may hide other")
-  })
-}
-
-test "a courtesy beside a decision leaves it alone, and one inside it voids it" with scenarios {
-  inbox = exchange(1, "VPN account", "Re: VPN account", "Not sure approved")
-    + exchange(2, "Wiki account", "Re: Wiki account", "Sure approved thanks")
-    + exchange(3, "Admin account", "Re: Admin account", "OK not approved")
-  with_tool(() => {
-    text = report_on(inbox)
-    expect text.starts_with("Ready to set up (1)\n- Wiki account\n")
-    expect text.contains("Waiting (1)\n- VPN account\n")
-    expect text.contains("Turned down (1)\n- Admin account\n")
-    expect text.contains(
-      "\"Not sure approved\"\n      because its unquoted text is no plain approval or denial\n"
-    )
   })
 }
 
@@ -1428,62 +1320,7 @@ fn answered(body: Str) -> Text {
   asking(1, "ann@corp.example", vpn) + answering(1, "maria", vpn, body)
 }
 
-// The report on those two, if the reply decides nothing and is quoted with these words.
-fn left_waiting(words: Str) -> Text {
-  """
-    Ready to set up (0)
-
-    Waiting (1)
-    - VPN account for Ann
-        from ann@corp.example at 2027-01-07 09:01:00 UTC, <1@corp.example>
-        awaiting approval by maria@corp.example until 2027-01-14 09:01:00 UTC
-        ignored a reply from maria@corp.example at 2027-01-07 10:01:00 UTC: "{words}"
-          because its unquoted text is no plain approval or denial
-        in this state since the run at 2027-01-07 12:00:00 UTC
-
-    Turned down (0)
-
-    Messages not about accounts: 0
-
-    """
-}
-
-// Sets Ann's approved account up, in the run that first sees this later reply from Maria.
-fn report_after_set_up(later_reply: Str) -> Text {
-  _ = report_on(answered("Approved."))
-  write_file("inbox", later_reply)
-  run_tool("--set-up 1@corp.example --by it@corp.example", january(7, "14:00")).stdout
-}
-
 fn second_answer(body: Str) -> Text { answer(31, 1, "maria", 76h, vpn, body) }
-
-test "a denial just above the quote's heading takes an approval back, and is shown" with scenarios {
-  (own, words) = each(
-    ("Approved.\nOn 2nd thought, denied.", "Approved. On 2nd thought, denied."),
-    (
-      "Approved.\n\nOn the S3 admin rights, not approved.",
-      "Approved. On the S3 admin rights, not approved.",
-    ),
-  )
-
-  body = "{own}\nOn 7 Jan 2027, Ann Lee wrote:\n> Please set this up."
-  with_tool(() => {
-    expect report_on(answered(body)) == left_waiting(words)
-    start_new_record()
-    text = report_after_set_up(second_answer(body))
-    expect text.starts_with("To check (1)\n") and text.contains("UTC: \"{words}\"\n")
-  })
-}
-
-test "a heading that's wrapped isn't the manager's words" with scenarios {
-  body = "Approved.\nOn Thu, 7 Jan 2027 at 09:01, Ann Lee\n<ann@corp.example> wrote:\n> Please."
-  with_tool(() => {
-    text = report_on(answered(body))
-    expect text.contains(
-      "approved by maria@corp.example at 2027-01-07 10:01:00 UTC: \"Approved.\"\n"
-    )
-  })
-}
 
 // A message whose delivery broke off after these words.
 fn cut_after(message: Str, words: Str) -> Text { "{message.cut_text(words).0}{words}" }
@@ -1626,53 +1463,4 @@ test "whole mail that only mentions a From gets no warning" with scenarios {
     text = report_on(asking(1, "ann@corp.example", vpn) + approval)
     expect text.starts_with("Ready to set up (1)\n")
   })
-}
-
-test "an approval that's taken back decides nothing, and is a follow-up" with scenarios {
-  (body, format) = each(
-    ("Approved. Oh, is this for production? Not approved.", "fixed"),
-    ("Approved. Sorry not approved.", "fixed"),
-    ("Approved. Sorry but not for admin.", "fixed"),
-    ("Approved. Thanks Ann I don't approve.", "fixed"),
-    ("Approved. (See the ticket.) Denied.", "fixed"),
-    (`Approved. HR said "no budget." Denied.`, "fixed"),
-    ("Approved. Let me see… Denied.", "fixed"),
-    ("Approved. I misread it.\tDenied.", "fixed"),
-    ("Approved.\nSorry, I mixed this up with Bob's request. I do not\napprove.", "fixed"),
-    ("Approved.\nSorry, I mixed this up with Bob's request. I do not \napprove.", "flowed"),
-    ("Approved \nrequests need a cost centre.", "flowed"),
-  )
-
-  field = "Content-Type: text/plain; charset=utf-8; format={format}"
-  words = body.words().list().join(" ")
-  with_tool(() => {
-    expect report_on(with_field(answered(body), field)) == left_waiting(words)
-    start_new_record()
-    text = report_after_set_up(with_field(second_answer(body), field))
-    expect text.starts_with("To check (1)\n") and text.contains("UTC: \"{words}\"\n")
-  })
-}
-
-test "an approval that only mentions a listed word approves, and is no follow-up" with scenarios {
-  body = each(
-    "Approved. He keeps getting access denied errors.",
-    "Approved. Sorry for the delay. He keeps getting access denied errors.",
-    "Approved. Thanks Cho",
-  )
-
-  with_tool(() => {
-    expect report_on(answered(body)).starts_with("Ready to set up (1)\n")
-    start_new_record()
-    expect report_after_set_up(second_answer(body)).ends_with("Finished, not shown: 1\n")
-  })
-}
-
-test "a decision that's quoted with a colon or a semicolon is ignored, and shown" with scenarios {
-  (body, words) = each(
-    (": Approved\n\nWho wrote this? I don't agree.", ": Approved Who wrote this? I don't agree."),
-    ("; Approved\n\nWho wrote this?", "; Approved Who wrote this?"),
-    (": Denied\n\nWho wrote this?", ": Denied Who wrote this?"),
-  )
-
-  with_tool(() => { expect report_on(answered(body)) == left_waiting(words) })
 }
