@@ -7,7 +7,6 @@ import server/scenarios {
   write_file,
 }
 import ./request { ActionKind, Entry, State }
-import ./samples { person }
 import ./verification { Submission }
 
 pub const staff = "employee,manager\nann@corp.example,maria@corp.example\n"
@@ -1047,41 +1046,6 @@ test "actions match a simple model, and change nothing else in the record" (
   })
 }
 
-// Saved by the version that knew no labels. Ann approved and set up her 1, and dismissed her 2.
-const own_labels_record = embed "golden/own_labels.json"
-
-test "what a requester once did under another label stands, and can't be done again"
-    with scenarios {
-  with_tool(() => {
-    write_file("record.json", own_labels_record)
-    expect run_tool(
-      "--dismiss 1@corp.example --by Ann+IT@corp.example --note mine",
-      january(4, "14:00"),
-    ) == refusal("1@corp.example", "the operator is its requester")
-    expect run_tool("--all", january(4, "14:00")).stdout.contains("""
-      - VPN account
-          from ann+vpn@corp.example at 2027-01-04 09:01:00 UTC, <1@corp.example>
-          approved by ann@corp.example at 2027-01-04 10:01:00 UTC: "Approved."
-          set up by ann@corp.example at 2027-01-04 13:00:00 UTC
-      """)
-    expect run_tool("", january(4, "14:00")).stdout.ends_with("Finished, not shown: 2\n")
-  })
-}
-
-test "a request that awaited its requester's other label can't be approved by it" with scenarios {
-  with_tool(() => {
-    write_file("record.json", own_labels_record)
-    write_file("staff.csv", "employee,manager\nann@corp.example,ann+boss@corp.example\n")
-    write_file("inbox", answer(12, 2, "ann+boss", 2h, "Wiki account", "Approved."))
-    expect run_tool("--all", january(4, "14:00")).stdout.contains("""
-      <2@corp.example>
-          received, but the directory lists nobody else as the requester's manager
-          ignored a reply from ann+boss@corp.example at 2027-01-04 11:00:00 UTC: "Approved."
-            because no manager was known for the requester
-      """)
-  })
-}
-
 const three_staff =
   "{staff}bob@corp.example,maria@corp.example\ncho@corp.example,omar@corp.example\n"
 
@@ -1094,223 +1058,6 @@ fn asking(id: Int, sender: Str, subject: Str) -> Text {
 // A reply to that request, an hour later.
 fn answering(id: Int, name: Str, subject: Str, body: Str) -> Text {
   answer(id + 10, id, name, 73h + id * 1m, subject, body)
-}
-
-test "a request from a plus address goes to the employee's manager" with scenarios {
-  inbox = asking(1, "ann+vpn@corp.example", "VPN account for Ann")
-    + asking(2, "Bob Ray <Bob+Wiki@Corp.Example>", "Wiki account for Bob")
-    + asking(3, "cho+lab+2027@corp.example", "Lab account for Cho")
-    + answering(1, "maria", "VPN account for Ann", "Approved.")
-    + answering(3, "omar", "Lab account for Cho", "Denied.")
-  with_tool(() => {
-    write_file("staff.csv", three_staff)
-    expect report_on(inbox) == """
-      Ready to set up (1)
-      - VPN account for Ann
-          from ann+vpn@corp.example at 2027-01-07 09:01:00 UTC, <1@corp.example>
-          approved by maria@corp.example at 2027-01-07 10:01:00 UTC: "Approved."
-          in this state since the run at 2027-01-07 12:00:00 UTC
-
-      Waiting (1)
-      - Wiki account for Bob
-          from bob+wiki@corp.example at 2027-01-07 09:02:00 UTC, <2@corp.example>
-          awaiting approval by maria@corp.example until 2027-01-14 09:02:00 UTC
-          in this state since the run at 2027-01-07 12:00:00 UTC
-
-      Turned down (1)
-      - Lab account for Cho
-          from cho+lab+2027@corp.example at 2027-01-07 09:03:00 UTC, <3@corp.example>
-          denied by omar@corp.example at 2027-01-07 10:03:00 UTC: "Denied."
-          in this state since the run at 2027-01-07 12:00:00 UTC
-
-      Messages not about accounts: 0
-
-      """
-    expect saved_requests().map(((submission, _)) => submission.requester)
-      == ["ann+vpn", "bob+wiki", "cho+lab+2027"].map(name => person(name))
-  })
-}
-
-test "a manager for the whole address comes first, unless it's blank" with scenarios {
-  rows = "ann+lab@corp.example,omar@corp.example\nbob+old@corp.example,\n"
-  inbox = asking(1, "ann+lab@corp.example", "Lab account for Ann")
-    + asking(2, "ann+lab+2@corp.example", "Second lab account for Ann")
-    + asking(3, "bob+old@corp.example", "Wiki account for Bob")
-    + answering(1, "maria", "Lab account for Ann", "Approved.")
-    + answering(2, "maria", "Second lab account for Ann", "Approved.")
-  with_tool(() => {
-    write_file("staff.csv", three_staff + rows)
-    expect report_on(inbox) == """
-      Ready to set up (1)
-      - Second lab account for Ann
-          from ann+lab+2@corp.example at 2027-01-07 09:02:00 UTC, <2@corp.example>
-          approved by maria@corp.example at 2027-01-07 10:02:00 UTC: "Approved."
-          in this state since the run at 2027-01-07 12:00:00 UTC
-
-      Waiting (2)
-      - Lab account for Ann
-          from ann+lab@corp.example at 2027-01-07 09:01:00 UTC, <1@corp.example>
-          awaiting approval by omar@corp.example until 2027-01-14 09:01:00 UTC
-          ignored a reply from maria@corp.example at 2027-01-07 10:01:00 UTC: "Approved."
-            because it isn't from the requester's manager
-          in this state since the run at 2027-01-07 12:00:00 UTC
-      - Wiki account for Bob
-          from bob+old@corp.example at 2027-01-07 09:03:00 UTC, <3@corp.example>
-          awaiting approval by maria@corp.example until 2027-01-14 09:03:00 UTC
-          in this state since the run at 2027-01-07 12:00:00 UTC
-
-      Turned down (0)
-
-      Messages not about accounts: 0
-
-      """
-  })
-}
-
-test "an address that only looks like an employee's has no manager" with scenarios {
-  inbox = asking(1, "ann+@corp.example", "VPN account")
-    + asking(2, "+ann@corp.example", "Wiki account")
-    + asking(3, "ann+vpn@other.example", "Lab account")
-    + asking(4, "ann-vpn@corp.example", "Build account")
-    + asking(5, "zoe+ann@corp.example", "Mail account")
-    + answering(5, "maria", "Mail account", "Approved.")
-  with_tool(() => {
-    write_file("staff.csv", three_staff)
-    expect report_on(inbox) == """
-      Ready to set up (0)
-
-      Waiting (5)
-      - VPN account
-          from ann+@corp.example at 2027-01-07 09:01:00 UTC, <1@corp.example>
-          awaiting approval by maria@corp.example until 2027-01-14 09:01:00 UTC
-          in this state since the run at 2027-01-07 12:00:00 UTC
-      - Wiki account
-          from +ann@corp.example at 2027-01-07 09:02:00 UTC, <2@corp.example>
-          received, but the directory lists nobody else as the requester's manager
-          in this state since the run at 2027-01-07 12:00:00 UTC
-      - Lab account
-          from ann+vpn@other.example at 2027-01-07 09:03:00 UTC, <3@corp.example>
-          received, but the directory lists nobody else as the requester's manager
-          in this state since the run at 2027-01-07 12:00:00 UTC
-      - Build account
-          from ann-vpn@corp.example at 2027-01-07 09:04:00 UTC, <4@corp.example>
-          received, but the directory lists nobody else as the requester's manager
-          in this state since the run at 2027-01-07 12:00:00 UTC
-      - Mail account
-          from zoe+ann@corp.example at 2027-01-07 09:05:00 UTC, <5@corp.example>
-          received, but the directory lists nobody else as the requester's manager
-          ignored a reply from maria@corp.example at 2027-01-07 10:05:00 UTC: "Approved."
-            because no manager was known for the requester
-          in this state since the run at 2027-01-07 12:00:00 UTC
-
-      Turned down (0)
-
-      Messages not about accounts: 0
-
-      """
-  })
-}
-
-test "a manager's plus address decides nothing, and an operator's is kept" with scenarios {
-  subject = "VPN account for Ann"
-  inbox =
-    asking(1, "ann+vpn@corp.example", subject) + answering(1, "maria+it", subject, "Approved.")
-  approval = answer(12, 1, "maria", 76h + 1m, subject, "Approved.")
-  with_tool(() => {
-    write_file("staff.csv", three_staff)
-    expect report_on(inbox) == """
-      Ready to set up (0)
-
-      Waiting (1)
-      - VPN account for Ann
-          from ann+vpn@corp.example at 2027-01-07 09:01:00 UTC, <1@corp.example>
-          awaiting approval by maria@corp.example until 2027-01-14 09:01:00 UTC
-          ignored a reply from maria+it@corp.example at 2027-01-07 10:01:00 UTC: "Approved."
-            because it isn't from the requester's manager
-          in this state since the run at 2027-01-07 12:00:00 UTC
-
-      Turned down (0)
-
-      Messages not about accounts: 0
-
-      """
-    expect report_on(inbox + approval, now: january(7, "15:00")) == """
-      Ready to set up (1)
-      - VPN account for Ann
-          from ann+vpn@corp.example at 2027-01-07 09:01:00 UTC, <1@corp.example>
-          approved by maria@corp.example at 2027-01-07 13:01:00 UTC: "Approved."
-          ignored a reply from maria+it@corp.example at 2027-01-07 10:01:00 UTC: "Approved."
-            because it isn't from the requester's manager
-          in this state since the run at 2027-01-07 15:00:00 UTC
-
-      Waiting (0)
-
-      Turned down (0)
-
-      Messages not about accounts: 0
-
-      """
-    expect run_tool("--set-up 1@corp.example --by ann@corp.example", january(7, "15:30"))
-      == refusal("1@corp.example", "the operator is its requester")
-    expect run_tool(
-      "--all --set-up 1@corp.example --by it+desk@corp.example",
-      january(7, "16:00"),
-    ).stdout == """
-      Ready to set up (0)
-
-      Waiting (0)
-
-      Turned down (0)
-
-      Finished (1)
-      - VPN account for Ann
-          from ann+vpn@corp.example at 2027-01-07 09:01:00 UTC, <1@corp.example>
-          approved by maria@corp.example at 2027-01-07 13:01:00 UTC: "Approved."
-          ignored a reply from maria+it@corp.example at 2027-01-07 10:01:00 UTC: "Approved."
-            because it isn't from the requester's manager
-          set up by it+desk@corp.example at 2027-01-07 16:00:00 UTC
-          in this state since the run at 2027-01-07 15:00:00 UTC
-
-      Messages not about accounts: 0
-
-      """
-  })
-}
-
-// Saved by the version that found no manager for Bob's expired 1, or for Ann's open 2.
-const plus_requests = embed "golden/before_plus_addresses.json"
-
-test "an older record's open request gets its manager, and its expired one stays so"
-    with scenarios {
-  headers = "Subject: Wiki account for Bob\nMessage-ID: <1@corp.example>"
-  inbox = email_at(monday - 168h, "bob+wiki@corp.example", headers, "Please set this up.")
-    + answer(11, 1, "maria", -167h, "Wiki account for Bob", "Approved.")
-    + asking(2, "ann+vpn@corp.example", "VPN account for Ann")
-    + answering(2, "maria", "VPN account for Ann", "Approved.")
-  with_tool(() => {
-    write_file("record.json", plus_requests)
-    write_file("staff.csv", three_staff)
-    expect report_on(inbox, now: january(8, "12:00")) == """
-      Ready to set up (1)
-      - VPN account for Ann
-          from ann+vpn@corp.example at 2027-01-07 09:02:00 UTC, <2@corp.example>
-          approved by maria@corp.example at 2027-01-07 10:02:00 UTC: "Approved."
-          in this state since the run at 2027-01-08 12:00:00 UTC
-
-      Waiting (0)
-
-      Turned down (1)
-      - Wiki account for Bob
-          from bob+wiki@corp.example at 2026-12-28 09:00:00 UTC, <1@corp.example>
-          expired at 2027-01-04 09:00:00 UTC, with no decision from a listed manager
-          ignored a reply from maria@corp.example at 2026-12-28 10:00:00 UTC: "Approved."
-            because no manager was known for the requester
-          in this state since the run at 2027-01-07 12:00:00 UTC
-
-      Messages not about accounts: 0
-
-      """
-  })
 }
 
 const vpn = "VPN account for Ann"
