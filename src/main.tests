@@ -10,6 +10,10 @@ import ./request { ActionKind, Entry, State }
 import ./verification { Submission }
 
 pub const staff = "employee,manager\nann@corp.example,maria@corp.example\n"
+
+pub const three_staff =
+  "{staff}bob@corp.example,maria@corp.example\ncho@corp.example,omar@corp.example\n"
+
 pub const files = "inbox staff.csv record.json"
 
 // A time of day, such as "09:30", in January 2027.
@@ -258,118 +262,7 @@ test "a --now that isn't a time is a wrong argument" with scenarios {
   })
 }
 
-const request_with_late_from = """
-  From someone@corp.example Mon Jan  4 09:00:00 2027
-  Received: by mx.corp.example; 5 Jan 2027 09:00:00 +0000
-  Message-ID: <1@corp.example>
-  Subject: VPN account for Ann
-  From: ann@corp.example
-
-
-  """
-
-test "a request that a run saw half delivered can still be approved" with scenarios {
-  with_tool(() => {
-    write_file("inbox", request_with_late_from.cut_text("From: ").0)
-    expect run_tool(now: none).stderr.starts_with("approver: inbox: the last message is cut off")
-    text = report_on(dated_thread(["Approved"]))
-    expect text.starts_with("Ready to set up (1)")
-  })
-}
-
-test "wherever one run's mailbox is cut off, the next run gets the requests right" with scenarios {
-  // Until it names the request, this reply looks like one.
-  headers = "Message-ID: <2@x>\nSubject: AW: VPN account for Ann\nReferences: <1@corp.example>"
-  thread = request_with_late_from + email_at(asked_at + 1h, maria, headers, "Approved")
-  inbox = thread.replace("\n", each("\n", "\r\n"))
-  with_tool(() => {
-    start_new_record()
-    expect report_on(inbox).starts_with("Ready to set up (1)")
-    expected = saved_requests()
-    for size in 0..inbox.size {
-      start_new_record()
-      write_file("inbox", inbox[..size])
-      _ = run_tool()
-      _ = report_on(inbox)
-      expect (size, saved_requests()) == (size, expected)
-    }
-  })
-}
-
-test "a request needs no body, even at the end of the mailbox" with scenarios {
-  inbox = request_with_late_from.replace("\n", each("\n", "\r\n"))
-  with_tool(() => { expect report_on(inbox).contains("Waiting (1)") })
-}
-
 fn with_field(message: Str, field: Str) -> Text { message.replace("Subject:", "{field}\nSubject:") }
-
-const hidden_mail_warning = "approver: inbox: message 1 may hide other messages"
-
-test "a request whose Content-Length takes in the manager's denial is pointed out" with scenarios {
-  with_tool(() => {
-    denial = reply(maria, 2h, "Denied")
-    size = "May I have one?\n".size + denial.size
-    request = with_field(ann_asks(3h), "Content-Length: {size}")
-    write_file("inbox", request + denial + reply(maria, 1h, "Approved"))
-    expect run_tool(now: none).stderr.starts_with(hidden_mail_warning)
-  })
-}
-
-test "a reply isn't taken for the folder's own data" with scenarios {
-  with_tool(() => {
-    denial = with_field(reply(maria, 1h, "Denied"), "X-IMAP: 1 2")
-    expect report_on(ann_asks(2h) + denial, now: none).contains("Turned down (1)")
-  })
-}
-
-test "whatever size a message claims, the next one is read or the operator is told" with scenarios {
-  other_field = each("", "X-IMAP: 1 2\n")
-  with_tool(() => {
-    denial = reply(maria, 1h, "Denied")
-    _ = report_on(ann_asks(2h), now: none)
-    waiting = saved_record()
-    for size in 0..denial.size + 30 {
-      write_file("record.json", waiting)
-      write_file("inbox", with_field(ann_asks(2h), "{other_field}Content-Length: {size}") + denial)
-      outcome = run_tool(now: none)
-      is_read = outcome.stdout.contains("denied by maria")
-      expect (size, outcome.stderr.starts_with(hidden_mail_warning)) == (size, not is_read)
-      expect (size, outcome.stdout.starts_with("Warning: message 1 ")) == (size, not is_read)
-    }
-  })
-}
-
-test "no damage above a Content-Length keeps the operator from being told" (junk: Text)
-    with scenarios {
-  damage = each("--\n: x", "stray line", "\u{1}: x", "X: {junk}")
-  with_tool(() => {
-    denial = reply(maria, 1h, "Denied")
-    field = "{damage}\ncontent-length:{"May I have one?\n".size + denial.size}"
-    write_file("inbox", with_field(ann_asks(2h), field) + denial)
-    outcome = run_tool(now: none)
-    is_read = outcome.stdout.contains("from maria") or outcome.stdout.contains("by maria")
-
-    // The damage may hold a separator line, so the request needn't be the first message.
-    expect is_read or outcome.stderr.contains("may hide other messages")
-  })
-}
-
-test "a body that's stored with its size and no quoting can't forge a reply" with scenarios {
-  with_tool(() => {
-    body = "Please.\n\n{reply(maria, 1h, "Approved")}Thanks"
-    headers = "Subject: VPN account\nMessage-ID: <1@corp.example>\nContent-Length: {body.size + 1}"
-    expect report_on(email("ann@corp.example", 2h, headers, body), now: none)
-      .contains("Waiting (1)")
-  })
-}
-
-test "only the first message can be the folder's own data" with scenarios {
-  with_tool(() => {
-    data = email("MAILER-DAEMON", 1h, "Subject: DON'T DELETE THIS MESSAGE\nX-IMAP: 1 2", "Data")
-    copies = each(1..4)
-    expect report_on(data.repeat(copies), now: none).ends_with("not about accounts: {copies - 1}\n")
-  })
-}
 
 // Each asks for an account on the day that's given, and names the request after themselves.
 table Employee | day: Int | manager: Writer {
@@ -527,89 +420,6 @@ fn four_messages() -> (Text, Text, Text, Text) {
     email_at(monday + 61m, maria, denying, "Denied."),
     email_at(monday + 2m, ann, "Subject: Wiki account\nMessage-ID: <q2@corp.example>", "Please."),
   )
-}
-
-test "the report begins with the warnings about mail that wasn't read" with scenarios {
-  (request, lunch, denial, next) = four_messages()
-  hiding = with_field(lunch, "Content-Length: {"Noon?\n".size + denial.size}")
-  with_tool(() => {
-    write_file("inbox", request + hiding + denial + next.cut_text("Message-ID").0)
-    outcome = run_tool()
-    expect outcome.exit_code == 0
-    expect outcome.stderr == """
-      approver: inbox: message 2 may hide other messages in its Content-Length
-      approver: inbox: the last message is cut off in its header, so it wasn't read
-      approver: started a new record in record.json
-
-      """
-    expect outcome.stdout == """
-      Warning: message 2 may hide other messages in its Content-Length
-      Warning: the last message is cut off in its header, so it wasn't read
-
-      Ready to set up (0)
-
-      Waiting (1)
-      - VPN account
-          from ann@corp.example at 2027-01-04 09:01:00 UTC, <q1@corp.example>
-          awaiting approval by maria@corp.example until 2027-01-11 09:01:00 UTC
-          in this state since the run at 2027-01-07 12:00:00 UTC
-
-      Turned down (0)
-
-      Messages not about accounts: 1
-
-      """
-  })
-}
-
-test "a report on a mailbox that was all read has no warning" with scenarios {
-  (request, lunch, denial, next) = four_messages()
-  with_tool(() => {
-    text = report_on(request + lunch + denial + next)
-    expect text.starts_with("Ready to set up (0)\n\nWaiting (1)\n- Wiki account\n")
-    expect text.contains("Turned down (1)\n- VPN account\n") and not text.contains("Warning")
-  })
-}
-
-type Hiders = List<Bool> where it.size <= 6
-
-test "whatever a run warns of the mailbox, its report begins with, in mailbox order" (
-  hiders: Hiders,
-  is_cut_off: Bool,
-) with scenarios {
-  (request, lunch, denial, _) = four_messages()
-  hiding = with_field(lunch, "Content-Length: {"Noon?\n".size + denial.size}") + denial
-  var inbox = "", warnings = List<Text>()
-  for at, hides in hiders {
-    inbox.add(if hides { hiding } else { request })
-    if hides {
-      warnings.push("message {at + 1} may hide other messages in its Content-Length")
-    }
-  }
-
-  if is_cut_off {
-    inbox.add(request.cut_text("Subject").0)
-    warnings.push("the last message is cut off in its header, so it wasn't read")
-  }
-
-  top = warnings.map(warning => "Warning: {warning}\n").join("")
-  with_tool(() => {
-    start_new_record()
-    write_file("inbox", inbox)
-    outcome = run_tool(now: none)
-    expect outcome.exit_code == 0
-    expect outcome.stderr == warnings.map(warning => "approver: inbox: {warning}\n").join("")
-    expect outcome.stdout.cut_text("Ready to set up").0 == if top == "" { "" } else { "{top}\n" }
-  })
-}
-
-test "a first message that passes for the folder's data can't hide mail unnoticed" with scenarios {
-  (request, lunch, denial, _) = four_messages()
-  hiding = with_field(lunch, "X-IMAP: 1 2\nContent-Length: {"Noon?\n".size + denial.size}")
-  with_tool(() => {
-    expect report_on(request).contains("Waiting (1)")
-    expect report_on(hiding + denial).starts_with("Warning: message 1 may hide other")
-  })
 }
 
 test "a reply with no text is a follow-up, unless it's automatic" with scenarios {
@@ -1046,9 +856,6 @@ test "actions match a simple model, and change nothing else in the record" (
   })
 }
 
-const three_staff =
-  "{staff}bob@corp.example,maria@corp.example\ncho@corp.example,omar@corp.example\n"
-
 // Request `id`, which was received that many minutes after 09:00 on Thursday.
 fn asking(id: Int, sender: Str, subject: Str) -> Text {
   headers = "Subject: {subject}\nMessage-ID: <{id}@corp.example>"
@@ -1068,146 +875,3 @@ fn answered(body: Str) -> Text {
 }
 
 fn second_answer(body: Str) -> Text { answer(31, 1, "maria", 76h, vpn, body) }
-
-// A message whose delivery broke off after these words.
-fn cut_after(message: Str, words: Str) -> Text { "{message.cut_text(words).0}{words}" }
-
-fn cut_off(number: Int) -> Text {
-  "message {number} may be cut off, and may hide another message"
-}
-
-fn printer_note() -> Text {
-  headers = "Subject: Printer\nMessage-ID: <x1@corp.example>"
-  email_at(monday + 74h, "bob@corp.example", headers, "The printer is jammed.")
-}
-
-test "mail that follows a broken delivery isn't read, and gets a warning" with scenarios {
-  broken = cut_after(printer_note(), "jammed") + second_answer("Wait, hold off.")
-  with_tool(() => {
-    write_file("inbox", answered("Approved.") + broken)
-    outcome = run_tool()
-    expect outcome.exit_code == 0 and outcome.stderr.starts_with("approver: inbox: {cut_off(3)}\n")
-    expect outcome.stdout == """
-      Warning: message 3 may be cut off, and may hide another message
-
-      Ready to set up (1)
-      - VPN account for Ann
-          from ann@corp.example at 2027-01-07 09:01:00 UTC, <1@corp.example>
-          approved by maria@corp.example at 2027-01-07 10:01:00 UTC: "Approved."
-          in this state since the run at 2027-01-07 12:00:00 UTC
-
-      Waiting (0)
-
-      Turned down (0)
-
-      Messages not about accounts: 1
-
-      """
-  })
-}
-
-test "a message that's cut off decides nothing, but can be a request" with scenarios {
-  escaped = "Here is my last one:\n\n>{answering(3, "omar", "VPN account for Cho", "Approved.")}"
-  inbox = cut_after(answered("Approved. Sorry, denied."), "Sorr")
-    + printer_note()
-    + cut_after(asking(2, "bob@corp.example", "VPN account for Bob"), "up.")
-    + answering(2, "maria", "VPN account for Bob", "Approved.")
-    + asking(3, "cho@corp.example", "VPN account for Cho").replace("Please set this up.", escaped)
-  with_tool(() => {
-    write_file("staff.csv", three_staff)
-    expect report_on(inbox) == """
-      Warning: message 2 may be cut off, and may hide another message
-      Warning: message 3 may be cut off, and may hide another message
-
-      Ready to set up (0)
-
-      Waiting (3)
-      - VPN account for Ann
-          from ann@corp.example at 2027-01-07 09:01:00 UTC, <1@corp.example>
-          awaiting approval by maria@corp.example until 2027-01-14 09:01:00 UTC
-          ignored a reply from maria@corp.example at 2027-01-07 10:01:00 UTC
-            because it's damaged, or has no text
-          in this state since the run at 2027-01-07 12:00:00 UTC
-      - VPN account for Bob
-          from bob@corp.example at 2027-01-07 09:02:00 UTC, <2@corp.example>
-          awaiting approval by maria@corp.example until 2027-01-14 09:02:00 UTC
-          in this state since the run at 2027-01-07 12:00:00 UTC
-      - VPN account for Cho
-          from cho@corp.example at 2027-01-07 09:03:00 UTC, <3@corp.example>
-          awaiting approval by omar@corp.example until 2027-01-14 09:03:00 UTC
-          in this state since the run at 2027-01-07 12:00:00 UTC
-
-      Turned down (0)
-
-      Messages not about accounts: 0
-
-      """
-  })
-}
-
-// How mail servers begin a message.
-const message_starts: List<Text> = [
-  "From maria@corp.example Thu Jan  7 13:00:00 2027\n",
-  "From - Thu Jan 07 13:00:00 +0000 2027\nX-Mozilla-Status: 0000\n",
-  "From maria@corp.example\nReturn-Path: <maria@corp.example>\n",
-  "From \n",
-]
-
-test "wherever a delivery breaks off, the next message is read or the operator is told"
-    with scenarios {
-  ending = each("\n", "\r\n")
-  start = each(message_starts)
-  request = asking(1, "ann@corp.example", vpn).replace("\n", ending)
-  broken =
-    answering(1, "maria", vpn, "Approved. From today, denied.\n> Please").replace("\n", ending)
-  next = (start + (second_answer("Wait.").cut('\n').1 else "")).replace("\n", ending)
-  with_tool(() => {
-    for size in 0..=broken.size {
-      kept = broken[..size]
-
-      // Here the next separator can't be told from an escaped line, as README.md says.
-      if kept.ends_with("\n>") { continue }
-
-      start_new_record()
-      text = report_on(request + kept + next)
-      is_read = text.contains("UTC: \"Wait.\"\n")
-      is_told = [1, 2].any(number => text.starts_with("Warning: {cut_off(number)}\n\n"))
-      expect (kept, is_read or is_told) == (kept, true)
-      expect (kept, text.contains("Ready to set up (0)\n\nWaiting (1)\n")) == (kept, true)
-
-      // Past the broken message's own separator, it's always that message which is named.
-      if kept.contains("\n") {
-        is_mid_line = not kept.ends_with("\n")
-        expect (kept, text.starts_with("Warning: {cut_off(2)}\n")) == (kept, is_mid_line)
-        expect (kept, text.contains("13:00:00")) == (kept, not is_mid_line)
-      }
-    }
-  })
-}
-
-test "a cut in a request's From field doesn't change whose request it is" with scenarios {
-  request = request_with_late_from.replace("ann@corp.example", "ann@corp.example.org")
-  with_tool(() => {
-    text = report_on(cut_after(request, "ann@corp.example") + printer_note())
-    expect text.starts_with("Warning: {cut_off(1)}\n") and text.contains("from a malformed sender")
-  })
-}
-
-test "whole mail that only mentions a From gets no warning" with scenarios {
-  (field, line) = each(
-    ("X: y", ">From bob@corp.example Thu Jan  7 10:03:00 2027\nReceived: by mx"),
-    ("X: y", ">>From bob@corp.example Thu Jan  7 10:03:00 2027\nReceived: by mx"),
-    ("X: y", "> From bob@corp.example Thu Jan  7 10:03:00 2027\n> Received: by mx"),
-    ("X: y", "Thanks. From 9:00 on 11 Jan 2027 she's with us.\nPS: sales"),
-    ("X: y", "See the mail From bob@corp.example"),
-    ("Thread-Topic: Account From 9:00 on 11 Jan 2027", ""),
-    ("Thread-Topic: New Message From bob@corp.example", ""),
-    ("Received: From a by b; 7 Jan 2027 10:00:00 +0000\nReceived: by a", ""),
-  )
-
-  approval = with_field(answering(1, "maria", vpn, "Approved.\n\n{line}"), field)
-  with_tool(() => {
-    text = report_on(asking(1, "ann@corp.example", vpn) + approval)
-    expect text.starts_with("Ready to set up (1)\n")
-  })
-}

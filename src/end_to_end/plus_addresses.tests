@@ -1,11 +1,8 @@
 // Requests, replies and actions from addresses such as ann+vpn@corp.example.
 import server/scenarios { write_file }
-import ../main { january, refusal, report_on, run_tool, saved_requests, staff, with_tool }
+import ../main { january, refusal, report_on, run_tool, saved_requests, three_staff, with_tool }
 import ../samples { person }
 import ./emails { inbox_of, request }
-
-const three_staff =
-  "{staff}bob@corp.example,maria@corp.example\ncho@corp.example,omar@corp.example\n"
 
 test "a request from a plus address goes to the employee's manager" with scenarios {
   ann = request(1, "VPN account for Ann", "ann+vpn@corp.example")
