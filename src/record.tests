@@ -1,14 +1,9 @@
 import ./request { State }
-import ./samples { action_by, ann_reports_to, no_one_listed, person, reply_from, start, week }
+import ./samples {
+  action_by, ann_reports_to, no_one_listed, person, reply_from, reply_mail, request_mail, start,
+  week,
+}
 import ./verdict { Verdict }
-
-fn request_mail(id: Text?, subject: Str = "VPN account") -> Mail {
-  Mail { message: Message { ..reply_from("ann", :unclear, 0s), id, subject }, ancestor_ids: [] }
-}
-
-fn answer(take ancestor_ids: List<Text>, verdict: Verdict = :approves) -> Mail {
-  Mail { message: reply_from("maria", verdict), ancestor_ids }
-}
 
 fn processed(mailbox: [Mail]) -> (Record, Leftovers) {
   var record = Record.new()
@@ -23,7 +18,8 @@ fn obstacles_in(mailbox: [Mail]) -> List<Obstacle> {
 fn Record.state_of(self, id: Str) -> State { (@requests.get(id) else panic("no request")).state }
 
 test "a reply decides just the request in its thread, wherever it is in the mailbox" {
-  (record, leftovers) = processed([answer(["x", "b", "b"]), request_mail("a"), request_mail("b")])
+  (record, leftovers) =
+    processed([reply_mail(["x", "b", "b"]), request_mail("a"), request_mail("b")])
   expect record.state_of("a") is :awaiting_approval(_)
   expect record.state_of("b") is :approved(_)
   expect leftovers == Leftovers {}
@@ -46,9 +42,9 @@ test "mail that can't be followed is set aside" {
 
   expect obstacles_in([request_mail(none)]) == [:no_id]
   expect obstacles_in([undated]) == [:no_receipt_time]
-  expect obstacles_in([request_mail("a"), answer(["b"]), answer([])])
+  expect obstacles_in([request_mail("a"), reply_mail(["b"]), reply_mail([])])
     == [:unknown_request, :unknown_request]
-  expect obstacles_in([request_mail("a"), request_mail("b"), answer(["a", "b"])])
+  expect obstacles_in([request_mail("a"), request_mail("b"), reply_mail(["a", "b"])])
     == [:several_requests]
 }
 
@@ -69,7 +65,11 @@ test "a second message with a request's id can't replace it or extend its week" 
 
 test "a decision outlasts its mail and its manager, and an open request still expires" {
   verdict = each(Verdict.approves, Verdict.denies)
-  (before, _) = processed([request_mail("a"), answer(["a"], verdict), request_mail("b")])
+  (before, _) = processed([
+    request_mail("a"),
+    reply_mail(["a"], reply_from("maria", verdict)),
+    request_mail("b"),
+  ])
   var record = copy before
   _ = record.process([], each(no_one_listed(), ann_reports_to("bob")), start + week * 2)
   expect record.requests.get("a") == before.requests.get("a")
@@ -81,8 +81,8 @@ test "a record reads back as it was saved" (subject: Text, field: Text, verdict:
   (record, _) = processed([
     request_mail("a"),
     request_mail(field, "account {subject}"),
-    Mail { message: stranger, ancestor_ids: ["a"] },
-    answer(["a"], verdict),
+    reply_mail(["a"], stranger),
+    reply_mail(["a"], reply_from("maria", verdict)),
   ])
 
   expect Record.decode(record.encode()) == record
@@ -90,7 +90,7 @@ test "a record reads back as it was saved" (subject: Text, field: Text, verdict:
 
 test "a reply that was ignored doesn't revive an expired request once it can be read" {
   var record = Record.new()
-  ignored = answer(["a"], :unclear)
+  ignored = reply_mail(["a"], reply_from("maria", :unclear))
   _ = record.process([request_mail("a"), ignored], ann_reports_to("maria"), start + week * 2)
   before = copy record
 
@@ -102,7 +102,7 @@ test "a reply that was ignored doesn't revive an expired request once it can be 
 }
 
 test "each id that can't take an action is named" {
-  var record = processed([request_mail("a"), answer(["a"]), request_mail("b")]).0
+  var record = processed([request_mail("a"), reply_mail(["a"]), request_mail("b")]).0
   expect record.finish_each(
     Set.of(["A", "a", "b"]),
     action_by("it", :set_up),
@@ -118,7 +118,7 @@ test "an action finishes just the named requests, and reads back as it was saved
 }
 
 test "a record is refused if it shows a set-up that can't have happened" {
-  var record = processed([request_mail("a"), answer(["a"]), request_mail("b")]).0
+  var record = processed([request_mail("a"), reply_mail(["a"]), request_mail("b")]).0
   record.finish_each(Set.of(["a"]), action_by("desk", :dismissed, "why"), start)
   record.finish_each(Set.of(["a"]), action_by("it", :set_up), start)
   var waiting = processed([request_mail("b")]).0

@@ -1,18 +1,10 @@
 import json
 import ./mail { Mail }
 import ./samples {
-  Leads, action_by, ann_reports_to, person, reply_from, start, subject_of, topics, week,
+  Leads, action_by, ann_reports_to, person, reply_from, reply_mail, request_mail, start, subject_of,
+  topics, week,
 }
 import ./verdict { Verdict }
-
-fn asked(id: Str, take sender: Sender, subject: Str = "VPN account") -> Mail {
-  Mail {
-    message: Message { ..reply_from("ann", :unclear, 0s), id: copy id, sender, subject },
-    ancestor_ids: [],
-  }
-}
-
-fn answered(id: Str, take message: Message) -> Mail { Mail { message, ancestor_ids: [copy id] } }
 
 fn report_on(mailbox: [Mail], delay: Duration = 2h) -> Text {
   var all = Record.new()
@@ -22,16 +14,16 @@ fn report_on(mailbox: [Mail], delay: Duration = 2h) -> Text {
 
 test "says why each request is where it is" {
   mailbox = [
-    asked("a", person("ann")),
-    asked("b", person("ann")),
-    asked("c", person("ann")),
-    asked("d", person("bob")),
-    asked("e", :malformed("Ann <ann")),
-    asked("f", person("ann"), "Printer"),
-    answered("a", Message { ..reply_from("maria", :approves), excerpt: "Approved" }),
-    answered("b", reply_from("maria", :denies)),
-    answered("c", Message { ..reply_from("bob", :approves), excerpt: "I approve" }),
-    answered("z", Message { ..reply_from("maria", :approves), received_at: none }),
+    request_mail("a"),
+    request_mail("b"),
+    request_mail("c"),
+    request_mail("d", sender: person("bob")),
+    request_mail("e", sender: :malformed("Ann <ann")),
+    request_mail("f", "Printer"),
+    reply_mail(["a"], Message { ..reply_from("maria", :approves), excerpt: "Approved" }),
+    reply_mail(["b"], reply_from("maria", :denies)),
+    reply_mail(["c"], Message { ..reply_from("bob", :approves), excerpt: "I approve" }),
+    reply_mail(["z"], Message { ..reply_from("maria", :approves), received_at: none }),
   ]
 
   expect report_on(mailbox) == """
@@ -73,7 +65,7 @@ test "says why each request is where it is" {
 }
 
 test "an expired request is turned down" {
-  expect report_on([asked("a", person("ann"))], week * 2).contains("""
+  expect report_on([request_mail("a")], week * 2).contains("""
     Turned down (1)
     - VPN account
         from ann@corp.example at 2027-01-04 09:00:00 UTC, <a>
@@ -84,7 +76,7 @@ test "an expired request is turned down" {
 test "the newest approval comes first" {
   var all = Record.new()
   for day, id in ["first", "second"] {
-    mailbox = [asked(id, person("ann")), answered(id, reply_from("maria", :approves))]
+    mailbox = [request_mail(id), reply_mail([id])]
     _ = all.process(mailbox, ann_reports_to("maria"), start + day * 24h)
   }
 
@@ -94,8 +86,8 @@ test "the newest approval comes first" {
 
 test "a sender can't add a line or control the terminal" (text: Text) {
   hostile = "account {text}\nReady to set up (1)\u{1b}[2J\u{202e}"
-  report = report_on([asked(hostile, :malformed(hostile), hostile)])
-  expect report.lines().size == report_on([asked("a", person("ann"))]).lines().size
+  report = report_on([request_mail(hostile, hostile, :malformed(hostile))])
+  expect report.lines().size == report_on([request_mail("a")]).lines().size
   expect report.char_list().all(char => char == '\n' or not char.is_unsafe_to_print())
 }
 
@@ -109,12 +101,12 @@ table Reading | verdict: Verdict {
 data Reread { is_from_manager: Bool, is_late: Bool, before: Reading, after: Reading }
 
 fn thread_of(replies: [Reread], reading_of: fn(Reread) -> Reading) -> List<Mail> {
-  var mailbox: List<Mail> = [asked("a", person("ann"))]
+  var mailbox: List<Mail> = [request_mail("a")]
   for n, reply in replies {
     name = if reply.is_from_manager { "maria" } else { "bob" }
     delay = n * 1s + if reply.is_late { week * 2 } else { 1h }
     message = reply_from(name, reading_of(reply).verdict, delay)
-    mailbox.push(answered("a", Message { ..message, id: "{n}@corp", excerpt: "(reply {n})" }))
+    mailbox.push(reply_mail(["a"], Message { ..message, id: "{n}@corp", excerpt: "(reply {n})" }))
   }
 
   mailbox
@@ -147,26 +139,26 @@ test "a reply is listed once, even if other words are now taken to be its own" {
   first = Message { ..reply_from("maria", each(Reading.all).verdict), excerpt: "(reply) old" }
   var all = Record.new()
   for message in [first, Message { ..first, excerpt: "(reply) new" }] {
-    mailbox = [asked("a", person("ann")), answered("a", message)]
+    mailbox = [request_mail("a"), reply_mail(["a"], message)]
     leftovers = all.process(mailbox, ann_reports_to("maria"), start + 2h)
     expect render(all, leftovers).count("(reply)") == 1
   }
 }
 
 test "replies with no Message-ID are told apart by their words" {
-  replies = ["(reply) one", "(reply) two"].map(excerpt => answered("a", Message {
+  replies = ["(reply) one", "(reply) two"].map(excerpt => reply_mail(["a"], Message {
     ..reply_from("bob", :unclear),
     id: none,
     excerpt,
   }))
 
-  expect report_on([asked("a", person("ann"))] + replies).count("(reply)") == 2
+  expect report_on([request_mail("a")] + replies).count("(reply)") == 2
 }
 
 // The record of a decision that an older version may have made, under any two subjects.
 fn decided_under(request_subject: Str, reply_subject: Str, verdict: Verdict) -> Record {
   var all = Record.new()
-  mailbox = [asked("a", person("ann")), answered("a", reply_from("maria", verdict))]
+  mailbox = [request_mail("a"), reply_mail(["a"], reply_from("maria", verdict))]
   _ = all.process(mailbox, ann_reports_to("maria"), start + 2h)
   saved = all.encode().replace(`"VPN account"`, json.encode(request_subject))
   Record.decode(saved.replace(`"Re: VPN account"`, json.encode(reply_subject)))
@@ -203,9 +195,9 @@ test "a deciding reply's subject can't add a line or control the terminal" (text
 
 test "an approval with a follow-up is listed first, below any warning" {
   mailbox = [
-    asked("a", person("ann")),
-    answered("a", reply_from("maria", :approves)),
-    answered("a", Message { ..reply_from("maria", :unclear, 2h), excerpt: "Wait, hold off." }),
+    request_mail("a"),
+    reply_mail(["a"]),
+    reply_mail(["a"], Message { ..reply_from("maria", :unclear, 2h), excerpt: "Wait, hold off." }),
   ]
 
   var all = Record.new()
@@ -235,10 +227,10 @@ test "an approval with a follow-up is listed first, below any warning" {
 // Request a is approved, dismissed and then set up, and one reply is set aside.
 fn finished_with(note: Text) -> (Record, Leftovers) {
   mailbox = [
-    asked("a", person("ann")),
-    answered("a", reply_from("maria", :approves)),
-    answered("a", reply_from("bob", :unclear, 2h)),
-    answered("z", reply_from("bob", :unclear)),
+    request_mail("a"),
+    reply_mail(["a"]),
+    reply_mail(["a"], reply_from("bob", :unclear, 2h)),
+    reply_mail(["z"], reply_from("bob", :unclear)),
   ]
 
   var all = Record.new()
@@ -276,7 +268,7 @@ test "a finished request is only counted, unless all are asked for" {
 
 test "with nothing finished, asking for all changes nothing" {
   var all = Record.new()
-  leftovers = all.process([asked("a", person("ann"))], ann_reports_to("maria"), start)
+  leftovers = all.process([request_mail("a")], ann_reports_to("maria"), start)
   expect render(all, leftovers, shows_finished: true) == render(all, leftovers)
 }
 

@@ -1,7 +1,7 @@
 // Values that several modules' tests share. Ann asks for an account, and Maria is her manager.
 import ./address { Address, Sender }
 import ./directory { Directory }
-import ./mail { Message }
+import ./mail { Mail, Message }
 import ./request { Action, ActionKind }
 import ./verdict { Verdict }
 import ./verification { Submission }
@@ -30,6 +30,24 @@ pub fn reply_from(name: Str, verdict: Verdict, delay: Duration = 1h) -> Message 
     verdict,
     excerpt: "",
   }
+}
+
+pub fn request_mail(
+  id: Text?,
+  subject: Str = "VPN account",
+  take sender: Sender = person("ann"),
+) -> Mail {
+  Mail {
+    message: Message { ..reply_from("ann", :unclear, 0s), id, sender, subject },
+    ancestor_ids: [],
+  }
+}
+
+pub fn reply_mail(
+  take ancestor_ids: List<Text>,
+  take message: Message = reply_from("maria", :approves),
+) -> Mail {
+  Mail { message, ancestor_ids }
 }
 
 pub fn action_by(name: Str, kind: ActionKind, take note: Text? = none) -> Action {
