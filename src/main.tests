@@ -84,6 +84,15 @@ test "bad input is refused" with scenarios {
   })
 }
 
+test "a directory that gives an employee two managers stops the run" with scenarios {
+  with_tool(() => {
+    rows = "bob@corp.example,maria@corp.example\nANN@corp.example,omar@corp.example\n"
+    write_file("staff.csv", staff + rows)
+    expect run_tool()
+      == failure("staff.csv: line 4: an earlier line gives this employee a different manager")
+  })
+}
+
 test "a --now that isn't a time is a wrong argument" with scenarios {
   now = each("soon", "''", "2027-01-07", "2027-01-07T12:00:00", "2027-02-30T12:00:00Z")
   with_tool(() => {

@@ -57,6 +57,35 @@ test "the report begins with the warnings about mail that wasn't read" with scen
   })
 }
 
+test "each kind of warning may be given in one run, and the mail behind it isn't read"
+    with scenarios {
+  inbox = request(1, "VPN account").text()
+    + hiding_denial(lunch_note())
+    + "From bob@corp.exa"
+    + request(1, "VPN account").reply("Approved.", after: 61m).text()
+    + request(2, "Wiki account").text().cut_text("Message-ID").0
+  with_tool(() => {
+    expect report_on(inbox) == """
+      Warning: message 2 may hide other messages in its Content-Length
+      Warning: message 3 may be cut off, and may hide another message
+      Warning: the last message is cut off in its header, so it wasn't read
+
+      Ready to set up (0)
+
+      Waiting (1)
+      - VPN account
+          from ann@corp.example at 2027-01-07 09:01:00 UTC, <1@corp.example>
+          awaiting approval by maria@corp.example until 2027-01-14 09:01:00 UTC
+          in this state since the run at 2027-01-07 12:00:00 UTC
+
+      Turned down (0)
+
+      Messages not about accounts: 2
+
+      """
+  })
+}
+
 type Hiders = List<Bool> where it.size <= 6
 
 test "whatever a run warns of the mailbox, its report begins with, in mailbox order" (

@@ -1,10 +1,14 @@
 // Which of a manager's words decide, which are quoted, and which take an approval back.
+import codec
 import server/scenarios
 import ../main { january, report_on, start_new_record, with_tool }
 import ./emails { Email, inbox_of, request }
 
+const no_decision = "its unquoted text is no plain approval or denial"
+
 // The report on Ann's request, if Maria's reply decides nothing and is quoted with these words.
-fn left_waiting(words: Str) -> Text {
+fn left_waiting(words: Str, reason: Str = no_decision) -> Text {
+  quote = if words.is_empty() { "" } else { ": \"{words}\"" }
   """
     Ready to set up (0)
 
@@ -12,9 +16,27 @@ fn left_waiting(words: Str) -> Text {
     - VPN account for Ann
         from ann@corp.example at 2027-01-07 09:01:00 UTC, <1@corp.example>
         awaiting approval by maria@corp.example until 2027-01-14 09:01:00 UTC
-        ignored a reply from maria@corp.example at 2027-01-07 10:01:00 UTC: "{words}"
-          because its unquoted text is no plain approval or denial
+        ignored a reply from maria@corp.example at 2027-01-07 10:01:00 UTC{quote}
+          because {reason}
         in this state since the run at 2027-01-07 12:00:00 UTC
+
+    Turned down (0)
+
+    Messages not about accounts: 0
+
+    """
+}
+
+// The same, if the reply approves.
+fn ready(words: Str) -> Text {
+  """
+    Ready to set up (1)
+    - VPN account for Ann
+        from ann@corp.example at 2027-01-07 09:01:00 UTC, <1@corp.example>
+        approved by maria@corp.example at 2027-01-07 10:01:00 UTC: "{words}"
+        in this state since the run at 2027-01-07 12:00:00 UTC
+
+    Waiting (0)
 
     Turned down (0)
 
@@ -39,20 +61,7 @@ fn report_after_set_up(later: Email) -> Text {
 
 test "an everyday approval is ready to set up" with scenarios {
   with_tool(() => {
-    expect report_on(request().answered("Ann,\n\nApproved.")) == """
-      Ready to set up (1)
-      - VPN account for Ann
-          from ann@corp.example at 2027-01-07 09:01:00 UTC, <1@corp.example>
-          approved by maria@corp.example at 2027-01-07 10:01:00 UTC: "Ann, Approved."
-          in this state since the run at 2027-01-07 12:00:00 UTC
-
-      Waiting (0)
-
-      Turned down (0)
-
-      Messages not about accounts: 0
-
-      """
+    expect report_on(request().answered("Ann,\n\nApproved.")) == ready("Ann, Approved.")
   })
 }
 
@@ -220,5 +229,104 @@ test "an approval that only mentions a listed word approves, and is no follow-up
     expect report_on(request().answered(body)).starts_with("Ready to set up (1)\n")
     expect report_after_set_up(request().reply(body, after: 4h))
       .ends_with("Finished, not shown: 1\n")
+  })
+}
+
+test "a title, an address or a number ends no sentence, and a name hides no second thought"
+    with scenarios {
+  (body, approves) = each(
+    ("Dear Dr. Lee, approved.", true),
+    ("Hi J. Approved", true),
+    ("Approved. Mail it@corp.no about version 1.2 only.", true),
+    ("Approved. Thanks\nLet me know if it fails.", true),
+    ("Approved. Thanks, Ann, but not admin.", false),
+    ("Approved. Thanks Dr. Lee I don't approve.", false),
+    ("Approved. Is it for prod? If so, tell me.", false),
+    ("Approved.\n\nWrong thread (not approved)", false),
+  )
+
+  words = body.words().list().join(" ")
+  with_tool(() => {
+    expect report_on(request().answered(body))
+      == if approves { ready(words) } else { left_waiting(words) }
+  })
+}
+
+test "a line that may be quoted isn't shown, but can take an approval back" with scenarios {
+  (body, format, expected) = each(
+    ("Approved\n  if HR agrees", "fixed", left_waiting("Approved")),
+    ("Approved.\n\nBut first see what HR wrote:\n> Not yet", "fixed", left_waiting("Approved.")),
+    (
+      "Approved.\nOn 4 Jan 2027, not approved\nAnn wrote:\n> Please",
+      "fixed",
+      left_waiting("Approved. On 4 Jan 2027, not approved"),
+    ),
+    ("Approved.\n\nOn 4 Jan 2027, Ann B.\nLee wrote:\n> Please", "fixed", ready("Approved.")),
+    ("Approved.\n-- \nMaria. Not in on Fridays.", "flowed", ready("Approved.")),
+    (
+      "Denied  \nrequests are listed here.",
+      "flowed; delsp=yes",
+      left_waiting("Denied requests are listed here."),
+    ),
+  )
+
+  reply = request().reply(body).with_field("Content-Type: text/plain; format={format}")
+  with_tool(() => { expect report_on(inbox_of([request(), reply])) == expected })
+}
+
+fn both_versions(plain: Str, page: Str) -> Text {
+  "--b\nContent-Type: text/plain\n\n{plain}\n--b\nContent-Type: text/html\n\n{page}\n--b--"
+}
+
+test "only the manager's own text decides, in whatever form the reply has it" with scenarios {
+  both = "Content-Type: multipart/alternative; boundary=b"
+  (field, body, expected) = each<(Text, Text, Text)>(
+    (
+      "Content-Type: text/html",
+      "<p>Approved</p><blockquote>Denied</blockquote>",
+      ready("Approved"),
+    ),
+    (
+      both,
+      both_versions(
+        "Approved\n\nWho wrote this?",
+        "<blockquote>Approved</blockquote>Who wrote this?",
+      ),
+      left_waiting(""),
+    ),
+    (
+      both,
+      both_versions("Approved\n\nWho?", `<div class="gmail_quote">Approved</div>Who?`),
+      left_waiting(""),
+    ),
+    (
+      both,
+      both_versions("> May I?\n\nApproved", "<blockquote>May I?</blockquote>Approved"),
+      ready("Approved"),
+    ),
+    (
+      "Content-Type: multipart/mixed; boundary=b",
+      "--b\nContent-Disposition: attachment; filename=a.txt\n\nApproved\n--b--",
+      left_waiting("", "it's damaged, or has no text"),
+    ),
+    (
+      "Auto-Submitted: auto-replied",
+      "Approved",
+      left_waiting("Approved", "it was sent automatically"),
+    ),
+  )
+
+  inbox = inbox_of([request(), request().reply(body).with_field(field)])
+  ending = each("\n", "\r\n")
+  with_tool(() => { expect report_on(inbox.replace("\n", ending)) == expected })
+}
+
+test "a long denial in base64 is decoded, and its first 200 bytes are shown" with scenarios {
+  words = "Denied. {"There is no budget. ".repeat(12)}"
+  encoded = codec.base64(words).bytes.chunks(76).map(line => line.utf8_lossy()).join("\n")
+  reply = request().reply(encoded).with_field("Content-Transfer-Encoding: base64")
+  with_tool(() => {
+    expect report_on(inbox_of([request(), reply]).replace("\n", "\r\n"))
+      .contains("denied by maria@corp.example at 2027-01-07 10:01:00 UTC: \"{words[..200]}...\"\n")
   })
 }
