@@ -66,7 +66,7 @@ fn approval_end(words: [Word]) -> Int {
   for at in 0..words.size {
     size = phrase_size(words[at..], approval_words) else continue
     next_sentence = words[at + 1..at + size].find_where(word => {
-      word.follows_stop() or (word.gap.has('\n') and word.is_capitalized())
+      word.follows_possible_stop() or (word.gap.has('\n') and word.is_capitalized())
     })
 
     return at + 1 + (next_sentence else size - 1)
@@ -93,7 +93,7 @@ fn starts_with_denial(words: [Word]) -> Bool {
   denial_words.any(phrase => {
     rest = after_denial(words, phrase) else return false
     next = rest.first() else return true
-    next.follows_break(ignoring: ")]}")
+    next.follows_possible_break(ignoring: ")]}")
       or next.spells("because")
       or phrase_size(rest, preface_words) is not none
   })
@@ -121,42 +121,6 @@ fn name_after_preface(words: [Word]) -> (Int, [Word])? {
   (1, name[..name.find_where(word => not word.is_capitalized() or word.text == "I") else name.size])
 }
 
-// A word of a name may have several runs of letters, as "Jean-Luc" does.
-const max_name_runs = 4 * max_name_words
-
-const name_stops: List<Text> = [". ", "! ", "; ", ".\n", "!\n", ";\n"]
-
-// The longest name that the words may start with. Another greeting has a name of its own.
-fn name_at(words: [Word]) -> [Word] {
-  runs = words.first_items(max_name_runs)
-  var count = 0
-  for at, word in runs {
-    if at == 0 or word.gap.chars.any(char => char.is_space()) { count += 1 }
-    follows_title = at > 0 and is_title_or_initial(unicode.lower(runs[at - 1].text))
-    is_in_name = count <= max_name_words
-      and phrase_size(words[at..], greeting_words) is none
-      and is_name_word(normalized(word.text))
-      and normalized("{word.gap}{word.text}") != "'t"
-      and not (at > 0 and word.spells("said"))
-      and (follows_title or not name_stops.any(stop => word.gap.contains(stop)))
-    if not is_in_name { return runs[..at] }
-  }
-
-  runs
-}
-
-// Whether what follows a comma or a line break in this name looks like something else, as in
-// "Thanks, let me know", in "Let me know" below "Thanks", or in a signature's second line.
-fn may_be_other_words(name: [Word]) -> Bool {
-  at = name.find_where(word => word.is_set_off()) else return false
-  first = name[at]
-  if first.text == "I" or name[at + 1..].any(word => word.is_set_off()) { return true }
-
-  starts_as_sentence = first.is_capitalized() and first.text != unicode.upper(first.text)
-  is_wrapped = first.gap.is_blank() and not starts_as_sentence
-  not is_wrapped and not name[at..].all(word => word.is_capitalized())
-}
-
 fn Word.spells(self, lower: Str) -> Bool { @text.equals_no_case_ascii(lower) }
 
 fn Word.is_one_of(self, list: [Text]) -> Bool { list.any(lower => @spells(lower)) }
@@ -166,33 +130,6 @@ fn Word.is_capitalized(self) -> Bool {
 }
 
 fn Word.start(self) -> Start {
-  if @gap.has('\n') or @follows_stop() { return :sentence }
-  if @follows_break() { :clause } else { :nothing }
+  if @gap.has('\n') or @follows_possible_stop() { return :sentence }
+  if @follows_possible_break() { :clause } else { :nothing }
 }
-
-// The full stops in "1.5" and in "it@corp.no" end no sentence.
-fn Word.follows_stop(self) -> Bool {
-  if @gap.chars.any(char => char is '!' | '?' | ';' | '…' | '！' | '？' | '；' | '。') {
-    return true
-  }
-
-  after_first = @gap.cut('.').1 else return false
-  after_first.split('.').any(after => {
-    is_in_number = after.get(0) is some(byte) and byte.is_digit()
-    not is_in_number and (@gap != "." or @is_capitalized())
-  })
-}
-
-// Whether a line break or a mark comes before the word, unless that just joins or dresses words.
-fn Word.follows_break(self, ignoring: Str = "") -> Bool {
-  @gap.has('\n')
-    or (@gap is not ("-" | "/") and @gap.chars.any(char => {
-      not (char.is_space() or char.is_digit() or dressings.has(char) or ignoring.chars.has(char))
-    }))
-}
-
-const dressings = "\"'`‘’“”„«»*_&@".char_list()
-
-const name_breaks: List<Text> = ["\n", ",", ": ", " - ", "–", "—"]
-
-fn Word.is_set_off(self) -> Bool { name_breaks.any(mark => @gap.contains(mark)) }

@@ -4,7 +4,7 @@
 // for "approved" would also find it in "not approved", in "has Bob approved this?", and in a quote
 // whose form we don't know.
 
-part second_thoughts
+part names, punctuation, second_thoughts
 
 import unicode
 
@@ -171,14 +171,11 @@ fn Sentence.parse(text: Str) -> Sentence? {
   Sentence { clauses }
 }
 
-const sentence_ends = ascii_set(".!; ")
-
-// A question mark stays on its word, so that "approved?" matches no phrase.
 fn split_sentences(line: Str) -> List<Text> {
-  marked = normalized(line).replace(". ", "\n").replace("! ", "\n").replace("; ", "\n")
+  marked = broken_at(normalized(line), spaced_stops)
   var sentences = List<Text>()
   for untrimmed in marked.lines() {
-    piece = untrimmed.trim_chars(sentence_ends)
+    piece = without_stops(untrimmed)
     if edit sentences.last() is some(before) and is_split_in_name(before, piece) {
       before.add(" {piece}")
     } else {
@@ -189,7 +186,6 @@ fn split_sentences(line: Str) -> List<Text> {
   sentences
 }
 
-const titles: List<Text> = ["mr", "mrs", "ms", "mx", "dr", "prof"]
 const word_ends = ascii_set(" .")
 
 // The full stop in "Dear Dr. Lee" or "Hi J. Lee" ends no sentence, but in "Hi J. Approved" it does.
@@ -201,10 +197,8 @@ fn is_split_in_name(before: Str, after: Str) -> Bool {
     and read_verdict([after]) is :unclear
 }
 
-fn is_title_or_initial(word: Str) -> Bool { titles.has(word) or word.char_count() == 1 }
-
 fn clauses_of(sentence: Str) -> List<Clause> {
-  marked = sentence.replace(": ", "\n").replace(" - ", "\n").replace("–", "\n").replace("—", "\n")
+  marked = broken_at(sentence, sure_breaks)
   var clauses = List<Clause>()
   for part in marked.split('\n') {
     for at, written in part.split(',').list() {
@@ -260,65 +254,6 @@ fn after_phrase(words: Str, phrases: [Text]) -> Str? {
   }
 
   none
-}
-
-const max_name_words = 3
-
-// Like the reversals and the conditions, these are never part of a name.
-const not_names: List<Text> = [
-  // Words that decide
-  "approve", "approves", "approved", "approving", "unapproved", "disapprove", "disapproved", "deny",
-  "denies", "denied", "denying", "reject", "rejects", "rejected", "rejecting", "decline",
-  "declines", "declined", "declining", "refuse", "refuses", "refused", "cancel", "canceled",
-  "cancelled", "revoked", "withdrawn", "veto", "vetoed", "granted", "accepted", "agreed",
-  // Words that negate
-  "never", "nope", "nah", "none", "nothing", "nobody", "neither", "nor", "cannot", "cant", "dont",
-  "wont", "isnt", "without", "negative", "sorry", "unfortunately", "sadly", "stop", "hold",
-  "ignore", "disregard", "wrong", "struck",
-  // Words that set a condition, or leave a doubt
-  "providing", "assume", "suppose", "supposing", "given", "depending", "depends", "contingent",
-  "condition", "conditions", "conditional", "conditionally", "provisionally", "tentatively",
-  "temporarily", "awaiting", "before", "till", "upon", "whenever", "while", "whether", "as", "for",
-  "although", "though", "yet", "otherwise", "else", "excluding", "because", "later", "tomorrow",
-  "maybe", "perhaps", "possibly", "probably", "unsure", "hypothetically", "normally", "ideally",
-  // Words that ask, or that bring in someone else's words
-  "is", "was", "are", "were", "has", "have", "did", "does", "could", "would", "should", "who",
-  "why", "what", "please", "say", "says", "saying", "wrote", "writes", "told", "tells", "replied",
-  "asked", "asks", "answered", "noted", "thinks", "quote", "quoting", "forwarding", "according",
-  "apparently", "previously",
-]
-
-const reserved_words = Set.of(reversals + conditions + not_names)
-
-// Returns what follows the name that the words start with, if they do.
-fn after_name(words: Str) -> Text {
-  var rest = words
-  for position in 0..max_name_words {
-    (word, after) = rest.cut(' ')
-
-    // Said is a name too, but not in "Cho said".
-    if not is_name_word(word) or (position > 0 and word == "said") { break }
-    rest = after else ""
-  }
-
-  rest
-}
-
-fn is_name_word(word: Str) -> Bool {
-  asks_or_quotes = word.ends_with(":")
-    or word.starts_with(">")
-    or word.starts_with("|")
-    or word.char_list().any(char => char is '?' | '"' | '“')
-  not asks_or_quotes
-    and not word.contains("n't")
-    and not letter_runs(word).any(run => reserved_words.has(run))
-}
-
-// Whether each word starts as a name would, and not with a bracket, a digit or a quotation mark.
-fn is_spelled_out(words: Str) -> Bool {
-  words.words().all(
-    word => word.chars.first() is some(char) and (unicode.is_letter(char) or char is '&' | '@')
-  )
 }
 
 // Finds the "only" in "read-only", but no "no" in "noël".
