@@ -1,7 +1,7 @@
 // The name that may follow a greeting or thanks.
 //
-// Both readers go by `fits_name`. They differ in what they're given: `after_name` has one clause,
-// so its punctuation has been dealt with, and `name_at` has the rest of the reply.
+// Both readers go by `fits_name`. `after_name` is given one clause, whose marks have been dealt
+// with. `name_at` is given the rest of the reply, and so has to find where the name ends too.
 
 part of verdict
 

@@ -8,46 +8,50 @@ part of verdict
 // A run of letters, and all that's between it and the one before.
 type Word { gap: Str, text: Str }
 
-// What a word may be the start of, if any apology, courtesy or greeting before it is left out.
-type Start = nothing | clause | sentence
-
 const approval_words = approvals.map(phrase => letter_runs(phrase))
 const denial_words = denials.map(phrase => letter_runs(phrase))
 const courtesy_words = courtesies.map(phrase => letter_runs(phrase))
 const greeting_words = greetings.map(phrase => letter_runs(phrase))
 const preface_words = courtesy_words + greeting_words + [letter_runs("sorry")]
 
-// Takes the lines from an approval's on.
-fn has_second_thought(lines: [Str]) -> Bool {
-  text = lines.join("\n")
-  words = words_of(text)
-  var starts = List.filled(words.size + 1, Start.nothing), is_own_paragraph = true
-  starts[approval_end(words)] = :sentence
+// Whether a denial starts a clause, or a word such as "but" starts a sentence. The word at
+// `after_approval` counts as starting one.
+fn has_second_thought(words: [Word], after_approval: Int) -> Bool {
+  // A preface is skipped, so the word after it starts whatever it does. These mark such words,
+  // ahead of the loop.
+  var starts_clause = List.filled(words.size + 1, false)
+  var starts_sentence = List.filled(words.size + 1, false)
+  starts_sentence[after_approval] = true
+
+  var is_own_paragraph = true
   for at, word in words {
     if word.gap.contains("\n\n") { is_own_paragraph = false }
-    raise(edit starts[at], word.start())
-    start = starts[at]
-    if start is :nothing { continue }
+    is_sentence = starts_sentence[at] or word.gap.has('\n') or word.follows_possible_stop()
+    is_clause = is_sentence or starts_clause[at] or word.follows_possible_break()
+    if not is_clause { continue }
 
-    rest = words[at..]
     is_reversal = word.is_one_of(reversals) or (is_own_paragraph and word.is_one_of(conditions))
-    if (start is :sentence and is_reversal) or starts_with_denial(rest) { return true }
+    if (is_sentence and is_reversal) or starts_with_denial(words[at..]) { return true }
 
-    if phrase_size(rest, preface_words) is some(size) { raise(edit starts[at + size], start) }
-    if name_after_preface(rest) is some((size, name)) {
-      // Nothing shows where a name ends, so any of its words may be the last.
-      for name_size in 1..=name.size {
-        is_sure = not may_be_other_words(name[..name_size])
-        raise(edit starts[at + size + name_size], if is_sure { start } else { :clause })
-      }
-    }
+    for_each_preface(words[at..], (size, is_sure) => {
+      starts_clause[at + size] = true
+      if is_sentence and is_sure { starts_sentence[at + size] = true }
+    })
   }
 
   false
 }
 
-fn raise(edit start: Start, other: Start) {
-  if Int(other) > Int(start) { start = other }
+// A preface is an apology, a courtesy or a greeting, with any name. This visits each that the words
+// may start with, and gives its size and whether its name is surely one.
+fn for_each_preface(words: [Word], visit: fn(Int, Bool)) {
+  if phrase_size(words, preface_words) is some(size) { visit(size, true) }
+  (size, name) = name_after_preface(words) else return
+
+  // Nothing shows where a name ends, so any of its words may be the last.
+  for name_size in 1..=name.size {
+    visit(size + name_size, not may_be_other_words(name[..name_size]))
+  }
 }
 
 fn words_of(text: Str) -> List<Word> {
@@ -127,9 +131,4 @@ fn Word.is_one_of(self, list: [Text]) -> Bool { list.any(lower => @spells(lower)
 
 fn Word.is_capitalized(self) -> Bool {
   @text.chars.first() is some(char) and unicode.is_upper(char)
-}
-
-fn Word.start(self) -> Start {
-  if @gap.has('\n') or @follows_possible_stop() { return :sentence }
-  if @follows_possible_break() { :clause } else { :nothing }
 }

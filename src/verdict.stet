@@ -95,7 +95,10 @@ pub fn read_verdict(lines: [Str]) -> Verdict {
 
 // Whether the lines have an approval, wherever it is, and then words that take it back.
 pub fn takes_approval_back(lines: [Str]) -> Bool {
-  lines.find_where(line => has_approval(line)) is some(at) and has_second_thought(lines[at..])
+  at = lines.find_where(line => has_approval(line)) else return false
+  text = lines[at..].join("\n")
+  words = words_of(text)
+  has_second_thought(words, approval_end(words))
 }
 
 fn has_approval(line: Str) -> Bool {
