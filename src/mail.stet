@@ -5,7 +5,7 @@ import zone
 import extra/mime
 import ./address { Sender }
 import ./html_text
-import ./quoting
+import ./quoting { Lines }
 import ./verdict { Verdict, opening_line, opening_verdict, read_verdict, takes_approval_back }
 
 pub data Message {
@@ -61,7 +61,7 @@ pub fn Mail.parse(bytes: [u8]) -> Mail {
   // A message that's cut off, or still being delivered, may stop right after "Approved".
   is_whole = problems.is_empty() and bytes.ends_with("\n")
   body = if is_whole { body_of(without_uuencoded_files(root)) } else { none }
-  own_lines = quoting.own_lines(body?.text else "")
+  lines = Lines.of(body?.text else "")
   message = Message {
     id: message_ids(headers, "message-id").first(),
     sender: Sender.parse(raw_values(headers, "from")),
@@ -69,9 +69,9 @@ pub fn Mail.parse(bytes: [u8]) -> Mail {
     subject: on_one_line(headers.get_text("subject") else ""),
     verdict: match body {
       none => if is_automatic(headers) { :automatic_and_unreadable } else { :unreadable }
-      some(found) => if is_automatic(headers) { :automatic } else { found.verdict(own_lines) }
+      some(found) => if is_automatic(headers) { :automatic } else { found.verdict(lines) }
     },
-    excerpt: excerpt_of(own_lines),
+    excerpt: excerpt_of(lines.own()),
   }
 
   Mail {
@@ -84,21 +84,22 @@ pub fn Mail.parse(bytes: [u8]) -> Mail {
 type Body { text: Text, unwrapped: Text? = none }
 
 // Flowed text only decides if it says the same both ways.
-fn Body.verdict(self, own_lines: [Str]) -> Verdict {
-  verdict = verdict_of(@text, own_lines, is_flowed: @unwrapped is not none)
+fn Body.verdict(self, lines: Lines) -> Verdict {
+  verdict = verdict_of(lines, is_flowed: @unwrapped is not none)
   typed = @unwrapped else return verdict
-  is_agreed = verdict_of(typed, quoting.own_lines(typed), is_flowed: false) == verdict
+  is_agreed = verdict_of(Lines.of(typed), is_flowed: false) == verdict
   if is_agreed { verdict } else { :unclear }
 }
 
 // A line that may or may not be the sender's own can't approve, but can take an approval back.
-fn verdict_of(text: Str, own_lines: [Str], is_flowed: Bool) -> Verdict {
+fn verdict_of(lines: Lines, is_flowed: Bool) -> Verdict {
+  own_lines = lines.own()
   verdict = read_verdict(own_lines)
   if verdict is not :approves { return verdict }
 
   position = opening_line(own_lines) else panic("an approval is on some line")
-  is_doubtful = quoting.may_be_heading(text, position, is_flowed)
-    or takes_approval_back(quoting.own_lines(text, with_doubtful: true))
+  is_doubtful =
+    lines.may_be_heading(position, is_flowed) or takes_approval_back(lines.own_and_doubtful())
   if is_doubtful { :unclear } else { :approves }
 }
 
@@ -182,10 +183,10 @@ fn body_of(root: mime.Part) -> Body? {
 // Whether the plain version starts with a decision that the HTML version doesn't have outside its
 // quotes. Any marks that are left in the plain one may be those of a quote inside the quote.
 fn decides_by_quote(plain: Str, page: Str) -> Bool {
-  decision = opening_verdict(quoting.own_lines(plain))
+  decision = opening_verdict(Lines.of(plain).own())
   decision is not :unclear
     and html_text.text_around_quotes(page) is some(text)
-    and opening_verdict(quoting.own_lines(visible(text))) != decision
+    and opening_verdict(Lines.of(visible(text)).own()) != decision
 }
 
 // Only the first part is read. A later one may go on with a quote that the first one began.

@@ -1,67 +1,90 @@
-// Separates what a sender wrote from what they quoted. A line that could be either counts as
-// quoted.
+// Separates what a sender wrote from what they quoted. A line that could be either never counts as
+// the sender's own.
 
 import unicode
 import ./verdict
 
-// Returns the sender's own lines, trimmed. Blank lines are kept, since they end paragraphs.
-// `with_doubtful` adds those of a heading that ends with "wrote:", and those that go on from the
-// sender's with an indent.
-pub fn own_lines(text: Str, with_doubtful: Bool = false) -> List<Str> {
-  claim every line in result { not line.starts_with(">") and not line.starts_with("|") }
+// Who wrote a line. It's doubtful if it's part of a heading that ends with "wrote:", or if it goes
+// on from the sender's own line with an indent.
+type Author = sender | doubtful | quoted
 
-  numbered_own_lines(text, with_doubtful).map(line => line.text)
-}
+type Line { raw: Str, author: Author }
 
-// `at` is the line's position in the whole text.
-type OwnLine { at: Int, text: Str }
+fn Line.text(self) -> Str { unicode.trim(@raw) }
 
-fn numbered_own_lines(text: Str, with_doubtful: Bool) -> List<OwnLine> {
-  claim every line in result { not has_quote_mark(line.text) }
+// Every line of a text, with its author.
+pub type Lines { all: List<Line> }
+  claim every line in @all { line.author is :quoted or not has_quote_mark(line.text()) }
 
-  lines = text.lines()
-  var own = List<OwnLine>(), is_in_quote = false
-  for at, raw_line in lines {
-    line = unicode.trim(raw_line)
+pub fn Lines.of(text: Str) -> Lines {
+  var all = text.lines().map(raw => Line { raw, author: :quoted })
+
+  // Once a line is quoted or indented, the rest of its paragraph goes with it, since some mail
+  // programs wrap a quoted line without marking its end.
+  var paragraph = Author.sender
+  for at in 0..all.size {
+    line = all[at].text()
     if line.is_empty() {
-      is_in_quote = false
-      own.push(OwnLine { at, text: line })
+      paragraph = :sender
+      all[at].author = :sender
     } else if has_quote_mark(line) {
-      is_in_quote = true
+      paragraph = :quoted
     } else if ends_own_text(line) {
       break
     } else if line.ends_with("wrote:") {
-      is_second_half = own.last() is some(previous)
-        and previous.at == at - 1
-        and is_wrapped_heading(previous.text, line)
-      if is_second_half and not with_doubtful { _ = own.pop() }
-      if with_doubtful and not is_in_quote { own.push(OwnLine { at, text: line }) }
+      if paragraph is not :quoted { all[at].author = :doubtful }
+      if at > 0 and is_wrapped_heading(all[at - 1], line) { all[at - 1].author = :doubtful }
 
       // If the quote has no marks, nothing shows where it ends.
-      if not starts_with_quote_mark(lines[at + 1..]) { break }
-    } else if with_doubtful and not is_in_quote and own.last() is some(last) and last.text != "" {
-      own.push(OwnLine { at, text: line })
-    } else if is_in_quote or is_indented(raw_line) {
-      // Some mail programs quote by indenting, and some wrap a quoted line without marking its end.
-      is_in_quote = true
+      if not starts_with_quote_mark(all[at + 1..]) { break }
     } else {
-      own.push(OwnLine { at, text: line })
+      // Some mail programs quote by indenting.
+      if paragraph is :sender and is_indented(all[at].raw) {
+        starts_paragraph = at == 0 or all[at - 1].text().is_empty()
+        paragraph = if starts_paragraph { :quoted } else { :doubtful }
+      }
+
+      all[at].author = paragraph
     }
   }
 
-  own
+  Lines { all }
 }
 
-// Whether the line at this position in `own_lines`, or a later unquoted line of its paragraph, ends
+// Returns the sender's own lines, trimmed. Blank lines are kept, since they end paragraphs.
+pub fn Lines.own(self) -> List<Str> {
+  claim every line in result { not line.starts_with(">") and not line.starts_with("|") }
+
+  @all.filter_map(line => if line.author is :sender { line.text() } else { none })
+}
+
+// The same, with the doubtful lines among them.
+pub fn Lines.own_and_doubtful(self) -> List<Str> {
+  claim every line in result { not line.starts_with(">") and not line.starts_with("|") }
+
+  @all.filter_map(line => if line.author is :quoted { none } else { line.text() })
+}
+
+// All the lines, from the one at this position in `own`.
+fn Lines.starting_at_own(self, position: Int) -> [Line] {
+  var own_count = 0
+  for at, line in @all {
+    if line.author is :sender { own_count += 1 }
+    if own_count > position { return @all[at..] }
+  }
+
+  panic("the position is that of one of the sender's lines")
+}
+
+// Whether the line at this position in `own`, or a later unquoted line of its paragraph, ends
 // with a colon. It may then be a quote's heading, with a name that the quoted sender chose. A later
 // "On ... wrote:" doesn't count, since the name in that can't reach back to this line.
-pub fn may_be_heading(text: Str, position: Int, is_flowed: Bool) -> Bool {
-  start = numbered_own_lines(text, with_doubtful: false)[position].at
+pub fn Lines.may_be_heading(self, position: Int, is_flowed: Bool) -> Bool {
   var is_later_line = false, follows_on = false
-  for raw_line in text.lines()[start..] {
-    line = unicode.trim(raw_line)
+  for Line { raw, .. } in @starting_at_own(position) {
+    line = unicode.trim(raw)
     if is_later_line {
-      is_quoted = has_quote_mark(line) or is_indented(raw_line) or ends_own_text(line)
+      is_quoted = has_quote_mark(line) or is_indented(raw) or ends_own_text(line)
       if line.is_empty() or is_quoted { return false }
       if starts_with_on(line) { follows_on = true }
     }
@@ -70,7 +93,7 @@ pub fn may_be_heading(text: Str, position: Int, is_flowed: Bool) -> Bool {
     if line.ends_with(":") or line.ends_with("：") { return true }
 
     // In flowed text, a line that ends with a space goes on in the next.
-    if not (is_flowed and raw_line.ends_with(" ")) { is_later_line = true }
+    if not (is_flowed and raw.ends_with(" ")) { is_later_line = true }
   }
 
   false
@@ -91,21 +114,28 @@ fn is_indented(line: Str) -> Bool {
   rest.chars.first() is some(char) and char.is_space()
 }
 
-fn starts_with_quote_mark(lines: [Str]) -> Bool {
-  lines.first_where(line => not line.is_blank()) is some(first) and has_quote_mark(first.trim())
+fn starts_with_quote_mark(lines: [Line]) -> Bool {
+  first = lines.first_where(line => not line.raw.is_blank()) else return false
+  has_quote_mark(first.raw.trim())
 }
 
 const sentence_ends = ascii_set(".!?")
 const non_digits = ascii_set_where(byte => not byte.is_digit())
 
 // Whether these are the two halves of "On 4 Jan 2027, Ann Lee <ann@corp.example> wrote:".
-fn is_wrapped_heading(first: Str, second: Str) -> Bool {
-  if not first.starts_with("On ") or starts_with_on(second) { return false }
+fn is_wrapped_heading(above: Line, second: Str) -> Bool {
+  first = above.text()
+  if above.author is not :sender or not first.starts_with("On ") or starts_with_on(second) {
+    return false
+  }
 
   // "On 2nd thought, hold off." is a sentence, but "On 4 Jan 2027, Ann B." may go on.
   numbers = first.split_in(non_digits).filter(digits => digits != "").size
   has_date = numbers > 1 or (numbers == 1 and first.trim_chars(sentence_ends) == first)
-  has_date and not verdict.takes_approval_back(["Approved", first])
+
+  // A heading isn't shown, and the operator has to see a line that could be a refusal. Whether the
+  // reply approves isn't known yet, so the line is judged by itself.
+  has_date and not verdict.could_take_approval_back(first)
 }
 
 const earlier_message_starts: List<Text> = ["---", "___", "from:", "*from:", "begin forwarded"]

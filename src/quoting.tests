@@ -1,4 +1,4 @@
-fn own_text(text: Str) -> Text { own_lines(text).filter(line => line != "").join("/") }
+fn own_text(text: Str) -> Text { Lines.of(text).own().filter(line => line != "").join("/") }
 
 // The ways that mail programs introduce an earlier message, and what they put before each line.
 table Style | heading: Str                           | mark: Str {
@@ -58,4 +58,11 @@ test "the line above a wrote: is left out just if it looks like the heading's fi
   )
 
   expect own_text("{above}\nRay wrote:\n> May I?") == if is_own { above } else { "" }
+}
+
+test "a heading, and an indented line below the sender's own, are doubtful" {
+  text = "Mine\n  indented\nrest\n\n  quoted\nOn 1 May, Ann\n\nOn 2 May, Bob\nRay wrote:\n> Hi\nCho wrote:\n> Hi"
+  lines = Lines.of(text)
+  expect lines.own().join("/") == "Mine//"
+  expect lines.own_and_doubtful().join("/") == "Mine/indented/rest///On 2 May, Bob/Ray wrote:"
 }

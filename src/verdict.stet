@@ -101,6 +101,11 @@ pub fn takes_approval_back(lines: [Str]) -> Bool {
   has_second_thought(words, approval_end(words))
 }
 
+// Whether this line would take an approval back if it stood just below one.
+pub fn could_take_approval_back(line: Str) -> Bool {
+  has_second_thought(words_of(line), after_approval: 0)
+}
+
 fn has_approval(line: Str) -> Bool {
   split_sentences(line).any(text => Sentence.parse(text) is some(found) and found.is_approval())
 }
