@@ -1,9 +1,9 @@
 // Reads the facts that matter from one email.
 
 import unicode
-import zone
 import extra/mime
 import ./address { Sender }
+import ./header
 import ./html_text
 import ./quoting { Lines }
 import ./verdict { Verdict, opening_line, opening_verdict, read_verdict, takes_approval_back }
@@ -63,20 +63,21 @@ pub fn Mail.parse(bytes: [u8]) -> Mail {
   body = if is_whole { body_of(without_uuencoded_files(root)) } else { none }
   lines = Lines.of(body?.text else "")
   message = Message {
-    id: message_ids(headers, "message-id").first(),
-    sender: Sender.parse(raw_values(headers, "from")),
-    received_at: receipt_time(headers),
+    id: header.message_ids(headers, "message-id").first(),
+    sender: Sender.parse(header.raw_values(headers, "from")),
+    received_at: header.receipt_time(headers),
     subject: on_one_line(headers.get_text("subject") else ""),
     verdict: match body {
-      none => if is_automatic(headers) { :automatic_and_unreadable } else { :unreadable }
-      some(found) => if is_automatic(headers) { :automatic } else { found.verdict(lines) }
+      none => if header.is_automatic(headers) { :automatic_and_unreadable } else { :unreadable }
+      some(found) => if header.is_automatic(headers) { :automatic } else { found.verdict(lines) }
     },
     excerpt: excerpt_of(lines.own()),
   }
 
   Mail {
     message,
-    ancestor_ids: message_ids(headers, "in-reply-to") + message_ids(headers, "references"),
+    ancestor_ids: header.message_ids(headers, "in-reply-to")
+      + header.message_ids(headers, "references"),
   }
 }
 
@@ -101,46 +102,6 @@ fn verdict_of(lines: Lines, is_flowed: Bool) -> Verdict {
   is_doubtful =
     lines.may_be_heading(position, is_flowed) or takes_approval_back(lines.own_and_doubtful())
   if is_doubtful { :unclear } else { :approves }
-}
-
-// `get_all` would convert the values from a charset that the sender chose. A field that's cut off
-// gives no value, since the start of an address may be someone else's.
-fn raw_values(headers: mime.Headers, name: Str) -> List<List<u8>> {
-  named = headers.fields().filter(field => field.name.equals_no_case_ascii(name))
-  named.map(field => if field.raw.ends_with("\n") { field.unfolded_value() } else { [] })
-}
-
-fn message_ids(headers: mime.Headers, name: Str) -> List<Text> {
-  mime.parse_message_ids(headers.get(name) else [])
-}
-
-// The start of the year 10000, from which on a time can't be written in the record.
-const end_of_time = Moment.from_seconds(253_402_300_800)
-
-// Each server puts its Received field above the others, so only the top one is ours. The sender
-// may have written the rest, and the Date field.
-fn receipt_time(headers: mime.Headers) -> Moment? {
-  field = try headers.get("received")
-  text = field.utf8_lossy()
-  stamps = (try text.cut(';').1).split(';').list()
-
-  // The last stamp may be the sender's text, in a comment that follows the server's.
-  commented = stamps[..stamps.size - 1].filter(stamp => stamp.has('('))
-  dates = (commented + stamps.last_items(1)).filter_map(stamp => date_in(stamp))
-  moment = try (try dates.first()).moment()
-  is_agreed = dates.all(date => date.moment() == moment)
-  if is_agreed and Moment.epoch() <= moment < end_of_time { moment } else { none }
-}
-
-// Whatever a later comment holds, it can't hide the date. But a comment may be the date's zone.
-fn date_in(stamp: Str) -> zone.ParsedTime? {
-  date = zone.parse_email_date(stamp.cut('(').0.trim())
-  if date?.moment() is not none { date } else { zone.parse_email_date(stamp.trim()) else date }
-}
-
-// See RFC 3834.
-fn is_automatic(headers: mime.Headers) -> Bool {
-  headers.get_all("auto-submitted").any(value => not value.equals_no_case_ascii("no"))
 }
 
 // `body_parts` copies a part's whole header for each uuencoded file in it, and for each piece of
@@ -249,4 +210,4 @@ fn excerpt_of(lines: [Str]) -> Text {
   if words.size <= excerpt_bytes { words } else { "{words.first_bytes(excerpt_bytes)}..." }
 }
 
-fn on_one_line(text: Str) -> Text { unicode.trim(text).words().list().join(" ") }
+pub fn on_one_line(text: Str) -> Text { unicode.trim(text).words().list().join(" ") }
