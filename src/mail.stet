@@ -41,13 +41,6 @@ pub fn Message.is_copy_of(self, other: Message) -> Bool {
     and (@id is not none or @excerpt == other.excerpt)
 }
 
-const non_letters = ascii_set_where(byte => not byte.is_letter())
-
-pub fn mentions_account(subject: Str) -> Bool {
-  lower = subject.lower_ascii()
-  lower.split_in(non_letters).any(word => word == "account" or word == "accounts")
-}
-
 // A message and its place in a thread. `ancestor_ids` are the messages that it follows.
 pub data Mail { message: Message, ancestor_ids: List<Text> }
 

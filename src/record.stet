@@ -2,8 +2,9 @@
 
 import json { Json }
 import ./directory { Directory }
-import ./mail { Mail, Message, mentions_account }
+import ./mail { Mail, Message }
 import ./request { Action, Refusal, Request, is_justified, is_unanswered }
+import ./subjects { mentions_account }
 import ./verification { Submission, counts }
 
 // The requests are keyed by their Message-ID.

@@ -1,9 +1,9 @@
 // Decides whether a reply counts. Only this module can create an Approval.
 
-import unicode
 import ./address { Address, Sender }
 import ./directory { Directory }
-import ./mail { Message, mentions_account }
+import ./mail { Message }
+import ./subjects { mentions_account, tags_of, topic_of }
 
 // What was asked for, by whom and when.
 pub data Submission { id: Text, requester: Sender, subject: Text, received_at: Moment }
@@ -46,33 +46,6 @@ pub fn Submission.matches(self, subject: Str) -> Bool {
 // Whether the subject matches, and each leading tag of either is in both.
 pub fn Submission.matches_with_tags(self, subject: Str) -> Bool {
   @matches(subject) and tags_of(subject) == tags_of(@subject)
-}
-
-// The subject without its leading tags and prefixes, which a reply may add, move, change or drop.
-// If it has nothing else, the last of them stays.
-fn topic_of(subject: Str) -> Str {
-  var topic = unicode.trim(subject)
-  while without_prefix(topic) is some(rest) and not rest.is_empty() { topic = rest }
-  topic
-}
-
-fn tags_of(subject: Str) -> Set<Text> {
-  var tags = Set<Text>(), remaining = unicode.trim(subject)
-  while without_prefix(remaining) is some(rest) {
-    if remaining.starts_with("[") { tags.add(remaining[1..].cut(']').0) }
-    remaining = rest
-  }
-
-  tags
-}
-
-const prefix_words: List<Text> = ["re", "fw", "fwd", "aw", "wg", "sv", "antw"]
-
-fn without_prefix(subject: Str) -> Str? {
-  if subject.starts_with("[") { return unicode.trim(try subject.cut(']').1) }
-  (word, rest) = subject.cut(':')
-  if not prefix_words.any(prefix => word.equals_no_case_ascii(prefix)) { return none }
-  unicode.trim(try rest)
 }
 
 pub fn Submission.manager_in(self, directory: Directory) -> Address? {

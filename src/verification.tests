@@ -1,3 +1,4 @@
+import unicode
 import ./samples {
   Leads, ann_reports_to, anns_submission, no_one_listed, reply_from, subject_of, topics, week,
 }
