@@ -8,69 +8,81 @@ import ./verdict
 // on from the sender's own line with an indent.
 type Author = sender | doubtful | quoted
 
-type Line { raw: Str, author: Author }
-
-fn Line.text(self) -> Str { unicode.trim(@raw) }
-
-// Every line of a text, with its author.
-pub type Lines { all: List<Line> }
-  claim every line in @all { line.author is :quoted or not has_quote_mark(line.text()) }
+// Every line of a text, and its author.
+pub type Lines { raw: List<Str>, authors: List<Author> } where raw.size == authors.size
+  claim every at, author in @authors {
+    author is :quoted or not has_quote_mark(unicode.trim(@raw[at]))
+  }
 
 pub fn Lines.of(text: Str) -> Lines {
-  var all = text.lines().map(raw => Line { raw, author: :quoted })
+  raw = text.lines()
+  var authors = List.filled(raw.size, Author.quoted)
 
   // Once a line is quoted or indented, the rest of its paragraph goes with it, since some mail
   // programs wrap a quoted line without marking its end.
   var paragraph = Author.sender
-  for at in 0..all.size {
-    line = all[at].text()
+  for at, raw_line in raw {
+    line = unicode.trim(raw_line)
     if line.is_empty() {
       paragraph = :sender
-      all[at].author = :sender
+      authors[at] = :sender
     } else if has_quote_mark(line) {
       paragraph = :quoted
     } else if ends_own_text(line) {
       break
     } else if line.ends_with("wrote:") {
-      if paragraph is not :quoted { all[at].author = :doubtful }
-      if at > 0 and is_wrapped_heading(all[at - 1], line) { all[at - 1].author = :doubtful }
+      if paragraph is not :quoted { authors[at] = :doubtful }
+      if at > 0
+          and authors[at - 1] is :sender
+          and is_wrapped_heading(unicode.trim(raw[at - 1]), line) {
+        authors[at - 1] = :doubtful
+      }
 
       // If the quote has no marks, nothing shows where it ends.
-      if not starts_with_quote_mark(all[at + 1..]) { break }
+      if not starts_with_quote_mark(raw[at + 1..]) { break }
     } else {
       // Some mail programs quote by indenting.
-      if paragraph is :sender and is_indented(all[at].raw) {
-        starts_paragraph = at == 0 or all[at - 1].text().is_empty()
+      if paragraph is :sender and is_indented(raw_line) {
+        starts_paragraph = at == 0 or unicode.trim(raw[at - 1]).is_empty()
         paragraph = if starts_paragraph { :quoted } else { :doubtful }
       }
 
-      all[at].author = paragraph
+      authors[at] = paragraph
     }
   }
 
-  Lines { all }
+  Lines { raw, authors }
 }
 
 // Returns the sender's own lines, trimmed. Blank lines are kept, since they end paragraphs.
 pub fn Lines.own(self) -> List<Str> {
   claim every line in result { not line.starts_with(">") and not line.starts_with("|") }
 
-  @all.filter_map(line => if line.author is :sender { line.text() } else { none })
+  @lines_where(author => author is :sender)
 }
 
 // The same, with the doubtful lines among them.
 pub fn Lines.own_and_doubtful(self) -> List<Str> {
   claim every line in result { not line.starts_with(">") and not line.starts_with("|") }
 
-  @all.filter_map(line => if line.author is :quoted { none } else { line.text() })
+  @lines_where(author => author is not :quoted)
+}
+
+fn Lines.lines_where(self, is_wanted: fn(Author) -> Bool) -> List<Str> {
+  var lines = List<Str>()
+  for at, author in @authors {
+    if is_wanted(author) { lines.push(unicode.trim(@raw[at])) }
+  }
+
+  lines
 }
 
 // All the lines, from the one at this position in `own`.
-fn Lines.starting_at_own(self, position: Int) -> [Line] {
+fn Lines.starting_at_own(self, position: Int) -> [Str] {
   var own_count = 0
-  for at, line in @all {
-    if line.author is :sender { own_count += 1 }
-    if own_count > position { return @all[at..] }
+  for at, author in @authors {
+    if author is :sender { own_count += 1 }
+    if own_count > position { return @raw[at..] }
   }
 
   panic("the position is that of one of the sender's lines")
@@ -81,10 +93,10 @@ fn Lines.starting_at_own(self, position: Int) -> [Line] {
 // "On ... wrote:" doesn't count, since the name in that can't reach back to this line.
 pub fn Lines.may_be_heading(self, position: Int, is_flowed: Bool) -> Bool {
   var is_later_line = false, follows_on = false
-  for Line { raw, .. } in @starting_at_own(position) {
-    line = unicode.trim(raw)
+  for raw_line in @starting_at_own(position) {
+    line = unicode.trim(raw_line)
     if is_later_line {
-      is_quoted = has_quote_mark(line) or is_indented(raw) or ends_own_text(line)
+      is_quoted = has_quote_mark(line) or is_indented(raw_line) or ends_own_text(line)
       if line.is_empty() or is_quoted { return false }
       if starts_with_on(line) { follows_on = true }
     }
@@ -93,7 +105,7 @@ pub fn Lines.may_be_heading(self, position: Int, is_flowed: Bool) -> Bool {
     if line.ends_with(":") or line.ends_with("：") { return true }
 
     // In flowed text, a line that ends with a space goes on in the next.
-    if not (is_flowed and raw.ends_with(" ")) { is_later_line = true }
+    if not (is_flowed and raw_line.ends_with(" ")) { is_later_line = true }
   }
 
   false
@@ -114,20 +126,16 @@ fn is_indented(line: Str) -> Bool {
   rest.chars.first() is some(char) and char.is_space()
 }
 
-fn starts_with_quote_mark(lines: [Line]) -> Bool {
-  first = lines.first_where(line => not line.raw.is_blank()) else return false
-  has_quote_mark(first.raw.trim())
+fn starts_with_quote_mark(lines: [Str]) -> Bool {
+  lines.first_where(line => not line.is_blank()) is some(first) and has_quote_mark(first.trim())
 }
 
 const sentence_ends = ascii_set(".!?")
 const non_digits = ascii_set_where(byte => not byte.is_digit())
 
 // Whether these are the two halves of "On 4 Jan 2027, Ann Lee <ann@corp.example> wrote:".
-fn is_wrapped_heading(above: Line, second: Str) -> Bool {
-  first = above.text()
-  if above.author is not :sender or not first.starts_with("On ") or starts_with_on(second) {
-    return false
-  }
+fn is_wrapped_heading(first: Str, second: Str) -> Bool {
+  if not first.starts_with("On ") or starts_with_on(second) { return false }
 
   // "On 2nd thought, hold off." is a sentence, but "On 4 Jan 2027, Ann B." may go on.
   numbers = first.split_in(non_digits).filter(digits => digits != "").size

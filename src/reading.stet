@@ -13,6 +13,17 @@ pub fn Reading.of(readable: Body?, is_automatic: Bool) -> Reading {
     verdict: if is_automatic { :automatic_and_unreadable } else { :unreadable },
   }
 
+  reading = as_delivered(body, is_automatic)
+  if reading.verdict is not (:approves | :denies) { return reading }
+
+  // Flowed text only decides if it says the same with its wrapped lines joined.
+  typed = body.unwrapped else return reading
+  joined = Lines.of(typed)
+  is_agreed = verdict_of(joined, joined.own(), is_flowed: false) == reading.verdict
+  if is_agreed { reading } else { Reading { ..reading, verdict: :unclear } }
+}
+
+fn as_delivered(body: Body, is_automatic: Bool) -> Reading {
   lines = Lines.of(body.text)
   own_lines = lines.own()
 
@@ -21,8 +32,9 @@ pub fn Reading.of(readable: Body?, is_automatic: Bool) -> Reading {
     return Reading { verdict: if is_automatic { :automatic } else { :unclear } }
   }
 
+  is_flowed = body.unwrapped is not none
   Reading {
-    verdict: if is_automatic { :automatic } else { agreed_verdict(lines, body) },
+    verdict: if is_automatic { :automatic } else { verdict_of(lines, own_lines, is_flowed) },
     own_words: own_lines.join(" "),
   }
 }
@@ -37,17 +49,8 @@ fn starts_with_quoted_decision(own_lines: [Str], body: Body) -> Bool {
     and opening_verdict(Lines.of(text).own()) != decision
 }
 
-// Flowed text only decides if it says the same with its wrapped lines joined.
-fn agreed_verdict(lines: Lines, body: Body) -> Verdict {
-  verdict = verdict_of(lines, is_flowed: body.unwrapped is not none)
-  typed = body.unwrapped else return verdict
-  is_agreed = verdict_of(Lines.of(typed), is_flowed: false) == verdict
-  if is_agreed { verdict } else { :unclear }
-}
-
 // A line that may or may not be the sender's own can't approve, but can take an approval back.
-fn verdict_of(lines: Lines, is_flowed: Bool) -> Verdict {
-  own_lines = lines.own()
+fn verdict_of(lines: Lines, own_lines: [Str], is_flowed: Bool) -> Verdict {
   verdict = read_verdict(own_lines)
   if verdict is not :approves { return verdict }
 
