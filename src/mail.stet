@@ -17,30 +17,6 @@ pub data Message {
   excerpt: Text,  // the start of the sender's own words
 }
 
-// What a message is recognized by in a later run. The record may come from a version of this tool
-// that read it differently. So this leaves out what its words were taken to mean and, if it has an
-// id, which of them were taken to be the sender's own.
-pub fn Message.identity(self) -> Message {
-  Message {
-    ..self,
-    verdict: match @verdict {
-      :approves | :denies | :unclear => :unclear
-      :automatic => :automatic
-      :unreadable | :automatic_and_unreadable => :unreadable
-    },
-    excerpt: if @id is none { @excerpt } else { "" },
-  }
-}
-
-// Whether these are one message, even if either was damaged or was read by another version.
-pub fn Message.is_copy_of(self, other: Message) -> Bool {
-  @id == other.id
-    and @sender == other.sender
-    and @received_at == other.received_at
-    and @subject == other.subject
-    and (@id is not none or @excerpt == other.excerpt)
-}
-
 // A message and its place in a thread. `ancestor_ids` are the messages that it follows.
 pub data Mail { message: Message, ancestor_ids: List<Text> }
 

@@ -3,6 +3,7 @@
 import printf
 import time
 import ./address { Sender }
+import ./identity { Identity }
 import ./mail { Message }
 import ./record { Leftovers, Record }
 import ./request { Action, Request }
@@ -84,7 +85,7 @@ fn describe(request: Request) -> List<Text> {
   }
 
   for identity, ignored in request.latest_objections() {
-    if request.state.decision() is some(decision) and decision.reply.identity() == identity {
+    if request.state.decision() is some(decision) and Identity.of(decision.reply) == identity {
       continue
     }
 

@@ -3,6 +3,7 @@
 import json { Json }
 import ./address { Address }
 import ./directory { Directory }
+import ./identity { Identity }
 import ./mail { Message }
 import ./verification {
   Approval, Decision, Grant, Objection, Submission, counts, is_from_manager, is_in_time,
@@ -156,12 +157,12 @@ pub spec fn Request.has_news_since(self, earlier: Request) -> Bool {
 // Whether the history has this reply, if it's a follow-up.
 pub spec fn Request.keeps_follow_up(self, reply: Message) -> Bool {
   :approved(approval) = @state else return true
-  not approval.is_followed_up_by(reply) or @has_recorded(reply.identity())
+  not approval.is_followed_up_by(reply) or @has_recorded(Identity.of(reply))
 }
 
-pub spec fn Request.has_recorded(self, identity: Message) -> Bool {
+pub spec fn Request.has_recorded(self, identity: Identity) -> Bool {
   any entry in @history {
-    entry.event is :ignored(reply, _) and reply.identity() == identity
+    entry.event is :ignored(reply, _) and Identity.of(reply) == identity
   }
 }
 
@@ -240,7 +241,7 @@ pub fn Request.review(edit self, replies: [Message], directory: Directory, now: 
   // While a request is open its replies are judged afresh, since the directory may have been
   // corrected. After that, neither a new manager nor a new reading may bring an old reply to life.
   ordered =
-    in_receipt_order(replies.filter(reply => was_open or not objections.has(reply.identity())))
+    in_receipt_order(replies.filter(reply => was_open or not objections.has(Identity.of(reply))))
   @follow_each(ordered, objections, directory, now)
   if @state.is_open() and now > @submission.deadline() { @enter(:expired, now) }
   proof only_news_unfinishes(self, old self)
@@ -250,7 +251,7 @@ pub fn Request.review(edit self, replies: [Message], directory: Directory, now: 
 fn Request.follow_each(
   edit self,
   replies: [Message],
-  take objections: Map<Message, Ignored>,
+  take objections: Map<Identity, Ignored>,
   directory: Directory,
   now: Moment,
 ) {
@@ -274,12 +275,13 @@ fn Request.follow_each(
     invariant @only_gains_mail(old self)
     invariant every identity, _ in objections { @has_recorded(identity) }
     invariant every earlier in replies[..at] {
-      @has_recorded(earlier.identity())
-        or (@state.decision() is some(decision) and decision.reply.identity() == earlier.identity())
+      @has_recorded(Identity.of(earlier))
+        or (@state.decision() is some(decision)
+          and Identity.of(decision.reply) == Identity.of(earlier))
     }
 
     objection = @follow(reply, directory, now) else continue
-    identity = reply.identity()
+    identity = Identity.of(reply)
     if objections.get(identity)?.objection != objection {
       objections[identity] = Ignored { reply, objection }
       @history.push(Entry { recorded_at: now, event: :ignored(reply, objection) })
@@ -309,17 +311,17 @@ spec fn State.is_decided_by(self, reply: Message) -> Bool {
 }
 
 // Returns each ignored reply as it was last recorded, and the reason, by the reply's identity.
-pub fn Request.latest_objections(self) -> Map<Message, Ignored> {
+pub fn Request.latest_objections(self) -> Map<Identity, Ignored> {
   claim every entry in @history {
-    if entry.event is :ignored(reply, _) { result.has(reply.identity()) }
+    if entry.event is :ignored(reply, _) { result.has(Identity.of(reply)) }
   }
 
   claim every identity, _ in result { @has_recorded(identity) }
 
-  var objections = Map<Message, Ignored>()
+  var objections = Map<Identity, Ignored>()
   for entry in @history {
     if entry.event is :ignored(reply, objection) {
-      objections[reply.identity()] = Ignored { reply, objection }
+      objections[Identity.of(reply)] = Ignored { reply, objection }
     }
   }
 
@@ -436,11 +438,11 @@ fn Request.follow(edit self, reply: Message, directory: Directory, now: Moment) 
 
   claim @only_gains_mail(old self)
   claim if result is none {
-    @state.decision() is some(decision) and decision.reply.identity() == reply.identity()
+    @state.decision() is some(decision) and Identity.of(decision.reply) == Identity.of(reply)
   }
 
   if @state.decision() is some(decision) {
-    return if decision.reply.identity() == reply.identity() { none } else { :already_decided }
+    return if Identity.of(decision.reply) == Identity.of(reply) { none } else { :already_decided }
   }
 
   match verification.verify(reply, @submission, directory) {

@@ -2,6 +2,7 @@
 
 import ./address { Address, Sender }
 import ./directory { Directory }
+import ./identity { Fingerprint }
 import ./mail { Message }
 import ./subjects { mentions_account, tags_of, topic_of }
 
@@ -147,5 +148,5 @@ pub fn Decision.is_followed_up_by(self, reply: Message) -> Bool {
   reply.sender == :address(@manager)
     and reply.verdict is not (:approves | :automatic | :automatic_and_unreadable)
     and not is_earlier
-    and not reply.is_copy_of(@reply)
+    and Fingerprint.of(reply) != Fingerprint.of(@reply)  // A damaged copy of the approval is none.
 }
