@@ -11,9 +11,9 @@ import json
 import system
 import extra/mbox
 import ./address { Address }
-import ./delivery
 import ./directory { Directory, DirectoryError }
 import ./mail { Mail }
+import ./mailbox { read_messages }
 import ./record { Record, Refused }
 import ./report
 import ./request { Action, ActionKind }
@@ -89,31 +89,15 @@ fn read_directory(file: cli.File) -> Directory {
   }
 }
 
-// Returns the mail, and a warning for each place where some may not have been read. Only one
-// message's body is in memory at a time.
+// Returns the mail, and a warning for each place where some may not have been read.
 fn read_mailbox(file: cli.File) -> (List<Mail>, List<LogLine>) {
-  var mailbox = List<Mail>(), warnings = List<LogLine>(), messages = mbox.Reader.new()
-  messages.max_message_bytes = system.no_limit
-  var file_end = List<u8>(), is_all_header = false, number = 0
-  {
-    var input = io.reader(file.path())
-    while messages.next(() => next_chunk(edit input, edit file_end)) is some(message) {
-      number += 1
-      if may_hide_mail(message.bytes) {
-        warn(file, edit warnings, "message {number} may hide other messages in its Content-Length")
-      }
+  var warnings = List<LogLine>()
 
-      // A sender could have typed what follows a cut, so that's never read.
-      cut = delivery.cut_in(message)
-      if cut is not none {
-        warn(file, edit warnings, "message {number} may be cut off, and may hide another message")
-      }
-
-      if number == 1 and message.is_folder_data() { continue }
-      is_all_header = not has_blank_line(message.bytes)
-      mailbox.push(Mail.parse(message.bytes[..cut else message.bytes.size]))
-    }
-  } catch e {
+  // Whoever reads a saved report never sees standard error, so each warning goes to both.
+  messages = read_messages(file.path(), warning => {
+    Log.line("approver: {file}: {warning}")
+    warnings.push(warning)
+  }) catch e {
     fail Failure {
       message: match e {
         io.Error(cause) => "{file}: {cause.reason}"
@@ -123,44 +107,8 @@ fn read_mailbox(file: cli.File) -> (List<Mail>, List<LogLine>) {
     }
   }
 
-  // A request is never replaced, so it mustn't be recorded with half of its header.
-  if is_all_header and not has_blank_line(file_end) {
-    _ = mailbox.pop()
-    warn(file, edit warnings, "the last message is cut off in its header, so it wasn't read")
-  }
-
-  (mailbox, warnings)
+  (messages, warnings)
 }
-
-// Whoever reads a saved report never sees standard error, so each warning goes to both.
-fn warn(file: cli.File, edit warnings: List<LogLine>, take warning: LogLine) {
-  Log.line("approver: {file}: {warning}")
-  warnings.push(warning)
-}
-
-// A Content-Length may be the mail store's, around a body that only looks like more mail. Or it may
-// be the sender's, and take in the messages that follow. Only the operator can tell which.
-fn may_hide_mail(bytes: [u8]) -> Bool {
-  // In a damaged header, the mbox reader may find a field that mime doesn't.
-  if not (bytes.contains("\nFrom ") and bytes.lower_ascii().contains("content-length")) {
-    return false
-  }
-
-  var parts = mbox.Reader.new(), unread: List<u8>? = concat(["From -\n", bytes])
-  parts.max_message_bytes = system.no_limit
-  parts.trusts_content_length = false
-  _ = parts.next(() => unread.take())
-  parts.next(() => unread.take()) is not none
-}
-
-// Keeps the file's last bytes, since the mbox reader drops the blank line that ends a message.
-fn next_chunk(edit input: io.Reader, edit file_end: List<u8>) -> List<u8>? {
-  chunk = try input.next()
-  file_end = concat([file_end, chunk.last_items(3)]).last_items(3)
-  chunk
-}
-
-fn has_blank_line(bytes: [u8]) -> Bool { bytes.contains("\n\n") or bytes.contains("\n\r\n") }
 
 // Returns the report. Runs on the same record take turns.
 fn update_record(
