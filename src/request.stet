@@ -1,4 +1,11 @@
 // One request's state machine, and the history that it keeps for the audit.
+//
+//     received <-> awaiting approval -> approved or denied, for good
+//
+// Either open state expires after seven days. An expired request can still be decided, by a reply
+// that came in time and that no run has ignored.
+
+part request_terms
 
 import json { Json }
 import ./address { Address }
@@ -74,117 +81,7 @@ pub type Request {
 
 pub Request is Json
 
-// Whether this is a fair later version of a request: a decision stands, and history only grows.
-pub spec fn Request.follows(self, earlier: Request) -> Bool {
-  @submission == earlier.submission
-    and (earlier.state is not (:approved(_) | :denied(_)) or @state == earlier.state)
-    and @history.size >= earlier.history.size
-    and @history[..earlier.history.size] == earlier.history
-}
-
-// Whether an approved or denied state rests on one of these replies, which says so, is from the
-// manager whom the decision names, came in time, and has the request's subject.
-pub spec fn is_justified(
-  state: State,
-  submission: Submission,
-  replies: [Message],
-  directory: Directory,
-) -> Bool {
-  (:approved(decision) | :denied(decision)) = state else return true
-  replies.has(decision.reply)
-    and decision.reply.sender == :address(decision.manager)
-    and decision.reply.verdict == (if state is :approved(_) { :approves } else { :denies })
-    and is_from_manager(decision.reply, submission, directory)
-    and is_in_time(decision.reply, submission)
-    and is_same_matter(decision.reply.subject, submission.subject)
-}
-
-// Whether this is the state of a request that has had no answer. It has expired if its seven days
-// are up, and otherwise it awaits the listed manager, if there is one.
-pub spec fn is_unanswered(
-  state: State,
-  submission: Submission,
-  directory: Directory,
-  now: Moment,
-) -> Bool {
-  if now - submission.received_at > 168h { return state is :expired }
-  match state {
-    :received => submission.manager_in(directory) is none
-    :awaiting_approval(manager) => submission.manager_in(directory) == manager
-    :approved(_) | :denied(_) | :expired => false
-  }
-}
-
-// Whether the history says that this reply was ignored, however it was read then.
-spec fn Request.has_ignored(self, reply: Message) -> Bool {
-  any entry in @history {
-    entry.event is :ignored(earlier, _)
-      and earlier.verdict is not (:automatic | :unreadable | :automatic_and_unreadable)
-      and Message { ..earlier, verdict: reply.verdict, excerpt: reply.excerpt } == reply
-      and (reply.id is not none or earlier.excerpt == reply.excerpt)
-  }
-}
-
-// Whether the request is open, or has expired without having ignored this reply.
-pub spec fn Request.can_be_decided_by(self, reply: Message) -> Bool {
-  @state is :received | :awaiting_approval(_) or (@state is :expired and not @has_ignored(reply))
-}
-
-// Whether the server received this reply first, or it's a denial that ties with an approval.
-pub spec fn comes_before(reply: Message, other: Message) -> Bool {
-  reply.received_at is some(at)
-    and other.received_at is some(other_at)
-    and (at < other_at
-      or (at == other_at and reply.verdict is :denies and other.verdict is :approves))
-}
-
-// Whether this is a decision, by this reply or by one that it doesn't come before.
-pub spec fn State.stands_against(self, reply: Message) -> Bool {
-  (:approved(decision) | :denied(decision)) = self else return false
-  not comes_before(reply, decision.reply)
-}
-
-// Whether the request has been approved, or has had a follow-up recorded, since it was like this.
-pub spec fn Request.has_news_since(self, earlier: Request) -> Bool {
-  :approved(approval) = @state else return false
-  earlier.state is not :approved(_) or any at, entry in @history {
-    at >= earlier.history.size
-      and entry.event is :ignored(reply, _)
-      and approval.is_followed_up_by(reply)
-  }
-}
-
-// Whether the history has this reply, if it's a follow-up.
-pub spec fn Request.keeps_follow_up(self, reply: Message) -> Bool {
-  :approved(approval) = @state else return true
-  not approval.is_followed_up_by(reply) or @has_recorded(Identity.of(reply))
-}
-
-pub spec fn Request.has_recorded(self, identity: Identity) -> Bool {
-  any entry in @history {
-    entry.event is :ignored(reply, _) and Identity.of(reply) == identity
-  }
-}
-
-// Whether the history has gained no action, and has gained an approval just if the state has.
-spec fn Request.only_gains_mail(self, earlier: Request) -> Bool {
-  is_newly_approved = @state is :approved(_) and earlier.state is not :approved(_)
-  @follows(earlier)
-    and (every at, entry in @history {
-      if at >= earlier.history.size {
-        entry.event is not :finished(_)
-          and (entry.event is not :entered(:approved(_)) or is_newly_approved)
-      }
-    })
-    and (not is_newly_approved or any at, entry in @history {
-      at >= earlier.history.size and entry.event is :entered(:approved(_))
-    })
-}
-
-proof fn only_news_unfinishes(after: Request, before: Request) {
-  require after.only_gains_mail(before)
-  claim after.is_finished() == (before.is_finished() and not after.has_news_since(before))
-}
+// ## The state machine
 
 pub fn Request.new(submission: Submission, now: Moment) -> Request {
   Request {
@@ -247,6 +144,30 @@ pub fn Request.review(edit self, replies: [Message], directory: Directory, now: 
   proof only_news_unfinishes(self, old self)
 }
 
+fn Request.await_manager(edit self, directory: Directory, now: Moment) {
+  proved require @state.is_open()
+  claim match @submission.manager_in(directory) {
+    some(manager) => @state == :awaiting_approval(manager)
+    none => @state is :received
+  }
+
+  claim @only_gains_mail(old self)
+
+  match @submission.manager_in(directory) {
+    some(manager) => @enter(:awaiting_approval(manager), now)
+    none => @enter(:received, now)
+  }
+}
+
+// If an approval and a denial were received in the same second, the denial comes first.
+fn in_receipt_order(take replies: List<Message>) -> List<Message> {
+  claim is_permutation(result, old replies)
+  claim is_in_receipt_order(result)
+
+  replies.sort_by(reply => (reply.received_at else Moment.epoch(), reply.verdict is :approves))
+  replies
+}
+
 // Follows the first reply that counts, and records each objection that's new.
 fn Request.follow_each(
   edit self,
@@ -286,145 +207,6 @@ fn Request.follow_each(
       objections[identity] = Ignored { reply, objection }
       @history.push(Entry { recorded_at: now, event: :ignored(reply, objection) })
     }
-  }
-}
-
-// Whether this is what the first reply that counts makes of the request's state, if there is one.
-spec fn State.is_outcome_of(
-  self,
-  replies: [Message],
-  before: Request,
-  directory: Directory,
-) -> Bool {
-  if before.state is :approved(_) | :denied(_) { return self == before.state }
-  match replies.find_where(reply => counts(reply, before.submission, directory)) {
-    some(first) => @is_decided_by(replies[first])
-    none => self == before.state
-  }
-}
-
-spec fn State.is_decided_by(self, reply: Message) -> Bool {
-  (:approved(decision) | :denied(decision)) = self else return false
-  decision.reply == reply
-    and reply.sender == :address(decision.manager)
-    and reply.verdict == (if self is :approved(_) { :approves } else { :denies })
-}
-
-// Returns each ignored reply as it was last recorded, and the reason, by the reply's identity.
-pub fn Request.latest_objections(self) -> Map<Identity, Ignored> {
-  claim every entry in @history {
-    if entry.event is :ignored(reply, _) { result.has(Identity.of(reply)) }
-  }
-
-  claim every identity, _ in result { @has_recorded(identity) }
-
-  var objections = Map<Identity, Ignored>()
-  for entry in @history {
-    if entry.event is :ignored(reply, objection) {
-      objections[Identity.of(reply)] = Ignored { reply, objection }
-    }
-  }
-
-  objections
-}
-
-// Each reply counts as it was last recorded, since an older version may have misread it.
-pub fn Request.has_follow_up(self) -> Bool {
-  :approved(approval) = @state else return false
-  @latest_objections().any((_, ignored) => approval.is_followed_up_by(ignored.reply))
-}
-
-pub spec fn Request.can_take(self, action: Action) -> Bool {
-  opaque
-
-  if @submission.requester is :address(own) and own.plain() == action.operator.plain() {
-    return false
-  }
-
-  if action.kind is :dismissed { return not @is_finished() }
-  @state is :approved(_) and every entry in @history {
-    if entry.event is :finished(earlier) { earlier.kind is :dismissed }
-  }
-}
-
-// Whether this is the earlier request, finished, with nothing changed but the action's entry.
-pub spec fn Request.is_finished_from(self, earlier: Request, action: Action, now: Moment) -> Bool {
-  opaque
-
-  @is_finished()
-    and @submission == earlier.submission
-    and @state == earlier.state
-    and @history == earlier.history + [Entry { recorded_at: now, event: :finished(action) }]
-}
-
-// Records the action, or returns why not.
-pub fn Request.finish(edit self, action: Action, now: Moment) -> Refusal? {
-  claim (result is none) == (old self).can_take(action)
-  claim if result is none { @is_finished_from(old self, action, now) } else { self == old self }
-
-  // Finishing changes neither the state nor which replies can still decide it.
-  claim @state == old @state
-  claim every reply: Message {
-    @can_be_decided_by(reply) == (old self).can_be_decided_by(reply)
-  }
-
-  if @submission.requester.is_owner_of(action.operator) { return :own_request }
-  match action.kind {
-    :set_up => {
-      if @state is not :approved(_) { return :not_approved }
-      if @history.any(entry => entry.event is :finished(Action { kind: :set_up, .. })) {
-        return :already_set_up
-      }
-    }
-    :dismissed => if @is_finished() { return :already_finished }
-  }
-
-  @history.push(Entry { recorded_at: now, event: :finished(action) })
-  none
-}
-
-// This goes by the history's order and not by its times, which --now can set back.
-pub fn Request.is_finished(self) -> Bool {
-  at = @history.find_last_where(entry => entry.event is :finished(_)) else return false
-  not @history[at..].any(entry => entry.event.needs_attention(@state))
-}
-
-// Whether this is a request's approval, or a follow-up to it.
-fn Event.needs_attention(self, state: State) -> Bool {
-  match self {
-    :entered(entered) => entered is :approved(_)
-    :ignored(reply, _) => state is :approved(approval) and approval.is_followed_up_by(reply)
-    :finished(_) => false
-  }
-}
-
-spec fn is_in_receipt_order(replies: [Message]) -> Bool {
-  every later in 0..replies.size {
-    every earlier in 0..later { not comes_before(replies[later], replies[earlier]) }
-  }
-}
-
-// If an approval and a denial were received in the same second, the denial comes first.
-fn in_receipt_order(take replies: List<Message>) -> List<Message> {
-  claim is_permutation(result, old replies)
-  claim is_in_receipt_order(result)
-
-  replies.sort_by(reply => (reply.received_at else Moment.epoch(), reply.verdict is :approves))
-  replies
-}
-
-fn Request.await_manager(edit self, directory: Directory, now: Moment) {
-  proved require @state.is_open()
-  claim match @submission.manager_in(directory) {
-    some(manager) => @state == :awaiting_approval(manager)
-    none => @state is :received
-  }
-
-  claim @only_gains_mail(old self)
-
-  match @submission.manager_in(directory) {
-    some(manager) => @enter(:awaiting_approval(manager), now)
-    none => @enter(:received, now)
   }
 }
 
@@ -468,4 +250,73 @@ fn Request.enter(edit self, state: State, now: Moment) {
   if state == @state { return }
   @state = state
   @history.push(Entry { recorded_at: now, event: :entered(state) })
+}
+
+// ## Ignored replies and follow-ups
+
+// Returns each ignored reply as it was last recorded, and the reason, by the reply's identity.
+pub fn Request.latest_objections(self) -> Map<Identity, Ignored> {
+  claim every entry in @history {
+    if entry.event is :ignored(reply, _) { result.has(Identity.of(reply)) }
+  }
+
+  claim every identity, _ in result { @has_recorded(identity) }
+
+  var objections = Map<Identity, Ignored>()
+  for entry in @history {
+    if entry.event is :ignored(reply, objection) {
+      objections[Identity.of(reply)] = Ignored { reply, objection }
+    }
+  }
+
+  objections
+}
+
+// Each reply counts as it was last recorded, since an older version may have misread it.
+pub fn Request.has_follow_up(self) -> Bool {
+  :approved(approval) = @state else return false
+  @latest_objections().any((_, ignored) => approval.is_followed_up_by(ignored.reply))
+}
+
+// ## Finishing
+
+// Records the action, or returns why not.
+pub fn Request.finish(edit self, action: Action, now: Moment) -> Refusal? {
+  claim (result is none) == (old self).can_take(action)
+  claim if result is none { @is_finished_from(old self, action, now) } else { self == old self }
+
+  // Finishing changes neither the state nor which replies can still decide it.
+  claim @state == old @state
+  claim every reply: Message {
+    @can_be_decided_by(reply) == (old self).can_be_decided_by(reply)
+  }
+
+  if @submission.requester.is_owner_of(action.operator) { return :own_request }
+  match action.kind {
+    :set_up => {
+      if @state is not :approved(_) { return :not_approved }
+      if @history.any(entry => entry.event is :finished(Action { kind: :set_up, .. })) {
+        return :already_set_up
+      }
+    }
+    :dismissed => if @is_finished() { return :already_finished }
+  }
+
+  @history.push(Entry { recorded_at: now, event: :finished(action) })
+  none
+}
+
+// This goes by the history's order and not by its times, which --now can set back.
+pub fn Request.is_finished(self) -> Bool {
+  at = @history.find_last_where(entry => entry.event is :finished(_)) else return false
+  not @history[at..].any(entry => entry.event.needs_attention(@state))
+}
+
+// Whether this is a request's approval, or a follow-up to it.
+fn Event.needs_attention(self, state: State) -> Bool {
+  match self {
+    :entered(entered) => entered is :approved(_)
+    :ignored(reply, _) => state is :approved(approval) and approval.is_followed_up_by(reply)
+    :finished(_) => false
+  }
 }
