@@ -92,42 +92,34 @@ pub fn Request.new(submission: Submission, now: Moment) -> Request {
 }
 
 // Brings the request up to date with its replies, which may be in any order and may have been seen
-// before.
+// before. Each claim here is one part of what `Record.process` claims, and README.md calls proved.
 pub fn Request.review(edit self, replies: [Message], directory: Directory, now: Moment) {
+  // Who decides: only the manager, in time, under the request's subject.
   claim @state == old @state or is_justified(@state, @submission, replies, directory)
 
-  // A manager's answer is never missed, and nobody's seven days are cut short.
-  claim if old @state is not :expired and replies.any(r => counts(r, @submission, directory)) {
-    @state is :approved(_) | :denied(_)
-  }
-
-  // The first decision to be received stands, and a denial wins a tie.
+  // No answer is missed. The first to be received stands, and a denial wins a tie.
   claim every reply in replies {
     if counts(reply, @submission, directory) and (old self).can_be_decided_by(reply) {
       @state.stands_against(reply)
     }
   }
 
-  claim if @state is :expired and old @state is not :expired {
-    now - @submission.received_at > 168h
-  }
-
-  // An unanswered request waits for its seven days, and then expires.
+  // Expiry: an unanswered request waits for its seven days, and then expires.
   claim if old @state is :received | :awaiting_approval(_)
       and not replies.any(r => counts(r, @submission, directory)) {
     is_unanswered(@state, @submission, directory, now)
   }
 
-  // An expired request is never opened again.
+  // It's never opened again, and a reply that it ignored stays ignored.
   claim if old @state is :expired { @state is not (:received | :awaiting_approval(_)) }
-
-  // Once a request has expired, a reply that was ignored stays ignored.
   claim if old @state is :expired and @state.decision() is some(decision) {
     not (old self).has_ignored(decision.reply)
   }
 
   // Mail finishes nothing. An approval or a follow-up brings a request back, and nothing else does.
   claim @is_finished() == ((old self).is_finished() and not @has_news_since(old self))
+
+  // No follow-up is missed.
   claim every reply in replies { @keeps_follow_up(reply) }
 
   was_open = @state.is_open()
