@@ -150,7 +150,7 @@ test "no damage above a Content-Length keeps the operator from being told" (junk
     field = "{damage}\ncontent-length:{size_with_denial(request())}"
     write_file("inbox", inbox_of([request().with_field(field), denial()]))
     outcome = run_tool()
-    is_read = outcome.stdout.contains("from maria") or outcome.stdout.contains("by maria")
+    is_read = outcome.stdout.contains("from maria") or outcome.stdout.contains("denied by maria")
 
     // The damage may hold a separator line, so the request needn't be the first message.
     expect is_read or outcome.stderr.contains("may hide other messages")
