@@ -43,7 +43,7 @@ code=0
 [ "$code" = 1 ]
 cmp inbox "$examples/helpdesk.mbox"
 
-# The day's work in README.md.
+# "Setting accounts up" in README.md.
 run_at() {
   now=$1 mailbox=$2
   shift 2
