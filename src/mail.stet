@@ -28,7 +28,7 @@ pub fn Mail.parse(bytes: [u8]) -> Mail {
   headers = root.headers
 
   // A message that's cut off, or still being delivered, may stop right after "Approved".
-  // mailbox.stet relies on this for a delivery that broke off, which it passes up to the cut.
+  // mailbox.stet relies on this when it passes on the part of a message that's before a cut.
   is_whole = problems.is_empty() and bytes.ends_with("\n")
   body = if is_whole { Body.of(root) } else { none }
   reading = Reading.of(body, header.is_automatic(headers))

@@ -61,8 +61,21 @@ test "the line above a wrote: is left out just if it looks like the heading's fi
 }
 
 test "a heading, and an indented line below the sender's own, are doubtful" {
-  text = "Mine\n  indented\nrest\n\n  quoted\nOn 1 May, Ann\n\nOn 2 May, Bob\nRay wrote:\n> Hi\nCho wrote:\n> Hi"
-  lines = Lines.of(text)
+  lines = Lines.of("""
+    Mine
+      indented
+    rest
+
+      quoted
+    On 1 May, Ann
+
+    On 2 May, Bob
+    Ray wrote:
+    > Hi
+    Cho wrote:
+    > Hi
+    """)
+
   expect lines.own().join("/") == "Mine//"
   expect lines.own_and_doubtful().join("/") == "Mine/indented/rest///On 2 May, Bob/Ray wrote:"
 }

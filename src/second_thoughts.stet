@@ -17,8 +17,8 @@ const preface_words = courtesy_words + greeting_words + [letter_runs("sorry")]
 // Whether a denial starts a clause, or a word such as "but" starts a sentence. The word at
 // `after_approval` counts as starting one.
 fn has_second_thought(words: [Word], after_approval: Int) -> Bool {
-  // A preface is skipped, so the word after it starts whatever it does. These mark such words,
-  // ahead of the loop.
+  // A preface such as "Sorry Ann" is skipped, so in "Sorry Ann but no", "but" starts the sentence.
+  // On meeting a preface, the loop marks the word after it here.
   var starts_clause = List.filled(words.size + 1, false)
   var starts_sentence = List.filled(words.size + 1, false)
   starts_sentence[after_approval] = true

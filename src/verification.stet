@@ -148,5 +148,5 @@ pub fn Decision.is_followed_up_by(self, reply: Message) -> Bool {
   reply.sender == :address(@manager)
     and reply.verdict is not (:approves | :automatic | :automatic_and_unreadable)
     and not is_earlier
-    and Fingerprint.of(reply) != Fingerprint.of(@reply)  // A damaged copy of the approval is none.
+    and Fingerprint.of(reply) != Fingerprint.of(@reply)  // It may be the approval, but damaged.
 }

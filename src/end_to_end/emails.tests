@@ -30,8 +30,7 @@ pub fn request(
   }
 }
 
-// The reply's id is made from its delay, so replies that come at different times have different
-// ids.
+// The reply's id is made from its delay, so that a later reply has another.
 pub fn Email.reply(self, body: Str, sender: Str = maria, after: Duration = 1h) -> Email {
   Email {
     id: @id.map(id => "{after.seconds()}.{id}"),
